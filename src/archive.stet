@@ -1,0 +1,55 @@
+// Every accepted sample, as it was received. Cleaning and stacking are done on reading, so late
+// samples and backdated equipment changes need no repair of what's stored.
+import server/store
+import ./sample { Sample }
+
+// A change writes the whole of each row that it touches, so a row's size needs a limit.
+pub const max_per_minute = 1000
+
+pub type Outcome = added | repeated | conflicting | too_dense
+
+// The samples of one minute share a row, since a row for each would take far more memory.
+type Minute { samples: List<Sample> = [] }
+  // They're in order, and no instant has two.
+  claim every i in 1..@samples.size { @samples[i - 1].at < @samples[i].at }
+
+pub Minute is store.Row
+
+fn Minute.add(edit self, sample: Sample) -> Outcome {
+  claim every kept in old @samples { @samples.has(kept) }
+  claim if result is :added | :repeated { @samples.has(sample) }
+  claim @samples.size == (old @samples).size + if result is :added { 1 } else { 0 }
+
+  place = @samples.partition_point(stored => stored.at < sample.at)
+  if @samples.get(place) is some(stored) and stored.at == sample.at {
+    return if stored == sample { :repeated } else { :conflicting }
+  }
+
+  if @samples.size >= max_per_minute { return :too_dense }
+  @samples.insert(place, sample)
+  :added
+}
+
+// The table is private, so `add` is the only way to edit it.
+pub type Archive { minutes: store.Table<Moment, Minute> = store.Table() }
+pub Archive is store.Tables
+
+pub fn Archive.new() -> Archive { Archive {} }
+
+pub spec fn Archive.holds(self, sample: Sample) -> Bool {
+  @minutes.row(sample.at.round_down(1m)) is some(minute) and minute.samples.has(sample)
+}
+
+pub fn Archive.add(edit self, sample: Sample) -> Outcome {
+  // An accepted sample is kept, and none that was kept before is lost or changed.
+  claim if result is :added | :repeated { @holds(sample) }
+  claim every kept: Sample {
+    if (old self).holds(kept) { @holds(kept) }
+  }
+
+  start = sample.at.round_down(1m)
+  var minute = @minutes.get(start) else Minute {}
+  outcome = minute.add(sample)
+  if outcome is :added { @minutes.put(start, minute) }
+  outcome
+}
