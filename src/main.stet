@@ -7,11 +7,13 @@ import server/config
 import server/http
 import server/saved_state
 import ./callers
+import ./change_routes
 import ./sample_routes
 import ./state { database }
 
 fn add_routes(edit router: http.Router<Text>) {
   sample_routes.add_routes(edit router)
+  change_routes.add_routes(edit router)
   router.health("/healthz", () => true)
 }
 

@@ -1,5 +1,6 @@
 // These tests run the real server on a simulated network, disk and clock, which starts just after
 // 2027-03-01T09:00:00Z.
+import json
 import tasks
 import time
 import server/scenarios { Reply, TestClient, anonymous, as_user, power_loss, start }
@@ -82,5 +83,59 @@ test "whatever fails, a batch is saved whole or not at all, and is kept once it'
     first = simulate(() => post_samples(batch))
     repeated = post_samples(batch).int_at("repeated")
     expect repeated == 2 or (repeated == 0 and first.end is not :status(200))
+  })
+}
+
+fn log_move(at: Moment, azimuth: Int, elevation: Int, name: Str = "ann") -> Reply {
+  angles = json.object().put("azimuth", azimuth).put("elevation", elevation)
+  body = json.object().put("at", "{at}").put("note", "moved").object("moved_to", angles)
+  signed_in(name).post("/changes", body.finish())
+}
+
+test "changes are listed by when they happened, and can be withdrawn" {
+  with_server(() => {
+    bo = signed_in("bo")
+    expect bo.post("/changes", `{"note":"new amplifier"}`).status() == 201
+    id = log_move(new_year, 360, 45).text_at("id")
+    power_loss()
+    start([])
+
+    log = bo.get("/changes")
+    expect log.json_at("changes.0.moved_to") == `{"azimuth":0.00,"elevation":45.00}`
+    expect log.text_at("changes.0.by") == "ann" and log.text_at("changes.1.by") == "bo"
+
+    expect bo.delete("/changes/{id}").status() == 204
+    expect bo.delete("/changes/{id}").status() == 404
+    expect bo.get("/changes").int_at("changes.size") == 1
+  })
+}
+
+test "a move needs a real direction and a plausible time" {
+  with_server(() => {
+    expect log_move(new_year, 361, 45).status() == 400
+    expect log_move(new_year, 0, 91).status() == 400
+    expect log_move(new_year + 24h * 60, 0, 45).text_at("error") == "implausible_time"
+  })
+}
+
+test "when two members log a move for the same instant, only one is accepted" {
+  with_server(() => {
+    names = ["ann", "bo"]
+    statuses = simulate(
+      only: [],
+      () => tasks.map_index(2, i => log_move(new_year, i, 45, names[i]).status()),
+    )
+    expect statuses.sorted() == [201, 409]
+  })
+}
+
+test "only members read or change the log" {
+  with_server(() => {
+    id = log_move(new_year, 180, 45).text_at("id")
+    for outsider in [anonymous(), signed_in("roof"), signed_in("stranger")] {
+      expect outsider.get("/changes").status() == 401
+      expect outsider.post("/changes", `{"note":"hello"}`).status() == 401
+      expect outsider.delete("/changes/{id}").status() == 401
+    }
   })
 }

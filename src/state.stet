@@ -2,13 +2,37 @@
 import server/saved_state { Tx }
 import server/store
 import ./archive { Archive }
+import ./equipment { Change }
 
-pub type State { pub archive: Archive = Archive() }
+pub type State {
+  pub archive: Archive = Archive(),
+  pub changes: store.Table<Text, Change, store.InMemory, ChangeIndexes> = store.Table(),  // by id
+}
+
 pub State is store.Tables
 
 pub const database = saved_state.Database<State>.new()
 
+pub data ChangeIndexes { at: store.Index<Moment>, moved_at: store.Index<Moment> }
+
+ChangeIndexes is store.Indexes<Text, Change> {
+  fn add_keys(edit self, _id: Text, change: Change) {
+    @at.add(change.at)
+
+    // Two moves at one instant would leave it unclear where the antenna pointed afterward.
+    if change.moved_to is not none { @moved_at.add_unique(change.at) }
+  }
+}
+
+const max_changes = 10_000
+
 pub State is saved_state.Stored {
-  // The archive keeps its own rules.
-  fn rules(_before: State, _after: State, edit _tx: Tx) {}
+  fn rules(_before: State, after: State, edit tx: Tx) {
+    State { changes, archive: _ } = after  // The archive keeps its own rules.
+    tx.guard_rule(
+      "the log is within its quota",
+      changes.size() <= max_changes,
+      message: "The equipment log is full.",
+    )
+  }
 }
