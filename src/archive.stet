@@ -53,3 +53,28 @@ pub fn Archive.add(edit self, sample: Sample) -> Outcome {
   if outcome is :added { @minutes.put(start, minute) }
   outcome
 }
+
+// Returns the samples from `start` up to but not including `end`, in order.
+pub fn Archive.between(self, start: Moment, end: Moment) -> List<Sample> {
+  claim every sample in result { start <= sample.at < end }
+
+  var found = List<Sample>()
+  for row in @minutes.all().from(start.round_down(1m)).before(end) {
+    for sample in row.value().samples {
+      if start <= sample.at < end { found.push(sample) }
+    }
+  }
+
+  found
+}
+
+// Returns the time of the first sample at or after `start`.
+pub fn Archive.first_from(self, start: Moment) -> Moment? {
+  for row in @minutes.all().from(start.round_down(1m)) {
+    if row.value().samples.first_where(sample => sample.at >= start) is some(first) {
+      return first.at
+    }
+  }
+
+  none
+}

@@ -9,11 +9,14 @@ import server/saved_state
 import ./callers
 import ./change_routes
 import ./sample_routes
+import ./stack_routes
 import ./state { database }
+import ./timescale
 
 fn add_routes(edit router: http.Router<Text>) {
   sample_routes.add_routes(edit router)
   change_routes.add_routes(edit router)
+  stack_routes.add_routes(edit router)
   router.health("/healthz", () => true)
 }
 
@@ -22,11 +25,12 @@ fn main() {
   host = settings.host("HOST") else "127.0.0.1"
   port = settings.port("PORT") else 8080
   known = callers.from_settings()
+  site = timescale.site_from_settings()
   http_config = http.Config { max_body: 65_536 }
 
   // Check the settings first, since opening the data may upgrade it, and that can't be undone.
   http_config.validate(host)
-  with saved_state.Store = database.open() {
+  with saved_state.Store = database.open(), settings.Given = settings.give(site) {
     cores.each(config.core_count(port), _ => {
       http.serve(
         host,

@@ -2,8 +2,8 @@
 // 2027-03-01T09:00:00Z.
 import json
 import tasks
-import time
 import server/scenarios { Reply, TestClient, anonymous, as_user, power_loss, start }
+import ./helpers { moment }
 
 with scenarios
 
@@ -11,6 +11,8 @@ fn with_server(scene: fn()) {
   scenarios.run(
     main,
     settings: [
+      "LONGITUDE=-74",
+      "TIME_ZONE=America/New_York",
       "RECEIVER_TOKENS=roof:roof-0123456789abcdef",
       "MEMBER_TOKENS=ann:ann-0123456789abcdef,bo:bo-0123456789abcdef",
     ],
@@ -22,7 +24,7 @@ fn signed_in(name: Str) -> TestClient {
   as_user(name).with_header("authorization", "Bearer {name}-0123456789abcdef")
 }
 
-const new_year = time.parse("2027-01-01T00:00:00Z") else panic("that's a time")
+const new_year = moment("2027-01-01T00:00:00-05:00")
 
 fn post_samples(readings: [(Moment, F64)], name: Str = "roof") -> Reply {
   items = readings.map(((at, strength)) => "\{\"at\":\"{at}\",\"strength\":{strength}}")
@@ -137,5 +139,23 @@ test "only members read or change the log" {
       expect outsider.post("/changes", `{"note":"hello"}`).status() == 401
       expect outsider.delete("/changes/{id}").status() == 401
     }
+  })
+}
+
+test "samples follow a backdated move, and go back when it's withdrawn" {
+  with_server(() => {
+    expect anonymous().get("/stacks").body == `{"stacks":[]}`
+    _ = post_samples(List.filled_by(72, hour => (new_year + 1h * hour, 1.0)))
+    id = log_move(new_year + 30h, 180, 45).text_at("id")
+    _ = log_move(new_year + 40h, 123, 90)
+
+    listed = anonymous().get("/stacks")
+    expect listed.int_at("stacks.size") == 2
+    expect listed.int_at("stacks.0.samples") == 62 and listed.int_at("stacks.1.samples") == 10
+    expect listed.text_at("stacks.0.first_day") == "2027-01-01"
+    expect listed.text_at("stacks.0.last_day") == "2027-01-03"
+
+    _ = signed_in("ann").delete("/changes/{id}")
+    expect anonymous().get("/stacks").int_at("stacks.0.samples") == 72
   })
 }
