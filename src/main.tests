@@ -159,3 +159,37 @@ test "samples follow a backdated move, and go back when it's withdrawn" {
     expect anonymous().get("/stacks").int_at("stacks.0.samples") == 72
   })
 }
+
+test "a stack has the leveled average of the chosen days, without their spikes" {
+  with_server(() => {
+    // The noon hour is 1 above the baseline on the first day, and 2 above it on the second.
+    var readings = List.filled_by(2880, minute => {
+      day = F64(minute / 1440)
+      (
+        new_year + 1m * minute,
+        -70.0 + 5.0 * day + if minute / 60 % 24 == 12 { day + 1.0 } else { 0.0 },
+      )
+    })
+
+    readings[1].1 = 40.0
+    _ = post_samples(readings)
+
+    both = anonymous().get("/stacks/0/90")
+    expect both.int_at("samples") == 2880 and both.int_at("star.size") == 360
+    expect both.json_at("clock.0") == `{"time":"00:00","level":0,"samples":8,"spikes":1}`
+    expect both.json_at("clock.181") == `{"time":"12:04","level":1.5,"samples":8,"spikes":0}`
+    expect anonymous().get("/stacks/0/90?to=2027-01-01").json_at("clock.181.level") == "1"
+    expect anonymous().get("/stacks/0/90?from=2027-01-02").json_at("clock.181.level") == "2"
+  })
+}
+
+test "an empty bin has no level, and an empty stack isn't found" {
+  with_server(() => {
+    _ = log_move(new_year, 180, 45)
+    _ = post_samples([(new_year, 1.0)])
+    expect anonymous().get("/stacks/180.00/45").json_at("clock.1.level") == "null"
+    for path in ["0/90", "180/45.01", "180/91", "180/45?from=2027-01-02"] {
+      expect anonymous().get("/stacks/{path}").status() == 404
+    }
+  })
+}

@@ -1,19 +1,22 @@
 // The public routes, which serve the stacks.
+import error
 import json { Json }
 import settings
 import time
 import server/http { Anyone, Request }
 import server/rate
 import server/verbs { Verbs }
-import ./pointing { Pointing }
+import ./pointing { Angles, Azimuth, Elevation, Pointing }
 import ./runs { all_runs }
+import ./stack { Bin, Selection, stack_of }
 import ./state { database }
-import ./timescale { Site }
+import ./timescale { Site, bin_seconds }
 
 pub fn add_routes(edit router: http.Router<Text>) {
   // These read months of samples, so they may take seconds, and give way to the receiver.
   router.with(http.Options { slow: :cut, priority: :low }, group => {
     group.read("GET /stacks", list)
+    group.read("GET /stacks/:azimuth/:elevation", show)
   })
 }
 
@@ -37,3 +40,56 @@ fn list(_: Anyone<Readers>, request: Request) -> Summaries {
     Summaries { stacks }
   })
 }
+
+data Dates is http.Query { from: time.Date?, to: time.Date? }
+
+data BinView { time: Text, level: F64?, samples: Int, spikes: Int }
+BinView is Json { writes_null = true }
+
+data StackView { pointing: Pointing, samples: Int, star: List<BinView>, clock: List<BinView> }
+StackView is Json
+
+fn show(
+  _: Anyone<Readers>,
+  request: Request,
+  azimuth: Azimuth,
+  elevation: Elevation,
+  dates: Dates,
+) -> StackView {
+  site = settings.Given<Site>.get()
+  pointing = Angles { azimuth, elevation }.pointing()
+  selection = Selection { pointing, from: dates.from, to: dates.to }
+  database.read(request, state => {
+    stack = stack_of(state.archive, state.changes.all().values(), site, selection)
+    if stack.samples == 0 {
+      fail error.new(
+        404,
+        "there are no samples for that pointing and those days",
+        code: "no_samples",
+      )
+    }
+
+    StackView {
+      pointing,
+      samples: stack.samples,
+      star: curve_view(stack.star),
+      clock: curve_view(stack.clock),
+    }
+  })
+}
+
+fn curve_view(bins: [Bin]) -> List<BinView> {
+  List.filled_by(bins.size, index => BinView {
+    time: hours_and_minutes(index * bin_seconds),
+    level: bins[index].mean().map(rounded),
+    samples: bins[index].samples,
+    spikes: bins[index].spikes,
+  })
+}
+
+fn hours_and_minutes(seconds: Int) -> Text {
+  "{(seconds / 3600).zero_pad(2)}:{(seconds / 60 % 60).zero_pad(2)}"
+}
+
+// An average is finer than the samples in it, so this keeps two more places than they have.
+fn rounded(level: F64) -> F64 { (level * 100_000.0).round() / 100_000.0 }
