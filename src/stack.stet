@@ -2,6 +2,7 @@
 import time
 import ./archive { Archive }
 import ./cleaning { Cleaned, clean }
+import ./days { Day }
 import ./equipment { Change, is_pointing_at }
 import ./pointing { Pointing }
 import ./runs { all_runs }
@@ -26,11 +27,12 @@ pub type Stack {
   pub readonly samples: Int = 0,
   pub readonly star: List<Bin> = List.filled(bin_count, Bin {}),
   pub readonly clock: List<Bin> = List.filled(bin_count, Bin {}),
+  pub readonly days: List<Day> = [],
 }
   claim @star.size == bin_count and @clock.size == bin_count
   claim @star.sum(bin => bin.samples) == @samples and @clock.sum(bin => bin.samples) == @samples
 
-fn Stack.add_run(edit self, site: Site, run: [Sample]) {
+fn Stack.add_run(edit self, site: Site, date: time.Date, run: [Sample]) {
   spec times = run.map(sample => sample.at)
 
   // On each timescale, a sample is counted in the bin for its time, and in no other.
@@ -41,6 +43,7 @@ fn Stack.add_run(edit self, site: Site, run: [Sample]) {
         == (old @clock)[index].samples + count_in(times, site, :clock, index)
   }
 
+  if @days.last()?.date != date { @days.push(Day { date }) }
   for done, sample in clean(run) {
     invariant every index: BinIndex {
       @star[index].samples
@@ -53,6 +56,7 @@ fn Stack.add_run(edit self, site: Site, run: [Sample]) {
     @samples += 1
     @star[star].add(sample)
     @clock[clock].add(sample)
+    @days[@days.size - 1].add(sample, star, clock)
   }
 }
 
@@ -69,14 +73,15 @@ fn Selection.has_date(self, date: time.Date) -> Bool {
 
 pub fn stack_of(archive: Archive, changes: [Change], site: Site, selection: Selection) -> Stack {
   // Whatever is stacked was received while the antenna had the selected pointing.
-  claim before Stack.add_run(_, _, stacked) {
+  claim before Stack.add_run(run: stacked) {
     every sample in stacked { is_pointing_at(changes, sample.at, selection.pointing) }
   }
 
   var stack = Stack {}
   for run in all_runs(archive, changes, site) {
-    if run.pointing == selection.pointing and selection.has_date(site.date(run.start)) {
-      stack.add_run(site, archive.between(run.start, run.end))
+    date = site.date(run.start)
+    if run.pointing == selection.pointing and selection.has_date(date) {
+      stack.add_run(site, date, archive.between(run.start, run.end))
     }
   }
 

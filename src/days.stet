@@ -1,0 +1,103 @@
+// Each day's samples in brief. The search for bumps keeps the days apart, since how they differ
+// shows both the noise and which timescale a bump keeps to. Levels here are in the receiver's unit.
+import sorted
+import time
+import ./cleaning { Cleaned }
+import ./peaks { Point }
+import ./timescale { BinIndex, Timescale, bin_count }
+
+// Consecutive samples that share a bin on both timescales. `at` is the time of the first.
+pub data Cell { at: Moment, star: BinIndex, clock: BinIndex, level: Mean = Mean {} }
+
+pub fn Cell.bin(self, timescale: Timescale) -> BinIndex {
+  match timescale {
+    :star => @star
+    :clock => @clock
+  }
+}
+
+pub data Mean { total: F64 = 0.0, weight: F64 = 0.0 }
+
+pub fn Mean.add(edit self, value: F64, weight: F64 = 1.0) {
+  @total += value * weight
+  @weight += weight
+}
+
+pub fn Mean.is_empty(self) -> Bool { @weight == 0.0 }
+
+pub fn Mean.value(self) -> F64 {
+  require not @is_empty()
+
+  @total / @weight
+}
+
+pub data Day { date: time.Date, cells: List<Cell> = [] }
+
+pub fn Day.add(edit self, sample: Cleaned, star: BinIndex, clock: BinIndex) {
+  if not (@cells.last() is some(last) and last.star == star and last.clock == clock) {
+    @cells.push(Cell { at: sample.at, star, clock })
+  }
+
+  @cells[@cells.size - 1].level.add(F64(sample.level) / 1000.0)
+}
+
+// The mean level in each bin.
+pub fn fold(cells: [Cell], timescale: Timescale) -> List<Mean> {
+  var bins = List.filled(bin_count, Mean {})
+  for cell in cells {
+    bins[cell.bin(timescale)].add(cell.level.value(), cell.level.weight)
+  }
+
+  bins
+}
+
+// Averages the days with equal weight, and estimates the noise of each bin. No day may be empty.
+pub fn curve_of(days: [Day], timescale: Timescale) -> List<Point?> {
+  var columns = List.filled(bin_count, List<F64>())
+  for day in days {
+    for index, bin in fold(day.cells, timescale) {
+      if not bin.is_empty() { columns[index].push(bin.value()) }
+    }
+  }
+
+  filled = columns.filter(levels => not levels.is_empty())
+  baseline = median(filled.map(levels => mean(levels))) else return List.filled(bin_count, none)
+  noise = noise_of_one_day(filled)
+  columns.map(levels => {
+    if levels.is_empty() { return none }
+    some(Point { height: mean(levels) - baseline, noise: noise / F64(levels.size).sqrt() })
+  })
+}
+
+const resolution = 0.001
+
+// Each column has one bin's level on each day. The scatter within columns shows slow wandering as
+// well as fast noise, but needs several days. The steps between columns work from the first day on.
+fn noise_of_one_day(columns: [List<F64>]) -> F64 {
+  scatters = columns.filter(levels => levels.size >= 2).map(levels => standard_deviation(levels))
+  steps = List.filled_by(columns.size - 1, i => {
+    (mean(columns[i + 1]) - mean(columns[i])).abs() * F64(columns[i].size).sqrt()
+  })
+
+  var noise = resolution
+  for estimate in [median(scatters), median(steps)] {
+    if estimate is some(found) { noise = max(noise, found) }
+  }
+
+  noise
+}
+
+pub fn mean(values: [F64]) -> F64 {
+  require values.size >= 1
+
+  values.sum() / F64(values.size)
+}
+
+pub fn standard_deviation(values: [F64]) -> F64 {
+  require values.size >= 2
+
+  middle = mean(values)
+  (values.sum(value => (value - middle).powi(2)) / F64(values.size - 1)).sqrt()
+}
+
+fn median(values: [F64]) -> F64? { (try sorted.quantiles(values, [0.5]))[0] }

@@ -1,0 +1,96 @@
+// Makes up what a telescope in New York would receive.
+import math { tau }
+import random
+import ./archive { Archive }
+import ./equipment { Change }
+import ./helpers { moment, new_york }
+import ./pointing { straight_up }
+import ./sample { Sample, to_thousandths }
+import ./stack { Selection, Stack, stack_of }
+import ./timescale { Site, Timescale }
+
+pub type Schedule = daily | weekdays | tuesdays | between_days(Int, Int)
+
+// It's centered on `hour` of its timescale, and is `minutes` wide at half its height.
+pub data Source {
+  timescale: Timescale,
+  hour: F64,
+  minutes: F64,
+  height: F64 = 1.0,
+  is_square: Bool = false,
+  schedule: Schedule = :daily,
+}
+
+fn Source.strength(self, site: Site, at: Moment, day: Int) -> F64 {
+  is_on = match @schedule {
+    :daily => true
+    :weekdays => site.date(at).weekday() <= 5
+    :tuesdays => site.date(at).weekday() == 2
+    :between_days(first, last) => first <= day <= last
+  }
+
+  if not is_on { return 0.0 }
+  widths = @minutes_from(site.time_of_day(@timescale, at)) / @minutes
+  if @is_square {
+    return if widths < 0.5 { @height } else { 0.0 }
+  }
+
+  @height * 0.5.pow(4.0 * widths * widths)
+}
+
+pub fn Source.minutes_from(self, second_of_day: Int) -> F64 {
+  apart = (F64(second_of_day) / 60.0 - @hour * 60.0).abs()
+  min(apart, 1440.0 - apart)
+}
+
+pub data Sky {
+  days: Int,
+  sources: List<Source> = [],
+  start: Moment = moment("2026-11-09T00:00:00-05:00"),
+  gap: Duration = 1m,
+  hours_a_day: Int = 24,
+  noise: F64 = 0.1,
+  wander: F64 = 0.0,  // slow changes of gain, which keep to neither timescale
+  changes_after: List<Duration> = [],
+  seed: u64 = 1,
+}
+
+// Each day has its own baseline, and one reading in 300 is a spike.
+pub fn Sky.readings(self) -> List<(Moment, F64)> {
+  site = new_york()
+  var rng = random.new(@seed), readings = List<(Moment, F64)>()
+  var at = @start, midnight = @start, baseline = 0.0
+  while at < @start + 24h * @days {
+    if at >= midnight {
+      (midnight, baseline) = (site.next_midnight(at), -70.0 + 3.0 * rng.normal())
+    }
+
+    seconds = (at - @start).seconds()
+    if seconds / 3600 % 24 < @hours_a_day {
+      signal = @sources.sum(source => source.strength(site, at, seconds / 86_400))
+      wander = @wander * (tau * F64(seconds) / 33_000.0).sin()
+      spike = if rng.below(300) == 0 { 50.0 } else { 0.0 }
+      readings.push((at, baseline + signal + wander + spike + @noise * rng.normal()))
+    }
+
+    at += @gap
+  }
+
+  readings
+}
+
+pub fn Sky.stack(self) -> Stack {
+  var archive = Archive()
+  for (at, strength) in @readings() {
+    _ = archive.add(Sample { at, strength: to_thousandths(strength) })
+  }
+
+  changes = @changes_after.map(delay => Change {
+    at: @start + delay,
+    moved_to: none,
+    note: "cable",
+    by: "ann",
+  })
+
+  stack_of(archive, changes, new_york(), Selection { pointing: straight_up })
+}
