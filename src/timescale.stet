@@ -6,6 +6,10 @@ import zone
 
 pub type Timescale = star | clock
 
+pub fn Timescale.other(self) -> Timescale {
+  if self is :star { :clock } else { :star }
+}
+
 pub const seconds_per_day = 86_400
 
 // A bin is four minutes, which is about how far the timescales drift apart in a day.

@@ -1,0 +1,83 @@
+// Compares a peak of a stacked curve with the days that went into it, to gather its evidence.
+import ./days { Cell, Day, Mean, fold, mean, standard_deviation }
+import ./peaks { Peak, Point }
+import ./timescale { Site, Timescale, bin_seconds }
+import ./verdict { Evidence, Sighting }
+
+pub data Candidate { timescale: Timescale, curve: List<Point?>, peak: Peak }
+
+// How far the peak rises at this cell, or none if the cell is beyond its feet.
+pub fn Candidate.shape_at(self, cell: Cell) -> F64? { @peak.shape[cell.bin(@timescale)] }
+
+// When one day passed the peak, and how strong it was then. A `scale` of 1 is the stack's average.
+pub data Pass { at: Moment, scale: F64 }
+
+// Fits the peak's shape to one day, by least squares. Returns none if the day's samples cover too
+// little of its rise to tell.
+pub fn Candidate.pass_on(self, day: Day) -> Pass? {
+  covered = day.cells.filter_map(cell => (cell, try @shape_at(cell)))
+  (top_cell, highest) = try covered.max_by(((_, shape)) => shape)
+  if covered.all(((_, shape)) => highest - shape < @peak.height / 2.0) { return none }
+
+  var mean_shape = Mean {}
+  for (cell, shape) in covered { mean_shape.add(shape, cell.level.weight) }
+
+  // Fitting how the day differs from the stack leaves out any slope that the peak stands on.
+  var covariance = 0.0, variance = 0.0
+  for (cell, shape) in covered {
+    stacked = @curve[cell.bin(@timescale)] else panic("a cell's bin isn't empty")
+    deviation = shape - mean_shape.value()
+    covariance += cell.level.weight * deviation * (cell.level.value() - stacked.height)
+    variance += cell.level.weight * deviation * deviation
+  }
+
+  Pass { at: top_cell.at, scale: 1.0 + covariance / variance }
+}
+
+// How many standard errors it takes to rule out chance.
+const confidence = 3.0
+
+// Folds the samples around the peak both ways, and asks whether they agree clearly better on its
+// own timescale.
+pub fn Candidate.lines_up(self, days: [Day]) -> Bool {
+  cells = days.flat_map(day => day.cells.filter(cell => @shape_at(cell) is not none))
+  own = scatter_of(cells, @timescale) else return false
+  other = scatter_of(cells, @timescale.other()) else return false
+
+  // For pure noise, this is the standard error of the ratio of the two variances.
+  chance = F64(2 * (own.bins + other.bins)).sqrt() / F64(cells.size - max(own.bins, other.bins))
+  other.variance > own.variance * (1.0 + confidence * chance)
+}
+
+data Scatter { variance: F64, bins: Int }
+
+// Returns the cells' variance within their bins, or none if no bin has two.
+fn scatter_of(cells: [Cell], timescale: Timescale) -> Scatter? {
+  means = fold(cells, timescale)
+  bins = means.count(bin => not bin.is_empty())
+  if cells.size == bins { return none }
+  squares = cells.sum(cell => {
+    cell.level.weight * (cell.level.value() - means[cell.bin(timescale)].value()).powi(2)
+  })
+
+  Scatter { variance: squares / F64(cells.size - bins), bins }
+}
+
+pub fn Candidate.evidence(self, days: [Day], site: Site) -> Evidence {
+  passes = days.filter_map(day => @pass_on(day))
+  seen = passes.filter(pass => pass.scale >= 0.5)
+  Evidence {
+    timescale: @timescale,
+    width_seconds: (@peak.right - @peak.left) * bin_seconds,
+    sightings: seen.map(pass => Sighting { at: pass.at, utc_offset: site.utc_offset(pass.at) }),
+    days_watched: passes.size,
+    repeats: repeats(passes.map(pass => pass.scale)),
+    lines_up: @lines_up(days),
+  }
+}
+
+// A few wild days can make a bump in the average, but they make its standard error as large.
+fn repeats(scales: [F64]) -> Bool {
+  scales.size >= 2
+    and mean(scales) > confidence * standard_deviation(scales) / F64(scales.size).sqrt()
+}
