@@ -30,11 +30,11 @@ fn without_spikes(samples: [Sample]) -> List<Int> {
 }
 
 // How many samples on each side count as neighbors. It's two minutes' worth, which is much less
-// than a source takes to cross a small antenna's beam.
+// than a source takes to cross a small antenna's beam, but always enough to outvote two spikes.
 fn window_reach(samples: [Sample]) -> Int {
   gaps = List.filled_by(samples.size - 1, i => (samples[i + 1].at - samples[i].at).micros())
   wanted = 2m.micros() / percentile(gaps, 50)
-  min(wanted.clamp(1, 30), (samples.size - 1) / 2)
+  min(wanted.clamp(2, 30), (samples.size - 1) / 2)
 }
 
 // How far noise alone may take a sample from its neighbors. For Gaussian noise, this is 5.4

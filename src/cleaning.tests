@@ -59,3 +59,8 @@ test "the sliding window agrees with sorting each window afresh" (bytes: [u8], t
     }
   }
 }
+
+test "two spikes in a row are replaced, even between sparse samples" {
+  strengths = List.filled_by(100, i => if i is 50 | 51 { 5000 } else { 0 })
+  expect levels(strengths, 5m).all(level => level == 0)
+}
