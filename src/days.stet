@@ -6,8 +6,14 @@ import ./cleaning { Cleaned }
 import ./peaks { Point }
 import ./timescale { BinIndex, Timescale, bin_count }
 
-// Consecutive samples that share a bin on both timescales. `at` is the time of the first.
-pub data Cell { at: Moment, star: BinIndex, clock: BinIndex, level: Mean = Mean {} }
+// Consecutive samples that share a bin on both timescales.
+pub data Cell {
+  at: Moment,  // of the first sample
+  star: BinIndex,
+  clock: BinIndex,
+  level: Mean = Mean {},
+  removed: F64 = 0.0,  // how tall the bumps were that the search has taken out of `level`
+}
 
 pub fn Cell.bin(self, timescale: Timescale) -> BinIndex {
   match timescale {
@@ -15,6 +21,8 @@ pub fn Cell.bin(self, timescale: Timescale) -> BinIndex {
     :clock => @clock
   }
 }
+
+pub fn Cell.lower(edit self, amount: F64) { @level.total -= amount * @level.weight }
 
 pub data Mean { total: F64 = 0.0, weight: F64 = 0.0 }
 

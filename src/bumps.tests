@@ -1,0 +1,69 @@
+import ./fake_sky { Sky, Source }
+import ./helpers { moment, new_york }
+
+fn bumps_of(sky: Sky) -> List<Bump> { find_bumps(sky.stack().days, new_york()) }
+fn verdicts_of(sky: Sky) -> List<Verdict> { bumps_of(sky).map(bump => bump.verdict) }
+
+const cygnus = Source { timescale: :star, hour: 20.0, minutes: 60.0 }
+
+const microwave = Source {
+  timescale: :clock,
+  hour: 12.0,
+  minutes: 30.0,
+  height: 3.0,
+  is_square: true,
+  schedule: :weekdays,
+}
+
+const too_soon = Verdict.undecided(:too_little_drift)
+
+test "noise, spikes and a wandering gain make no bumps" {
+  expect bumps_of(Sky { days: each(0, 1, 2, 30), noise: each(0.0, 0.1) }).is_empty()
+  expect bumps_of(Sky { days: 30, wander: 0.5 }).is_empty()
+}
+
+test "a star that drifts through interference is told apart from it, and each is listed once" {
+  bumps = bumps_of(Sky { days: 100, sources: [cygnus, microwave] })
+  expect bumps.map(bump => bump.verdict) == [:local, :sky]
+  expect microwave.minutes_from(bumps[0].center_seconds) <= 2.0
+  expect cygnus.minutes_from(bumps[1].center_seconds) <= 2.0
+  expect 3600 <= bumps[1].evidence.width_seconds <= 4080 and 0.9 < bumps[1].height < 1.1
+}
+
+test "a bump an hour wide is undecided for its first 16 days, however clear it is" {
+  source = Source { ..cygnus, timescale: each(Timescale.all) }
+  expect verdicts_of(Sky { days: each(1..=16), sources: [source], noise: each(0.0, 0.1) })
+    == [too_soon]
+}
+
+test "it's decided a few days later" {
+  expect verdicts_of(Sky { days: 20, sources: [cygnus] }) == [:sky]
+  expect verdicts_of(Sky { days: 20, sources: [Source { ..cygnus, timescale: :clock }] })
+    == [:local]
+}
+
+test "a narrow bump is decided while a wide one still waits" {
+  galaxy = Source { timescale: :star, hour: 5.0, minutes: 240.0 }
+  expect verdicts_of(Sky { days: 30, sources: [galaxy, microwave] }) == [:local, too_soon]
+}
+
+test "stacking brings out a star that's fainter than the noise" {
+  faint = Source { ..cygnus, height: 0.05 }
+  expect verdicts_of(Sky { days: 2, sources: [faint] }) == []
+  expect verdicts_of(Sky { days: 90, sources: [faint] }) == [:sky]
+}
+
+test "the verdicts hold across a clock change" {
+  start = moment(each("2026-10-05T00:00:00-04:00", "2027-02-15T00:00:00-05:00"))
+  expect verdicts_of(Sky { days: 56, start, sources: [cygnus, microwave] }) == [:local, :sky]
+}
+
+test "hourly bells aren't taken for the sky, though they overlap in star time every 15 days" {
+  bells = List.filled_by(8, i => Source { ..microwave, hour: F64(8 + i), minutes: 20.0 })
+  expect verdicts_of(Sky { days: 60, sources: bells }) == List.filled(8, Verdict.local)
+}
+
+test "interference that lasted a few days stays undecided, however long the data runs" {
+  builders = Source { ..microwave, minutes: 60.0, schedule: :between_days(20, 29) }
+  expect verdicts_of(Sky { days: 90, sources: [builders] }) == [too_soon]
+}
