@@ -9,6 +9,9 @@
   change can delay a verdict, but never counts toward the drift that one needs.
 - **Does the Sun belong to the sky?** It keeps to the clock, so folding can't tell it from the
   school, and it's called `local`.
+- **How rare must a wrong verdict be?** Rule 5 is statistical. About one in a thousand of the hard
+  skies that `random_sky` makes in src/bumps.tests still gets one, such as seeds 4247, 8360, 8465,
+  8991, 10649 and 10847. Most have a receiver that listens for only half of each day.
 - **Who may see what?** Anyone may read the stacks. The equipment log names students, so only
   members may read it.
 

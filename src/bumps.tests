@@ -1,4 +1,5 @@
-import ./fake_sky { Sky, Source }
+import random
+import ./fake_sky { Schedule, Sky, Source }
 import ./helpers { moment, new_york }
 
 fn bumps_of(sky: Sky) -> List<Bump> { find_bumps(sky.stack().days, new_york()) }
@@ -66,4 +67,74 @@ test "hourly bells aren't taken for the sky, though they overlap in star time ev
 test "interference that lasted a few days stays undecided, however long the data runs" {
   builders = Source { ..microwave, minutes: 60.0, schedule: :between_days(20, 29) }
   expect verdicts_of(Sky { days: 90, sources: [builders] }) == [too_soon]
+}
+
+// Up to four sources that may overlap, with any season, rate of samples, noise and hours of
+// listening.
+fn random_sky(seed: u64) -> Sky {
+  var rng = random.new(seed)
+  days = rng.between(1, 90)
+  sources = List.filled_by(rng.between(0, 4), _ => random_source(edit rng, days))
+  Sky {
+    days,
+    sources,
+    start: moment("2026-01-01T00:00:00Z") + 1h * rng.below(24 * 365),
+    gap: [1m, 2m, 5m][rng.below(3)],
+    hours_a_day: [24, 24, 12][rng.below(3)],
+    noise: [0.0, 0.02, 0.1, 0.5][rng.below(4)],
+    wander: [0.0, 0.2][rng.below(2)],
+    seed,
+  }
+}
+
+fn random_source(edit rng: random.Rng, days: Int) -> Source {
+  star = Source {
+    timescale: :star,
+    hour: 24.0 * rng.float(),
+    minutes: 12.0 * 30.0.pow(rng.float()),
+    height: 0.3 * 30.0.pow(rng.float()),
+  }
+
+  if rng.chance(0.5) { return star }
+  first = rng.below(days)
+  schedules: List<Schedule> = [
+    :daily,
+    :weekdays,
+    :tuesdays,
+    :between_days(first, first + rng.below(days)),
+  ]
+  Source {
+    ..star,
+    timescale: :clock,
+    is_square: rng.chance(0.5),
+    schedule: schedules[rng.below(4)],
+  }
+}
+
+// Returns how many bumps were decided.
+fn expect_true_verdicts(sky: Sky) -> Int {
+  decided = bumps_of(sky).filter(bump => bump.verdict is not :undecided(_))
+  for bump in decided {
+    kept_to: Timescale = if bump.verdict is :sky { :star } else { :clock }
+    half_width = F64(bump.evidence.width_seconds) / 120.0
+    expect sky.sources.any(source => {
+      source.timescale == kept_to
+        and source.minutes_from(bump.center_seconds) <= max(source.minutes, half_width)
+    })
+  }
+
+  decided.size
+}
+
+// The seeds are fixed because a verdict is statistical, and about one of these skies in a thousand
+// gets a wrong one. NOTES.md has the known cases.
+test "in 200 made-up skies, each verdict has a source of that kind behind it" {
+  set_time_limit(120s)
+  var decided = 0
+  for seed in 0..200 { decided += expect_true_verdicts(random_sky(u64(seed))) }
+  expect decided >= 150
+}
+
+test "what a subtraction leaves behind gets no verdict" {
+  _ = expect_true_verdicts(random_sky(each(289, 297, 351, 506, 557, 587, 726, 1476, 2751, 2994)))
 }

@@ -63,16 +63,28 @@ fn scatter_of(cells: [Cell], timescale: Timescale) -> Scatter? {
   Scatter { variance: squares / F64(cells.size - bins), bins }
 }
 
-pub fn Candidate.evidence(self, days: [Day], site: Site) -> Evidence {
-  passes = days.filter_map(day => @pass_on(day))
-  seen = passes.filter(pass => pass.scale >= 0.5)
+// `isolated` is the same days as `received`, with the other bumps subtracted. A sighting has to
+// show in both, so that it's neither another bump passing by nor a product of the subtraction.
+pub fn Candidate.evidence(self, received: [Day], isolated: [Day], site: Site) -> Evidence {
+  require received.size == isolated.size
+
+  var scales = List<F64>(), sightings = List<Sighting>()
+  for number, day in isolated {
+    pass = @pass_on(day) else continue
+    scales.push(pass.scale)
+    if @pass_on(received[number]) is some(raw) and min(pass.scale, raw.scale) >= 0.5 {
+      sightings.push(Sighting { at: pass.at, utc_offset: site.utc_offset(pass.at) })
+    }
+  }
+
   Evidence {
     timescale: @timescale,
     width_seconds: (@peak.right - @peak.left) * bin_seconds,
-    sightings: seen.map(pass => Sighting { at: pass.at, utc_offset: site.utc_offset(pass.at) }),
-    days_watched: passes.size,
-    repeats: repeats(passes.map(pass => pass.scale)),
-    lines_up: @lines_up(days),
+    sightings,
+    days_watched: scales.size,
+    repeats: repeats(scales),
+    is_steady: is_steady(scales),
+    lines_up: @lines_up(isolated),
   }
 }
 
@@ -80,4 +92,12 @@ pub fn Candidate.evidence(self, days: [Day], site: Site) -> Evidence {
 fn repeats(scales: [F64]) -> Bool {
   scales.size >= 2
     and mean(scales) > confidence * standard_deviation(scales) / F64(scales.size).sqrt()
+}
+
+// A smear is built up only while its source drifts past, so it's faint in some part of the data.
+fn is_steady(scales: [F64]) -> Bool {
+  scales.size >= 3
+    and [0, 1, 2].all(
+      third => mean(scales[scales.size * third / 3..scales.size * (third + 1) / 3]) >= 0.75
+    )
 }

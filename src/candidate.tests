@@ -9,7 +9,11 @@ fn evidence_on(timescale: Timescale, source: Source) -> Evidence {
   curve = curve_of(stack.days, timescale)
   top = curve.find_max_by(point => point?.height else panic("every bin has samples"))
     else panic("a curve has bins")
-  Candidate { timescale, curve, peak: measure(curve, top) }.evidence(stack.days, new_york())
+  Candidate { timescale, curve, peak: measure(curve, top) }.evidence(
+    stack.days,
+    stack.days,
+    new_york(),
+  )
 }
 
 const lunch = Source { timescale: :clock, hour: 12.0, minutes: 30.0, height: 5.0 }

@@ -12,7 +12,6 @@ pub data Cell {
   star: BinIndex,
   clock: BinIndex,
   level: Mean = Mean {},
-  removed: F64 = 0.0,  // how tall the bumps were that the search has taken out of `level`
 }
 
 pub fn Cell.bin(self, timescale: Timescale) -> BinIndex {
@@ -73,10 +72,14 @@ pub fn curve_of(days: [Day], timescale: Timescale) -> List<Point?> {
   noise = noise_of_one_day(filled)
   columns.map(levels => {
     if levels.is_empty() { return none }
-    some(Point { height: mean(levels) - baseline, noise: noise / F64(levels.size).sqrt() })
+    some(Point {
+      height: mean(levels) - baseline,
+      noise: max(noise / F64(levels.size).sqrt(), resolution),
+    })
   })
 }
 
+// Strengths are rounded to this, and averaging can't be trusted to undo that.
 const resolution = 0.001
 
 // Each column has one bin's level on each day. The scatter within columns shows slow wandering as
@@ -87,7 +90,7 @@ fn noise_of_one_day(columns: [List<F64>]) -> F64 {
     (mean(columns[i + 1]) - mean(columns[i])).abs() * F64(columns[i].size).sqrt()
   })
 
-  var noise = resolution
+  var noise = 0.0
   for estimate in [median(scatters), median(steps)] {
     if estimate is some(found) { noise = max(noise, found) }
   }

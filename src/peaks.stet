@@ -18,7 +18,9 @@ pub data Peak {
   shape: List<F64?>,
 }
 
-pub fn wrap(position: Int) -> BinIndex { position.floor_mod(bin_count) }
+fn wrap(position: Int) -> BinIndex { position.floor_mod(bin_count) }
+
+pub fn Peak.contains(self, index: Int) -> Bool { 0 < wrap(index - @left) < @right - @left }
 
 // The bin `top` has to be significant.
 pub fn measure(curve: [Point?], top: BinIndex) -> Peak {

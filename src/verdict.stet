@@ -10,6 +10,7 @@ pub data Evidence {
   sightings: List<Sighting>,
   days_watched: Size,  // on which there were samples that could have shown it
   repeats: Bool,       // more steadily than chance would explain
+  is_steady: Bool,     // at about the same strength in each third of the days
   lines_up: Bool,      // clearly better on its own timescale than on the other
 }
 
@@ -33,7 +34,7 @@ pub fn judge(evidence: Evidence) -> Verdict {
   // The school has days off, but the sky doesn't.
   match evidence.timescale {
     :clock => :local
-    :star if evidence.sightings.size * 2 > evidence.days_watched => :sky
+    :star if evidence.is_steady and evidence.sightings.size * 2 > evidence.days_watched => :sky
     :star => :undecided(:not_repeated)
   }
 }

@@ -9,6 +9,7 @@ fn hour_wide(sightings: [Sighting]) -> Evidence {
     sightings,
     days_watched: sightings.size,
     repeats: true,
+    is_steady: true,
     lines_up: true,
   }
 }
@@ -41,8 +42,9 @@ test "drift alone decides nothing" {
   expect judge(Evidence { ..evidence, lines_up: false }) == :undecided(:no_clear_timescale)
 }
 
-test "interference may miss most days, but the sky may not" {
-  evidence = Evidence { ..hour_wide([on_day(0), on_day(90)]), days_watched: 4 }
+test "interference may miss most days or fade away, but the sky may not" {
+  clear = hour_wide([on_day(0), on_day(90)])
+  evidence = each(Evidence { ..clear, days_watched: 4 }, Evidence { ..clear, is_steady: false })
   expect judge(evidence) == :undecided(:not_repeated)
   expect judge(Evidence { ..evidence, timescale: :clock }) == :local
 }
