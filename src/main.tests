@@ -3,6 +3,7 @@
 import json
 import tasks
 import server/scenarios { Reply, TestClient, anonymous, as_user, power_loss, start }
+import ./fake_sky { Sky, Source }
 import ./helpers { moment }
 
 with scenarios
@@ -190,6 +191,50 @@ test "an empty bin has no level, and an empty stack isn't found" {
     expect anonymous().get("/stacks/180.00/45").json_at("clock.1.level") == "null"
     for path in ["0/90", "180/45.01", "180/91", "180/45?from=2027-01-02"] {
       expect anonymous().get("/stacks/{path}").status() == 404
+    }
+  })
+}
+
+fn post_all(readings: [(Moment, F64)]) {
+  for batch in readings.chunks(5000) { expect post_samples(batch).status() == 200 }
+}
+
+// It crosses half its height between two bins, so noise doesn't decide which is its edge.
+const cygnus = Source { timescale: :star, hour: 20.0, minutes: 63.0 }
+
+// It fills exactly the ten bins from 11:40 to 12:20.
+const lunch = Source { timescale: :clock, hour: 11.99, minutes: 40.0, height: 3.0, is_square: true }
+
+test "bumps are undecided after a week, and decided after a month" {
+  readings = Sky { days: 30, gap: 2m, sources: [cygnus, lunch] }.readings()
+  with_server(() => {
+    post_all(readings[..7 * 720])
+    early = anonymous().get("/stacks/0/90")
+    expect early.int_at("bumps.size") == 2
+    for bump in ["bumps.0", "bumps.1"] {
+      expect early.text_at("{bump}.verdict") == "undecided"
+      expect early.text_at("{bump}.reason") == "too_little_drift"
+    }
+
+    post_all(readings[7 * 720..])
+    late = anonymous().get("/stacks/0/90")
+    expect late.int_at("days") == 30 and late.int_at("bumps.size") == 2
+    expect late.text_at("bumps.0.verdict") == "local" and late.text_at("bumps.0.time") == "12:00"
+    expect late.text_at("bumps.1.verdict") == "sky" and late.text_at("bumps.1.time") == "20:00"
+    expect late.int_at("bumps.0.width_seconds") == 2640 and late.int_at("bumps.0.days_needed") == 12
+  })
+}
+
+test "days at another pointing don't help to decide a bump" {
+  sky = Sky { days: 24, gap: 2m, sources: [cygnus] }
+  with_server(() => {
+    post_all(sky.readings())
+    expect anonymous().get("/stacks/0/90").text_at("bumps.0.verdict") == "sky"
+
+    _ = log_move(sky.start + 24h * 12, 180, 89)
+    for path in ["/stacks/0/90", "/stacks/180/89"] {
+      half = anonymous().get(path)
+      expect half.int_at("days") == 12 and half.text_at("bumps.0.verdict") == "undecided"
     }
   })
 }

@@ -6,11 +6,13 @@ import time
 import server/http { Anyone, Request }
 import server/rate
 import server/verbs { Verbs }
+import ./bumps { find_bumps }
 import ./pointing { Angles, Azimuth, Elevation, Pointing }
 import ./runs { all_runs }
-import ./stack { Bin, Selection, stack_of }
+import ./stack { Selection, stack_of }
+import ./stack_view { StackView }
 import ./state { database }
-import ./timescale { Site, bin_seconds }
+import ./timescale { Site }
 
 pub fn add_routes(edit router: http.Router<Text>) {
   // These read months of samples, so they may take seconds, and give way to the receiver.
@@ -43,12 +45,6 @@ fn list(_: Anyone<Readers>, request: Request) -> Summaries {
 
 data Dates is http.Query { from: time.Date?, to: time.Date? }
 
-data BinView { time: Text, level: F64?, samples: Int, spikes: Int }
-BinView is Json { writes_null = true }
-
-data StackView { pointing: Pointing, samples: Int, star: List<BinView>, clock: List<BinView> }
-StackView is Json
-
 fn show(
   _: Anyone<Readers>,
   request: Request,
@@ -69,27 +65,6 @@ fn show(
       )
     }
 
-    StackView {
-      pointing,
-      samples: stack.samples,
-      star: curve_view(stack.star),
-      clock: curve_view(stack.clock),
-    }
+    StackView(pointing, stack, find_bumps(stack.days, site))
   })
 }
-
-fn curve_view(bins: [Bin]) -> List<BinView> {
-  List.filled_by(bins.size, index => BinView {
-    time: hours_and_minutes(index * bin_seconds),
-    level: bins[index].mean().map(rounded),
-    samples: bins[index].samples,
-    spikes: bins[index].spikes,
-  })
-}
-
-fn hours_and_minutes(seconds: Int) -> Text {
-  "{(seconds / 3600).zero_pad(2)}:{(seconds / 60 % 60).zero_pad(2)}"
-}
-
-// An average is finer than the samples in it, so this keeps two more places than they have.
-fn rounded(level: F64) -> F64 { (level * 100_000.0).round() / 100_000.0 }

@@ -1,0 +1,88 @@
+// A stack and its bumps, as they're served.
+import json { Json }
+import ./bumps { Bump }
+import ./pointing { Pointing }
+import ./stack { Bin, Stack }
+import ./timescale { Timescale, bin_seconds }
+import ./verdict { Doubt, days_needed, drift_seconds }
+
+pub data StackView is Json {
+  pointing: Pointing,
+  samples: Int,
+  days: Int,
+  bumps: List<BumpView>,
+  star: List<BinView>,
+  clock: List<BinView>,
+}
+
+pub fn StackView.new(pointing: Pointing, stack: Stack, bumps: [Bump]) -> StackView {
+  // The bins of each curve account for all of the samples.
+  claim result.star.sum(bin => bin.samples) == result.samples
+  claim result.clock.sum(bin => bin.samples) == result.samples
+
+  StackView {
+    pointing,
+    samples: stack.samples,
+    days: stack.days.size,
+    bumps: bumps.map(bump_view),
+    star: curve_view(stack.star),
+    clock: curve_view(stack.clock),
+  }
+}
+
+type VerdictName = sky | local | undecided
+
+data BumpView {
+  verdict: VerdictName,
+  reason: Doubt?,
+  timescale: Timescale,
+  time: Text,
+  height: F64,
+  width_seconds: Int,
+  drift_seconds: Int,
+  days_needed: Int,
+  days_seen: Int,
+  days_watched: Int,
+}
+
+fn bump_view(bump: Bump) -> BumpView {
+  claim result.verdict is :undecided or bump.evidence.spans_its_width()
+  claim result.width_seconds == bump.evidence.width_seconds
+
+  evidence = bump.evidence
+  BumpView {
+    verdict: match bump.verdict {
+      :sky => :sky
+      :local => :local
+      :undecided(_) => :undecided
+    },
+    reason: if bump.verdict is :undecided(doubt) { doubt } else { none },
+    timescale: evidence.timescale,
+    time: hours_and_minutes(bump.center_seconds),
+    height: rounded(bump.height),
+    width_seconds: evidence.width_seconds,
+    drift_seconds: drift_seconds(evidence.sightings),
+    days_needed: days_needed(evidence.width_seconds),
+    days_seen: evidence.sightings.size,
+    days_watched: evidence.days_watched,
+  }
+}
+
+data BinView { time: Text, level: F64?, samples: Int, spikes: Int }
+BinView is Json { writes_null = true }
+
+fn curve_view(bins: [Bin]) -> List<BinView> {
+  List.filled_by(bins.size, index => BinView {
+    time: hours_and_minutes(index * bin_seconds),
+    level: bins[index].mean().map(rounded),
+    samples: bins[index].samples,
+    spikes: bins[index].spikes,
+  })
+}
+
+fn hours_and_minutes(seconds: Int) -> Text {
+  "{(seconds / 3600).zero_pad(2)}:{(seconds / 60 % 60).zero_pad(2)}"
+}
+
+// An average is finer than the samples in it, so this keeps two more places than they have.
+fn rounded(level: F64) -> F64 { (level * 100_000.0).round() / 100_000.0 }
