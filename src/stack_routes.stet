@@ -16,7 +16,7 @@ import ./timescale { Site }
 
 pub fn add_routes(edit router: http.Router<Text>) {
   // These read months of samples, so they may take seconds, and give way to the receiver.
-  router.with(http.Options { slow: :cut, priority: :low }, group => {
+  router.with(http.Options { slow: :cut, priority: :low, memory: 1 << 30 }, group => {
     group.read("GET /stacks", list)
     group.read("GET /stacks/:azimuth/:elevation", show)
   })
