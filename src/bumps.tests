@@ -64,6 +64,20 @@ test "hourly bells aren't taken for the sky, though they overlap in star time ev
   expect verdicts_of(Sky { days: 60, sources: bells }) == List.filled(8, Verdict.local)
 }
 
+test "a timer that fires every 20 minutes isn't taken for noise" {
+  timer = List.filled_by(72, i => {
+    Source { ..microwave, hour: F64(i) / 3.0 + 0.04, minutes: 6.0, schedule: :daily }
+  })
+
+  verdicts = verdicts_of(Sky { days: 40, sources: timer + [cygnus] })
+  expect verdicts == List.filled(72, Verdict.local) + [Verdict.sky]
+}
+
+test "a star is found under a daily swing of gain that's stronger than it" {
+  warmth = Source { timescale: :clock, hour: 15.0, minutes: 600.0, height: 3.0 }
+  expect verdicts_of(Sky { days: 60, sources: [warmth, cygnus] }) == [too_soon, :sky]
+}
+
 test "interference that lasted a few days stays undecided, however long the data runs" {
   builders = Source { ..microwave, minutes: 60.0, schedule: :between_days(20, 29) }
   expect verdicts_of(Sky { days: 90, sources: [builders] }) == [too_soon]

@@ -82,20 +82,20 @@ pub fn curve_of(days: [Day], timescale: Timescale) -> List<Point?> {
 // Strengths are rounded to this, and averaging can't be trusted to undo that.
 const resolution = 0.001
 
-// Each column has one bin's level on each day. The scatter within columns shows slow wandering as
-// well as fast noise, but needs several days. The steps between columns work from the first day on.
+// Each column has one bin's level on each day. Their scatter shows slow wandering as well as fast
+// noise, but can't be trusted until most have several days. Till then the steps between columns are
+// used too, though they take interference that repeats every few minutes for noise.
 fn noise_of_one_day(columns: [List<F64>]) -> F64 {
   scatters = columns.filter(levels => levels.size >= 2).map(levels => standard_deviation(levels))
+  var noise = 0.0
+  if median(scatters) is some(scatter) { noise = scatter }
+  if columns.count(levels => levels.size >= 5) * 2 > columns.size { return noise }
+
   steps = List.filled_by(columns.size - 1, i => {
     (mean(columns[i + 1]) - mean(columns[i])).abs() * F64(columns[i].size).sqrt()
   })
 
-  var noise = 0.0
-  for estimate in [median(scatters), median(steps)] {
-    if estimate is some(found) { noise = max(noise, found) }
-  }
-
-  noise
+  if median(steps) is some(step) { max(noise, step) } else { noise }
 }
 
 pub fn mean(values: [F64]) -> F64 {
