@@ -9,9 +9,12 @@
   change can delay a verdict, but never counts toward the drift that one needs.
 - **Does the Sun belong to the sky?** It keeps to the clock, so folding can't tell it from the
   school, and it's called `local`.
-- **How rare must a wrong verdict be?** Rule 5 is statistical. About one in a thousand of the hard
-  skies that `random_sky` makes in src/bumps.tests still gets one, such as seeds 4247, 8360, 8465,
-  8991, 10649 and 10847. Most have a receiver that listens for only half of each day.
+- **How rare must a wrong verdict be?** Rule 5 is statistical. Of 11,000 hard skies from
+  `random_sky` in src/bumps.tests, 9 got one (seeds 914, 4247, 4347, 5465, 8183, 8360, 8465, 10649
+  and 10847).
+- **What's a bump's width?** Taken as its measured width at half height. A source that overlaps
+  another, or is only partly covered, can measure narrower than it is. In 85 of those skies, one
+  was decided sooner than its true width allows.
 - **Who may see what?** Anyone may read the stacks. The equipment log names students, so only
   members may read it.
 
@@ -23,3 +26,24 @@
 4. An accepted sample is never lost or changed, and sending it again doesn't count it twice.
 5. The school's interference is never called sky, and the stars are never called local.
 6. Only the receiver adds samples, and only members change the equipment log.
+
+## Other rules
+- A batch of samples is saved whole or not at all. A second strength for one instant gets 409.
+- A strength is in any one unit, within ±1,000,000, and is kept to thousandths. Decibels suit best,
+  since leveling then cancels a change of gain.
+- A sample or a change from before 2000, or over five minutes in the future, gets 400.
+- A minute holds up to 1,000 samples, and the log 10,000 changes, with notes of up to 2,000 bytes.
+  One address may read the stacks 120 times a minute.
+- A move applies from its own instant on, and two can't share an instant. Any member may withdraw
+  any change.
+- Pointings are the same only if they match to 0.01°. Azimuth 360 is 0, and straight up has no
+  azimuth. Going back to a pointing continues its stack.
+- A day runs from local midnight, and its baseline is its median. An equipment change of any kind
+  starts a new baseline. Leveling assumes that bumps fill less than half of that time.
+- A spike is far from the median of its neighbors: two minutes' worth on each side, but at least 2
+  samples and at most 30.
+- A bump is six times the noise above its curve's median. Dips aren't bumps, and nor is the smear
+  that a bump leaves on the other curve, though the served curves still show it.
+- A bump is seen on a day that shows at least half of its average height, which a stronger bump
+  passing by can hide. To be `sky`, it has to be seen on most days, and hold its strength throughout.
+- Changing `LONGITUDE` or `TIME_ZONE` refolds all of the stored samples.

@@ -2,3 +2,75 @@
 
 An HTTP service that folds months of radio telescope readings by star time and by clock time, to
 separate the sky from local interference.
+
+Stars return about four minutes earlier each day, while the school keeps to the clock. The service
+replaces spikes, levels each day's baseline, and stacks the days in 360 four-minute bins on each
+timescale. A bump that stays put in star time is `sky`, and one that stays put in clock time is
+`local`.
+
+## Running it
+
+    stet build
+    LONGITUDE=-74 TIME_ZONE=America/New_York \
+      RECEIVER_TOKENS=roof:[REDACTED] \
+      MEMBER_TOKENS=ann:[REDACTED] tmp/main
+
+All four settings are required. `LONGITUDE` is in degrees east, and the tokens are `name:token`
+pairs with commas between them. It listens on `HOST` and `PORT` (127.0.0.1:8080), and keeps its data
+in `DATA` (data/). Six months at one sample a second take about 250 MB of memory, and under two
+seconds to stack.
+
+    curl 127.0.0.1:8080/changes -H 'authorization: Bearer [REDACTED]' --json \
+      '{"at":"2026-12-01T15:00:00-05:00","note":"Tilted south","moved_to":{"azimuth":180,"elevation":60}}'
+    curl 127.0.0.1:8080/samples -H 'authorization: Bearer [REDACTED]' --json \
+      '{"samples":[{"at":"2026-12-02T03:00:00Z","strength":-71.25}]}'
+    curl 127.0.0.1:8080/stacks
+    curl '127.0.0.1:8080/stacks/180/60?from=2026-12-01'
+
+## Routes
+
+| Route | Who | What it does |
+|-|-|-|
+| `POST /samples` | The receiver | Saves up to 10,000 samples, in any order, and says how many were `added` or `repeated` |
+| `POST /changes` | Members | Logs an equipment change. `at` defaults to now. Leave out `moved_to` if the antenna didn't move |
+| `GET /changes` | Members | Lists the log by time. Pass its `next` as `?cursor=` for the next page |
+| `DELETE /changes/:id` | Members | Withdraws a mistaken change |
+| `GET /stacks` | Anyone | Lists the pointings that have samples. Straight up is `0/90` |
+| `GET /stacks/:azimuth/:elevation` | Anyone | Serves one pointing's curves and bumps. `?from=` and `?to=` are its first and last local dates |
+
+A stack has two curves, `star` (local sidereal time) and `clock`. Each bin has its starting `time`,
+its mean `level` above the baseline (null if it's empty), and its counts of `samples` and `spikes`.
+Its `bumps` are listed tallest first, like this:
+
+    {"verdict":"sky","timescale":"star","time":"20:00","height":0.39204,"width_seconds":4080,
+     "drift_seconds":23529,"days_needed":18,"days_seen":102,"days_watched":120}
+
+`timescale` is the curve that it was found on. The width is taken at half its height, and rounded
+outward to whole bins. The drift is between days on which it was seen. An `undecided` bump has a
+`reason`:
+
+| Reason | Meaning |
+|-|-|
+| `too_little_drift` | The drift isn't more than its width yet. It has to be seen `days_needed` days apart |
+| `not_repeated` | It comes back too unevenly to rule out chance, or to be a star |
+| `no_clear_timescale` | The days don't line up clearly better on its timescale than on the other |
+
+## What's proved
+
+- Each sample that's stacked is counted in exactly one bin on each timescale, the one for its time,
+  and cleaning drops none. The counts of each served curve add up to the stack's. That every stored
+  sample of the pointing is fetched for stacking, once, is only tested.
+- A bump is undecided unless two of its sightings are far enough apart for the stars to have
+  drifted by more than its reported width. Measuring the width and finding the sightings are only
+  tested.
+- A stack holds only samples that were received while the log had the antenna at its pointing.
+- Adding a sample to the archive keeps it if it's accepted, and never loses or changes another. The
+  proofs take the store's word for how it keeps rows.
+
+## What's only tested, or checked at run time
+
+- Tested: star time against published values, daylight saving, spike removal, leveling, the
+  averages, who may call each route, and batches under crashes, disk faults and races.
+- Tested on made-up skies, and never on a real receiver's data: finding the bumps, and whether their
+  verdicts are right. That's statistical, and NOTES.md says how often it goes wrong.
+- Checked on every write: the ranges and sizes of inputs, and that no instant has two moves.

@@ -1,4 +1,9 @@
-// Folds a radio telescope's readings by star time and by clock time.
+// Folds a radio telescope's readings by star time and by clock time. NOTES.md has the rules.
+//
+// Only the raw samples (archive) and the members' log (equipment) are stored. A read cuts them into
+// runs of one day and one pointing (runs), cleans each run (cleaning), and folds it on both
+// timescales (timescale, stack). The search (bumps) then measures the stack's peaks (peaks),
+// compares each with the separate days (days, candidate), and judges it (verdict).
 
 import cores
 import settings
