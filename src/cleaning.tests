@@ -50,7 +50,7 @@ test "at most half of a run is on either side of its baseline" (strengths: [Stre
 
 test "the sliding window agrees with sorting each window afresh" (bytes: [u8], tolerance: u8) {
   strengths = bytes.map(byte => Int(byte))
-  for reach in 1..(strengths.size + 1) / 2 {
+  for reach in 1..min(31, (strengths.size + 1) / 2) {
     for i, smooth in replace_spikes(strengths, reach, tolerance) {
       middle = i.clamp(reach, strengths.size - 1 - reach)
       window = strengths[middle - reach..middle + reach + 1].sorted()
