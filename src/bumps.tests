@@ -1,8 +1,8 @@
 import random
 import ./fake_sky { Schedule, Sky, Source }
-import ./helpers { moment, new_york }
+import ./helpers { moment, sydney }
 
-fn bumps_of(sky: Sky) -> List<Bump> { find_bumps(sky.stack().days, new_york()) }
+fn bumps_of(sky: Sky) -> List<Bump> { find_bumps(sky.stack().days, sky.site) }
 fn verdicts_of(sky: Sky) -> List<Verdict> { bumps_of(sky).map(bump => bump.verdict) }
 
 const cygnus = Source { timescale: :star, hour: 20.0, minutes: 60.0 }
@@ -81,6 +81,89 @@ test "a star is found under a daily swing of gain that's stronger than it" {
 test "interference that lasted a few days stays undecided, however long the data runs" {
   builders = Source { ..microwave, minutes: 60.0, schedule: :between_days(20, 29) }
   expect verdicts_of(Sky { days: 90, sources: [builders] }) == [too_soon]
+}
+
+const sun = Source { timescale: :clock, is_utc: true, hour: 17.0, minutes: 180.0, height: 4.0 }
+
+// Its days are 24 hours each, so it takes 91 to cover 90 local ones when the clocks go back.
+fn autumn_term(sources: [Source]) -> Sky {
+  Sky {
+    days: 91,
+    sources,
+    start: moment("2024-10-07T00:00:00-04:00"),
+    gap: 2m,
+    noise: 0.0,
+    spike: 0.0,
+    baseline_scatter: 0.0,
+  }
+}
+
+// What a reader would have been told at the end of each of the first 90 days.
+fn daily_reports(sky: Sky) -> List<List<Bump>> {
+  days = sky.stack().days
+  List.filled_by(90, last => find_bumps(days[..last + 1], sky.site))
+}
+
+// Returns the tallest bump of the last day.
+fn expect_never_sky_and_finally_local(sky: Sky) -> Bump {
+  reports = daily_reports(sky)
+  expect reports.count(bumps => bumps.any(bump => bump.verdict is :sky)) == 0
+  expect reports[89][0].verdict == :local
+  reports[89][0]
+}
+
+test "the Sun isn't taken for a star after the clocks go back" {
+  set_time_limit(120s)
+  _ = expect_never_sky_and_finally_local(autumn_term([sun]))
+}
+
+test "nor is a narrower Sun in noise" {
+  set_time_limit(120s)
+  term = autumn_term([Source { ..sun, minutes: 120.0 }])
+  start = moment("2024-10-14T00:00:00-04:00")
+  _ = expect_never_sky_and_finally_local(Sky { ..term, start, noise: 0.1, seed: 19 })
+}
+
+test "nor is a timer that nobody resets" {
+  set_time_limit(120s)
+
+  // It's on for the sample at 06:00, and off for the one at 09:00.
+  timer = Source { ..sun, hour: 7.49, is_square: true }
+  _ = expect_never_sky_and_finally_local(autumn_term([timer]))
+}
+
+test "nor is the Sun in a southern autumn" {
+  set_time_limit(120s)
+  term = autumn_term([Source { ..sun, hour: 2.0 }])
+  start = moment("2024-03-11T00:00:00+11:00")
+  _ = expect_never_sky_and_finally_local(Sky { ..term, site: sydney(), start })
+}
+
+test "interference that goes back with the clocks is local, at its own time" {
+  set_time_limit(120s)
+  lunch = Source { ..sun, is_utc: false, hour: 12.0 }
+  tallest = expect_never_sky_and_finally_local(autumn_term([lunch]))
+  expect lunch.minutes_from(tallest.center_seconds) <= 4.0
+}
+
+test "a star as wide as the Sun waits for its drift, and is then sky" {
+  set_time_limit(120s)
+  star = Source { timescale: :star, hour: 15.0, minutes: 180.0, height: 4.0 }
+  reports = daily_reports(autumn_term([star]))
+  expect reports[..46].all(bumps => bumps.all(bump => bump.verdict is :undecided(_)))
+  expect reports.all(bumps => bumps.all(bump => bump.verdict is not :local))
+  expect reports[89].any(
+    bump => bump.verdict is :sky and star.minutes_from(bump.center_seconds) <= 4.0
+  )
+}
+
+test "beside the Sun, only a real star is sky" {
+  set_time_limit(120s)
+  star = Source { timescale: :star, hour: 5.0, minutes: 120.0 }
+  reports = daily_reports(autumn_term([sun, star]))
+  called_sky = reports.flat_map(bumps => bumps.filter(bump => bump.verdict is :sky))
+  expect called_sky.count(bump => star.minutes_from(bump.center_seconds) > 60.0) == 0
+  expect reports[89].count(bump => bump.verdict is :sky) == 1 and reports[89][0].verdict is :local
 }
 
 // Up to four sources that may overlap, with any season, rate of samples, noise and hours of

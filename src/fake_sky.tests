@@ -1,4 +1,4 @@
-// Makes up what a telescope in New York would receive.
+// Makes up what a telescope would receive.
 import math { tau }
 import random
 import ./archive { Archive }
@@ -19,7 +19,8 @@ pub data Source {
   height: F64 = 1.0,
   is_square: Bool = false,
   schedule: Schedule = :daily,
-}
+  is_utc: Bool = false,  // Its `hour` ignores daylight saving, as the Sun's does.
+} where not is_utc or timescale is :clock
 
 fn Source.strength(self, site: Site, at: Moment, day: Int) -> F64 {
   is_on = match @schedule {
@@ -30,7 +31,8 @@ fn Source.strength(self, site: Site, at: Moment, day: Int) -> F64 {
   }
 
   if not is_on { return 0.0 }
-  widths = @minutes_from(site.time_of_day(@timescale, at)) / @minutes
+  second_of_day = if @is_utc { at.seconds() % 86_400 } else { site.time_of_day(@timescale, at) }
+  widths = @minutes_from(second_of_day) / @minutes
   if @is_square {
     return if widths < 0.5 { @height } else { 0.0 }
   }
@@ -46,30 +48,31 @@ pub fn Source.minutes_from(self, second_of_day: Int) -> F64 {
 pub data Sky {
   days: Int,
   sources: List<Source> = [],
+  site: Site = new_york(),
   start: Moment = moment("2026-11-09T00:00:00-05:00"),
   gap: Duration = 1m,
   hours_a_day: Int = 24,
   noise: F64 = 0.1,
   wander: F64 = 0.0,  // slow changes of gain, which keep to neither timescale
+  spike: F64 = 50.0,  // is added to one reading in 300
+  baseline_scatter: F64 = 3.0,  // from day to day
   changes_after: List<Duration> = [],
   seed: u64 = 1,
 }
 
-// Each day has its own baseline, and one reading in 300 is a spike.
 pub fn Sky.readings(self) -> List<(Moment, F64)> {
-  site = new_york()
   var rng = random.new(@seed), readings = List<(Moment, F64)>()
   var at = @start, midnight = @start, baseline = 0.0
   while at < @start + 24h * @days {
     if at >= midnight {
-      (midnight, baseline) = (site.next_midnight(at), -70.0 + 3.0 * rng.normal())
+      (midnight, baseline) = (@site.next_midnight(at), -70.0 + @baseline_scatter * rng.normal())
     }
 
     seconds = (at - @start).seconds()
     if seconds / 3600 % 24 < @hours_a_day {
-      signal = @sources.sum(source => source.strength(site, at, seconds / 86_400))
+      signal = @sources.sum(source => source.strength(@site, at, seconds / 86_400))
       wander = @wander * (tau * F64(seconds) / 33_000.0).sin()
-      spike = if rng.below(300) == 0 { 50.0 } else { 0.0 }
+      spike = if rng.below(300) == 0 { @spike } else { 0.0 }
       readings.push((at, baseline + signal + wander + spike + @noise * rng.normal()))
     }
 
@@ -92,5 +95,5 @@ pub fn Sky.stack(self) -> Stack {
     by: "ann",
   })
 
-  stack_of(archive, changes, new_york(), Selection { pointing: straight_up })
+  stack_of(archive, changes, @site, Selection { pointing: straight_up })
 }

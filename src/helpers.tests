@@ -3,13 +3,16 @@ import ./archive { Archive }
 import ./equipment { Change }
 import ./pointing { Pointing, straight_up }
 import ./sample { Sample }
-import ./timescale { Site, site_at }
+import ./timescale { Longitude, Site, site_at }
 
 pub fn moment(text: Str) -> Moment { time.parse(text) else panic("that's a time") }
 
-pub fn new_york() -> Site {
-  site_at(-74.0, "America/New_York") else panic("that's a zone")
+pub fn known_site(longitude: Longitude, zone_name: Str) -> Site {
+  site_at(longitude, zone_name) else panic("that's a zone")
 }
+
+pub fn new_york() -> Site { known_site(-74.0, "America/New_York") }
+pub fn sydney() -> Site { known_site(151.2, "Australia/Sydney") }
 
 pub const south = Pointing { azimuth: 180, elevation: 45 }
 
