@@ -1,6 +1,6 @@
 import random
 import ./fake_sky { Schedule, Sky, Source }
-import ./helpers { moment, sydney }
+import ./helpers { known_site, moment, sydney }
 
 fn bumps_of(sky: Sky) -> List<Bump> { find_bumps(sky.stack().days, sky.site) }
 fn verdicts_of(sky: Sky) -> List<Verdict> { bumps_of(sky).map(bump => bump.verdict) }
@@ -208,6 +208,14 @@ fn random_source(edit rng: random.Rng, days: Int) -> Source {
   }
 }
 
+// A source that keeps to UTC has a clock time for each setting of the clocks.
+fn is_within(minutes: F64, source: Source, bump: Bump) -> Bool {
+  bump.evidence.sightings.any(sighting => {
+    offset = if source.is_utc { sighting.utc_offset } else { 0 }
+    source.minutes_from((bump.center_seconds - offset).floor_mod(86_400)) <= minutes
+  })
+}
+
 // Returns how many bumps were decided.
 fn expect_true_verdicts(sky: Sky) -> Int {
   decided = bumps_of(sky).filter(bump => bump.verdict is not :undecided(_))
@@ -215,8 +223,7 @@ fn expect_true_verdicts(sky: Sky) -> Int {
     kept_to: Timescale = if bump.verdict is :sky { :star } else { :clock }
     half_width = F64(bump.evidence.width_seconds) / 120.0
     expect sky.sources.any(source => {
-      source.timescale == kept_to
-        and source.minutes_from(bump.center_seconds) <= max(source.minutes, half_width)
+      source.timescale == kept_to and is_within(max(source.minutes, half_width), source, bump)
     })
   }
 
@@ -234,4 +241,76 @@ test "in 200 made-up skies, each verdict has a source of that kind behind it" {
 
 test "what a subtraction leaves behind gets no verdict" {
   _ = expect_true_verdicts(random_sky(each(289, 297, 351, 506, 557, 587, 726, 1476, 2751, 2994)))
+}
+
+// Each site's changes of the clocks in 2024. Lord Howe's are half an hour, and Troll's are two.
+const clock_changes: List<(F64, Text, List<Text>)> = [
+  (-74.0, "America/New_York", ["03-10T07:00", "11-03T06:00"]),
+  (0.0, "Europe/London", ["03-31T01:00", "10-27T01:00"]),
+  (151.2, "Australia/Sydney", ["04-06T16:00", "10-05T16:00"]),
+  (138.6, "Australia/Adelaide", ["04-06T16:30", "10-05T16:30"]),
+  (159.1, "Australia/Lord_Howe", ["04-06T15:00", "10-05T15:30"]),
+  (2.5, "Antarctica/Troll", ["03-31T01:00", "10-27T01:00"]),
+]
+
+fn across_a_clock_change(edit rng: random.Rng, days: Int, sources: [Source]) -> Sky {
+  (longitude, zone_name, changes) = clock_changes[rng.below(clock_changes.size)]
+  Sky {
+    days,
+    sources,
+    site: known_site(longitude, zone_name),
+    start: moment("2024-{changes[rng.below(2)]}:00Z") - 1h * rng.below(24 * days),
+    gap: [2m, 5m, 1s * rng.between(120, 700)][rng.below(3)],
+    noise: [0.0, 0.0, 0.02, 0.1, 0.5][rng.below(5)],
+    seed: u64(rng.below(1_000_000)),
+  }
+}
+
+// From 8 minutes to 16 hours wide.
+fn random_daily_source(edit rng: random.Rng) -> Source {
+  Source {
+    timescale: :clock,
+    is_utc: rng.chance(0.75),
+    hour: 24.0 * rng.float(),
+    minutes: 8.0 * 120.0.pow(rng.float()),
+    height: 0.3 * 100.0.pow(rng.float()),
+    is_square: rng.chance(0.5),
+  }
+}
+
+test "nothing that comes back every 24 hours is sky, whatever the clocks do" (seed: u64) {
+  set_time_limit(120s)
+  var rng = random.new(seed)
+  sources = List.filled_by([1, 1, 2, 3][rng.below(4)], _ => random_daily_source(edit rng))
+
+  // It's read as the first source's verdict falls due, when it's hardest to tell from a star.
+  due = (sources[0].minutes / 4.0).ceil().to_int() else panic("a width is finite")
+  sky = Sky {
+    ..across_a_clock_change(edit rng, due + rng.between(1, 30), sources),
+    hours_a_day: [24, 24, 12][rng.below(3)],
+  }
+
+  days = sky.stack().days
+  for last in due * 3 / 4..days.size by 1 + due / 12 {
+    expect find_bumps(days[..last + 1], sky.site).count(bump => bump.verdict is :sky) == 0
+  }
+}
+
+// The seeds are fixed for the same reason as those of the 200 skies.
+test "across a clock change, a star is never local and ends up as sky, with or without the Sun" {
+  set_time_limit(120s)
+  var rng = random.new(u64(each(0..12)))
+  star = Source {
+    timescale: :star,
+    hour: 24.0 * rng.float(),
+    minutes: 30.0 * 6.0.pow(rng.float()),
+    height: 0.5 * 10.0.pow(rng.float()),
+  }
+
+  other = Source { ..sun, hour: 24.0 * rng.float(), minutes: 30.0 * 6.0.pow(rng.float()) }
+  sources: List<Source> = each([star], [star, other])
+  sky = across_a_clock_change(edit rng, 150, sources)
+  for days in [30, 60, 150] { _ = expect_true_verdicts(Sky { ..sky, days }) }
+  called_sky = bumps_of(sky).filter(bump => bump.verdict is :sky)
+  expect called_sky.any(bump => is_within(star.minutes / 4.0, star, bump))
 }

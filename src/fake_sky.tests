@@ -53,8 +53,8 @@ pub data Sky {
   gap: Duration = 1m,
   hours_a_day: Int = 24,
   noise: F64 = 0.1,
-  wander: F64 = 0.0,  // slow changes of gain, which keep to neither timescale
-  spike: F64 = 50.0,  // is added to one reading in 300
+  wander: F64 = 0.0,            // slow changes of gain, which keep to neither timescale
+  spike: F64 = 50.0,            // is added to one reading in 300
   baseline_scatter: F64 = 3.0,  // from day to day
   changes_after: List<Duration> = [],
   seed: u64 = 1,
