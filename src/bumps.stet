@@ -1,10 +1,10 @@
-// Finds the bumps in a stack. Whatever keeps to one timescale leaves a smear on the other, which
+// Finds the bumps in a stack. Whatever keeps to one rhythm leaves a smear on the others, which
 // mustn't be reported as a bump of its own. So, as in radio astronomy's CLEAN, the search subtracts
 // the tallest bump from every day, and looks for the next in what's left.
 import ./candidate { Candidate }
 import ./days { Day, Mean, curve_of, fold }
 import ./peaks { measure, significance }
-import ./timescale { Site, Timescale, bin_count, bin_seconds, seconds_per_day }
+import ./timescale { Rhythm, Site, bin_count, bin_seconds, seconds_per_day }
 import ./verdict { Evidence, Verdict, judge }
 
 pub type Bump {
@@ -18,7 +18,7 @@ pub type Bump {
 
 // Returns the bumps, tallest first.
 pub fn find_bumps(days: [Day], site: Site) -> List<Bump> {
-  var search = Search { days }
+  var search = Search { days, rhythms: distinct_rhythms(days) }
   while search.next_candidate() is some(candidate) { search.accept(candidate) }
 
   // Each is judged with all of the others out of the way. One that no day shows isn't real.
@@ -26,16 +26,32 @@ pub fn find_bumps(days: [Day], site: Site) -> List<Bump> {
   for _ in 0..search.removals.size {
     candidate = search.put_back(0) else continue
     evidence = candidate.evidence(days, search.days, site)
-    if not evidence.sightings.is_empty() { bumps.push(judged(candidate, evidence)) }
+    if not evidence.sightings.is_empty() {
+      bumps.push(judged(candidate, evidence, days[0].steady_offset))
+    }
+
     search.remove(candidate)
   }
 
   bumps.sorted_by(bump => -bump.height)
 }
 
-fn judged(candidate: Candidate, take evidence: Evidence) -> Bump {
+// Until the clocks change, steady time is clock time.
+fn distinct_rhythms(days: [Day]) -> List<Rhythm> {
+  clocks_changed = days.any(day => day.cells.any(cell => cell.steady != cell.clock))
+  Rhythm.all.filter(rhythm => clocks_changed or rhythm is not :steady)
+}
+
+fn judged(candidate: Candidate, take evidence: Evidence, steady_offset: Int) -> Bump {
   peak = candidate.peak
-  center_seconds = ((peak.left + peak.right + 1) * bin_seconds / 2).floor_mod(seconds_per_day)
+  var center = (peak.left + peak.right + 1) * bin_seconds / 2
+
+  // Steady time isn't served, so say what the clocks showed when the bump was last seen.
+  if candidate.rhythm is :steady and evidence.sightings.last() is some(latest) {
+    center += latest.utc_offset - steady_offset
+  }
+
+  center_seconds = center.floor_mod(seconds_per_day)
   Bump { center_seconds, height: peak.height, verdict: judge(evidence), evidence }
 }
 
@@ -44,24 +60,28 @@ data Removal { candidate: Candidate, scales: List<F64> }
 
 type Search {
   days: List<Day>,
+  rhythms: List<Rhythm>,
   removals: List<Removal> = [],
   // A bin that's inside a bump can't be the top of a new one, so the search ends.
-  taken: Set<(Timescale, Int)> = Set(),
+  taken: Set<(Rhythm, Int)> = Set(),
 }
 
-// Several bumps can pile up into a smear that's taller than any of them, so one that lines up on
-// its timescale goes first.
+// Several bumps can pile up into a smear that's taller than any of them, and a wide one is as tall
+// in the wrong rhythm as in its own. So the one whose rhythm beats the most others goes first.
 fn Search.next_candidate(self) -> Candidate? {
-  candidates = Timescale.all.filter_map(timescale => {
-    @tallest_on(timescale, index => not @taken.has((timescale, index)))
+  candidates = @rhythms.filter_map(rhythm => {
+    @tallest_on(rhythm, index => not @taken.has((rhythm, index)))
   })
 
-  copy candidates.max_by(candidate => (candidate.lines_up(@days), candidate.peak.height))
+  copy candidates.max_by(candidate => {
+    beaten = @rhythms.count(rival => rival != candidate.rhythm and candidate.beats(rival, @days))
+    (beaten, candidate.peak.height)
+  })
 }
 
-fn Search.tallest_on(self, timescale: Timescale, may_be_top: fn(Int) -> Bool) -> Candidate? {
-  curve = curve_of(@days, timescale)
-  residues = @residues(timescale)
+fn Search.tallest_on(self, rhythm: Rhythm, may_be_top: fn(Int) -> Bool) -> Candidate? {
+  curve = curve_of(@days, rhythm)
+  residues = @residues(rhythm)
   var tops = List<(Int, F64)>()
   for index, bin in curve {
     point = bin else continue
@@ -70,14 +90,14 @@ fn Search.tallest_on(self, timescale: Timescale, may_be_top: fn(Int) -> Bool) ->
   }
 
   (top, _) = try tops.max_by(((_, height)) => height)
-  Candidate { timescale, peak: measure(curve, top), curve }
+  Candidate { rhythm, peak: measure(curve, top), curve }
 }
 
-// The bumps on the other timescale were measured with this one's smear in them, and took part of it
+// The bumps of the other rhythms were measured with this one's smear in them, and took part of it
 // with them. Left like that, the holes would make false bumps, so they and it are measured again.
 fn Search.accept(edit self, candidate: Candidate) {
   for index in 0..bin_count {
-    if candidate.peak.contains(index) { @taken.add((candidate.timescale, index)) }
+    if candidate.peak.contains(index) { @taken.add((candidate.rhythm, index)) }
   }
 
   @remove(candidate)
@@ -85,7 +105,7 @@ fn Search.accept(edit self, candidate: Candidate) {
     var position = 0
     for remaining in reverse 0..@removals.size {
       // A bump that's measured again moves to the end, so the new one is last in each round.
-      if remaining > 0 and @removals[position].candidate.timescale == candidate.timescale {
+      if remaining > 0 and @removals[position].candidate.rhythm == candidate.rhythm {
         position += 1
       } else if @put_back(position) is some(remeasured) {
         @remove(remeasured)
@@ -105,7 +125,7 @@ fn Search.remove(edit self, candidate: Candidate) {
 fn Search.put_back(edit self, position: Int) -> Candidate? {
   Removal { candidate, scales } = @removals.remove(position)
   subtract(edit @days, candidate, scales.map(scale => -scale))
-  @tallest_on(candidate.timescale, index => candidate.peak.contains(index))
+  @tallest_on(candidate.rhythm, index => candidate.peak.contains(index))
 }
 
 fn subtract(edit days: List<Day>, candidate: Candidate, scales: [F64]) {
@@ -116,11 +136,11 @@ fn subtract(edit days: List<Day>, candidate: Candidate, scales: [F64]) {
   }
 }
 
-// How much has been subtracted from each bin by the bumps of its own timescale.
-fn Search.removed_from(self, timescale: Timescale) -> List<F64> {
+// How much has been subtracted from each bin by the bumps of its own rhythm.
+fn Search.removed_from(self, rhythm: Rhythm) -> List<F64> {
   var heights = List.filled(bin_count, 0.0)
   for removal in @removals {
-    if removal.candidate.timescale != timescale { continue }
+    if removal.candidate.rhythm != rhythm { continue }
     peak = removal.candidate.peak
     for index, bin in peak.shape {
       if bin is some(height) and height > 0.02 * peak.height { heights[index] += height }
@@ -153,17 +173,20 @@ fn Residue.possible_height(self) -> F64 {
   max(from_binning, 3.0 * @squares_left.sqrt()) / @days
 }
 
-fn Search.residues(self, timescale: Timescale) -> List<Residue> {
-  (from_star, from_clock) = (@removed_from(:star), @removed_from(:clock))
+fn Search.residues(self, rhythm: Rhythm) -> List<Residue> {
+  from_star = @removed_from(:star)
+  from_clock = @removed_from(:clock)
+  from_steady = @removed_from(:steady)
   var residues = List.filled(bin_count, Residue {})
   for day in @days {
     var removed = [0.0; bin_count]
     for cell in day.cells {
-      index = cell.bin(timescale)
-      removed[index] = max(removed[index], from_star[cell.star] + from_clock[cell.clock])
+      index = cell.bin(rhythm)
+      from_all = from_star[cell.star] + from_clock[cell.clock] + from_steady[cell.steady]
+      removed[index] = max(removed[index], from_all)
     }
 
-    for index, bin in fold(day.cells, timescale) {
+    for index, bin in fold(day.cells, rhythm) {
       if not bin.is_empty() { residues[index].add_day(removed[index], bin.value()) }
     }
   }

@@ -1,6 +1,7 @@
 import random
 import ./fake_sky { Schedule, Sky, Source }
 import ./helpers { known_site, moment, sydney }
+import ./timescale { Timescale }
 
 fn bumps_of(sky: Sky) -> List<Bump> { find_bumps(sky.stack().days, sky.site) }
 fn verdicts_of(sky: Sky) -> List<Verdict> { bumps_of(sky).map(bump => bump.verdict) }
@@ -137,6 +138,21 @@ test "nor is the Sun in a southern autumn" {
   term = autumn_term([Source { ..sun, hour: 2.0 }])
   start = moment("2024-03-11T00:00:00+11:00")
   _ = expect_never_sky_and_finally_local(Sky { ..term, site: sydney(), start })
+}
+
+test "nor is a strong source's slope, where sparse samples fall at different places in a bin" {
+  strong = Source { ..sun, hour: 10.92, minutes: 83.0, height: 18.45 }
+  start = moment("2024-03-08T10:00:00Z")
+  sky = Sky { days: 4, sources: [strong], start, gap: 499s, noise: 0.002, seed: 0 }
+  expect not verdicts_of(sky).has(:sky)
+}
+
+test "a timer that nobody resets is listed once, at the time that the clocks last gave it" {
+  (first_day, hour) = each(("2026-10-05T00:00:00-04:00", 12), ("2027-02-15T00:00:00-05:00", 13))
+  timer = Source { ..sun, minutes: each(30.0, 150.0), is_square: true }
+  bumps = bumps_of(Sky { days: 70, start: moment(first_day), sources: [timer] })
+  expect bumps.map(bump => (bump.verdict, bump.evidence.timescale)) == [(:local, :clock)]
+  expect (bumps[0].center_seconds - hour * 3600).abs() <= 120
 }
 
 test "interference that goes back with the clocks is local, at its own time" {
@@ -278,8 +294,7 @@ fn random_daily_source(edit rng: random.Rng) -> Source {
   }
 }
 
-test "nothing that comes back every 24 hours is sky, whatever the clocks do" (seed: u64) {
-  set_time_limit(120s)
+fn expect_no_daily_source_is_sky(seed: u64) {
   var rng = random.new(seed)
   sources = List.filled_by([1, 1, 2, 3][rng.below(4)], _ => random_daily_source(edit rng))
 
@@ -295,6 +310,13 @@ test "nothing that comes back every 24 hours is sky, whatever the clocks do" (se
     expect find_bumps(days[..last + 1], sky.site).count(bump => bump.verdict is :sky) == 0
   }
 }
+
+test "nothing that comes back every 24 hours is sky, whatever the clocks do" (seed: u64) {
+  set_time_limit(120s)
+  expect_no_daily_source_is_sky(seed)
+}
+
+test "nor is a part of it that folds best in star time" { expect_no_daily_source_is_sky(3_639_446) }
 
 // The seeds are fixed for the same reason as those of the 200 skies.
 test "across a clock change, a star is never local and ends up as sky, with or without the Sun" {

@@ -1,13 +1,18 @@
 // Compares a peak of a stacked curve with the days that went into it, to gather its evidence.
 import ./days { Cell, Day, Mean, fold, mean, standard_deviation }
 import ./peaks { Peak, Point }
-import ./timescale { Site, Timescale, bin_seconds }
+import ./timescale { Rhythm, Site, bin_seconds }
 import ./verdict { Evidence, Sighting }
 
-pub data Candidate { timescale: Timescale, curve: List<Point?>, peak: Peak }
+pub data Candidate { rhythm: Rhythm, curve: List<Point?>, peak: Peak }
 
 // How far the peak rises at this cell, or none if the cell is beyond its feet.
-pub fn Candidate.shape_at(self, cell: Cell) -> F64? { @peak.shape[cell.bin(@timescale)] }
+pub fn Candidate.shape_at(self, cell: Cell) -> F64? { @peak.shape[cell.bin(@rhythm)] }
+
+// The cells between the peak's feet, each with the peak's rise there.
+fn Candidate.cells_under(self, day: Day) -> List<(Cell, F64)> {
+  day.cells.filter_map(cell => (cell, try @shape_at(cell)))
+}
 
 // When one day passed the peak, and how strong it was then. A `scale` of 1 is the stack's average.
 pub data Pass { at: Moment, scale: F64 }
@@ -15,7 +20,7 @@ pub data Pass { at: Moment, scale: F64 }
 // Fits the peak's shape to one day, by least squares. Returns none if the day's samples cover too
 // little of its rise to tell.
 pub fn Candidate.pass_on(self, day: Day) -> Pass? {
-  covered = day.cells.filter_map(cell => (cell, try @shape_at(cell)))
+  covered = @cells_under(day)
   (top_cell, highest) = try covered.max_by(((_, shape)) => shape)
   if covered.all(((_, shape)) => highest - shape < @peak.height / 2.0) { return none }
 
@@ -25,7 +30,7 @@ pub fn Candidate.pass_on(self, day: Day) -> Pass? {
   // Fitting how the day differs from the stack leaves out any slope that the peak stands on.
   var covariance = 0.0, variance = 0.0
   for (cell, shape) in covered {
-    stacked = @curve[cell.bin(@timescale)] else panic("a cell's bin isn't empty")
+    stacked = @curve[cell.bin(@rhythm)] else panic("a cell's bin isn't empty")
     deviation = shape - mean_shape.value()
     covariance += cell.level.weight * deviation * (cell.level.value() - stacked.height)
     variance += cell.level.weight * deviation * deviation
@@ -37,12 +42,18 @@ pub fn Candidate.pass_on(self, day: Day) -> Pass? {
 // How many standard errors it takes to rule out chance.
 const confidence = 3.0
 
-// Folds the samples around the peak both ways, and asks whether they agree clearly better on its
-// own timescale.
-pub fn Candidate.lines_up(self, days: [Day]) -> Bool {
+// Its rhythm has to beat each of the other timescale's. Beating clock time doesn't make it a star,
+// since the Sun comes an hour earlier when the clocks go back, which is the way that a star moves.
+fn Candidate.lines_up(self, days: [Day]) -> Bool {
+  Rhythm.all.all(rival => rival.timescale == @rhythm.timescale or @beats(rival, days))
+}
+
+// Folds the samples around the peak both ways, and asks whether they agree clearly better in its
+// own rhythm.
+pub fn Candidate.beats(self, rival: Rhythm, days: [Day]) -> Bool {
   cells = days.flat_map(day => day.cells.filter(cell => @shape_at(cell) is not none))
-  own = scatter_of(cells, @timescale) else return false
-  other = scatter_of(cells, @timescale.other()) else return false
+  own = scatter_of(cells, @rhythm) else return false
+  other = scatter_of(cells, rival) else return false
 
   // For pure noise, this is the standard error of the ratio of the two variances.
   chance = F64(2 * (own.bins + other.bins)).sqrt() / F64(cells.size - max(own.bins, other.bins))
@@ -52,15 +63,35 @@ pub fn Candidate.lines_up(self, days: [Day]) -> Bool {
 data Scatter { variance: F64, bins: Int }
 
 // Returns the cells' variance within their bins, or none if no bin has two.
-fn scatter_of(cells: [Cell], timescale: Timescale) -> Scatter? {
-  means = fold(cells, timescale)
+fn scatter_of(cells: [Cell], rhythm: Rhythm) -> Scatter? {
+  means = fold(cells, rhythm)
   bins = means.count(bin => not bin.is_empty())
   if cells.size == bins { return none }
   squares = cells.sum(cell => {
-    cell.level.weight * (cell.level.value() - means[cell.bin(timescale)].value()).powi(2)
+    cell.level.weight * (cell.level.value() - means[cell.bin(rhythm)].value()).powi(2)
   })
 
   Scatter { variance: squares / F64(cells.size - bins), bins }
+}
+
+// Anything that comes back every 24 hours, whatever its shape, adds the same to all of the cells in
+// one daily slot. So this fits a peak of the star curve to just the differences within each slot,
+// and asks whether they show over half of its height.
+fn Candidate.moves_with_the_stars(self, days: [Day]) -> Bool {
+  covered = days.flat_map(day => @cells_under(day))
+  var covariance = 0.0, variance = 0.0
+  for _, alike in covered.group_by(((cell, _)) => cell.daily_slot()) {
+    var mean_shape = Mean {}
+    for (cell, shape) in alike { mean_shape.add(shape, cell.level.weight) }
+    for (cell, shape) in alike {
+      deviation = shape - mean_shape.value()
+      covariance += cell.level.weight * deviation * cell.level.value()
+      variance += cell.level.weight * deviation * deviation
+    }
+  }
+
+  // It takes at least the variance of two samples that differ by half of the height to tell.
+  variance >= @peak.height.powi(2) / 8.0 and covariance / variance > 0.5
 }
 
 // `isolated` is the same days as `received`, with the other bumps subtracted. A sighting has to
@@ -77,14 +108,16 @@ pub fn Candidate.evidence(self, received: [Day], isolated: [Day], site: Site) ->
     }
   }
 
+  // A subtraction can leave a hole that keeps star time, so a star has to move in `received` too.
+  lines_up = @lines_up(isolated) and (@rhythm is not :star or @moves_with_the_stars(received))
   Evidence {
-    timescale: @timescale,
+    timescale: @rhythm.timescale,
     width_seconds: (@peak.right - @peak.left) * bin_seconds,
     sightings,
     days_watched: scales.size,
     repeats: repeats(scales),
     is_steady: is_steady(scales),
-    lines_up: @lines_up(isolated),
+    lines_up,
   }
 }
 

@@ -4,12 +4,12 @@ import ./helpers { new_york }
 import ./peaks { measure }
 
 // The evidence for the tallest peak on one curve, after four weeks of one source.
-fn evidence_on(timescale: Timescale, source: Source) -> Evidence {
+fn evidence_on(rhythm: Rhythm, source: Source) -> Evidence {
   stack = Sky { days: 28, sources: [source] }.stack()
-  curve = curve_of(stack.days, timescale)
+  curve = curve_of(stack.days, rhythm)
   top = curve.find_max_by(point => point?.height else panic("every bin has samples"))
     else panic("a curve has bins")
-  Candidate { timescale, curve, peak: measure(curve, top) }.evidence(
+  Candidate { rhythm, curve, peak: measure(curve, top) }.evidence(
     stack.days,
     stack.days,
     new_york(),
@@ -19,9 +19,10 @@ fn evidence_on(timescale: Timescale, source: Source) -> Evidence {
 const lunch = Source { timescale: :clock, hour: 12.0, minutes: 30.0, height: 5.0 }
 
 test "a source lines up on its own timescale, and its smear on the other doesn't" {
-  source = Source { ..lunch, timescale: each(Timescale.all) }
-  expect evidence_on(source.timescale, source).lines_up
-  expect not evidence_on(source.timescale.other(), source).lines_up
+  (own, other) = each((Rhythm.star, Rhythm.clock), (Rhythm.clock, Rhythm.star))
+  source = Source { ..lunch, timescale: own.timescale }
+  expect evidence_on(own, source).lines_up
+  expect not evidence_on(other, source).lines_up
 }
 
 test "interference on school days is sighted on just those" {

@@ -1,25 +1,32 @@
 // Each day's samples in brief. The search for bumps keeps the days apart, since how they differ
-// shows both the noise and which timescale a bump keeps to. Levels here are in the receiver's unit.
+// shows both the noise and which rhythm a bump keeps to. Levels here are in the receiver's unit.
 import sorted
 import time
+import zone
 import ./cleaning { Cleaned }
 import ./peaks { Point }
-import ./timescale { BinIndex, Timescale, bin_count }
+import ./timescale { BinIndex, Rhythm, bin_count, seconds_per_day, steady_bin }
 
-// Consecutive samples that share a bin on both timescales.
+// Consecutive samples that share a bin in every rhythm.
 pub data Cell {
   at: Moment,  // of the first sample
   star: BinIndex,
   clock: BinIndex,
+  steady: BinIndex,
   level: Mean = Mean {},
 }
 
-pub fn Cell.bin(self, timescale: Timescale) -> BinIndex {
-  match timescale {
+pub fn Cell.bin(self, rhythm: Rhythm) -> BinIndex {
+  match rhythm {
     :star => @star
     :clock => @clock
+    :steady => @steady
   }
 }
+
+// Its time of day, both by the clocks and in UTC. That's to the half minute, since a strong source
+// can rise or fall a lot within a bin.
+pub fn Cell.daily_slot(self) -> (Int, Int) { (@clock, @at.seconds() % seconds_per_day / 30) }
 
 pub fn Cell.lower(edit self, amount: F64) { @level.total -= amount * @level.weight }
 
@@ -38,31 +45,33 @@ pub fn Mean.value(self) -> F64 {
   @total / @weight
 }
 
-pub data Day { date: time.Date, cells: List<Cell> = [] }
+// All of a stack's days have one `steady_offset`, which is the clocks' as its first day began.
+pub data Day { date: time.Date, steady_offset: zone.OffsetSeconds, cells: List<Cell> = [] }
 
 pub fn Day.add(edit self, sample: Cleaned, star: BinIndex, clock: BinIndex) {
-  if not (@cells.last() is some(last) and last.star == star and last.clock == clock) {
-    @cells.push(Cell { at: sample.at, star, clock })
+  steady = steady_bin(sample.at, @steady_offset)
+  if @cells.last().map(last => (last.star, last.clock, last.steady)) != (star, clock, steady) {
+    @cells.push(Cell { at: sample.at, star, clock, steady })
   }
 
   @cells[@cells.size - 1].level.add(F64(sample.level) / 1000.0)
 }
 
 // The mean level in each bin.
-pub fn fold(cells: [Cell], timescale: Timescale) -> List<Mean> {
+pub fn fold(cells: [Cell], rhythm: Rhythm) -> List<Mean> {
   var bins = List.filled(bin_count, Mean {})
   for cell in cells {
-    bins[cell.bin(timescale)].add(cell.level.value(), cell.level.weight)
+    bins[cell.bin(rhythm)].add(cell.level.value(), cell.level.weight)
   }
 
   bins
 }
 
 // Averages the days with equal weight, and estimates the noise of each bin. No day may be empty.
-pub fn curve_of(days: [Day], timescale: Timescale) -> List<Point?> {
+pub fn curve_of(days: [Day], rhythm: Rhythm) -> List<Point?> {
   var columns = List.filled(bin_count, List<F64>())
   for day in days {
-    for index, bin in fold(day.cells, timescale) {
+    for index, bin in fold(day.cells, rhythm) {
       if not bin.is_empty() { columns[index].push(bin.value()) }
     }
   }

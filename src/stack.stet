@@ -43,7 +43,8 @@ fn Stack.add_run(edit self, site: Site, date: time.Date, run: [Sample]) {
         == (old @clock)[index].samples + count_in(times, site, :clock, index)
   }
 
-  if @days.last()?.date != date { @days.push(Day { date }) }
+  steady_offset = @days.first()?.steady_offset else site.utc_offset(site.start_of_day(date))
+  if @days.last()?.date != date { @days.push(Day { date, steady_offset }) }
   for done, sample in clean(run) {
     invariant every index: BinIndex {
       @star[index].samples

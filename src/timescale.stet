@@ -6,8 +6,12 @@ import zone
 
 pub type Timescale = star | clock
 
-pub fn Timescale.other(self) -> Timescale {
-  if self is :star { :clock } else { :star }
+// What a source can keep time with, and the timescale that it's reported on. The school follows
+// the clocks when they change. The Sun and a timer that nobody resets stay `steady`, at 24 hours.
+pub table Rhythm | timescale: Timescale {
+  star           | :star
+  clock          | :clock
+  steady         | :clock
 }
 
 pub const seconds_per_day = 86_400
@@ -61,6 +65,11 @@ pub fn Site.bin(self, timescale: Timescale, at: Moment) -> BinIndex {
   claim result * 240 <= @time_of_day(timescale, at) < (result + 1) * 240
 
   @time_of_day(timescale, at) / bin_seconds
+}
+
+// The bin of a clock that's left at one offset all year.
+pub fn steady_bin(at: Moment, utc_offset: zone.OffsetSeconds) -> BinIndex {
+  (at.seconds() + utc_offset).floor_mod(seconds_per_day) / bin_seconds
 }
 
 pub fn Site.utc_offset(self, at: Moment) -> zone.OffsetSeconds { @zone.offset_at(at).seconds }
