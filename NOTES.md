@@ -7,14 +7,15 @@
   didn't, log a backdated move, and the samples follow it.
 - **Does "clock time" follow daylight saving?** Taken as yes, since the school's day does. A clock
   change can delay a verdict, but never counts toward the drift that one needs.
-- **Does the Sun belong to the sky?** It keeps to the clock, so folding can't tell it from the
-  school, and it's called `local`.
+- **What about a timer that's reset days after the clocks change?** Taken as outside rule 7, like
+  interference that starts, stops or moves partway through. Only rule 5 covers those.
 - **How rare must a wrong verdict be?** Rule 5 is statistical. Of 11,000 hard skies from
-  `random_sky` in src/bumps.tests, 9 got one (seeds 914, 4247, 4347, 5465, 8183, 8360, 8465, 10649
-  and 10847).
+  `random_sky` in src/bumps.tests, 5 got one (seeds 4247, 5465, 8465, 10379 and 10847). Rule 8 is
+  statistical too. What's left of a star can be listed as a separate `local` bump, chiefly if the
+  star fills most of the hours of listening, or the samples are ten minutes or more apart.
 - **What's a bump's width?** Taken as its measured width at half height. A source that overlaps
-  another, or is only partly covered, can measure narrower than it is. In 85 of those skies, one
-  was decided sooner than its true width allows.
+  another, or is only partly covered, can measure narrower than it is. In 82 of those skies, one
+  was decided before the data spanned enough days for its true width.
 - **Who may see what?** Anyone may read the stacks. The equipment log names students, so only
   members may read it.
 
@@ -26,6 +27,10 @@
 4. An accepted sample is never lost or changed, and sending it again doesn't count it twice.
 5. The school's interference is never called sky, and the stars are never called local.
 6. Only the receiver adds samples, and only members change the equipment log.
+7. Something that comes back every 24 hours, such as the Sun, is never called sky, whatever the
+   clocks do. Nor is any part or smear of it.
+8. A real star is called sky once it has been watched for long enough, even across a change of the
+   clocks and with the Sun in the readings, and is never called local.
 
 ## Other rules
 - A batch of samples is saved whole or not at all. A second strength for one instant gets 409.
@@ -46,4 +51,5 @@
   that a bump leaves on the other curve, though the served curves still show it.
 - A bump is seen on a day that shows at least half of its average height, which a stronger bump
   passing by can hide. To be `sky`, it has to be seen on most days, and hold its strength throughout.
+  Over half of its height also has to show between samples taken at the same time of day.
 - Changing `LONGITUDE` or `TIME_ZONE` refolds all of the stored samples.

@@ -5,8 +5,8 @@ separate the sky from local interference.
 
 Stars return about four minutes earlier each day, while the school keeps to the clock. The service
 replaces spikes, levels each day's baseline, and stacks the days in 360 four-minute bins on each
-timescale. A bump that stays put in star time is `sky`, and one that stays put in clock time is
-`local`.
+timescale. A bump that stays put in star time is `sky`. One that comes back every 24 hours is
+`local`, whether it moves with daylight saving, as the school does, or not, like the Sun.
 
 ## Running it
 
@@ -45,15 +45,23 @@ Its `bumps` are listed tallest first, like this:
     {"verdict":"sky","timescale":"star","time":"20:00","height":0.39204,"width_seconds":4080,
      "drift_seconds":23529,"days_needed":18,"days_seen":102,"days_watched":120}
 
-`timescale` is the curve that it was found on. The width is taken at half its height, and rounded
-outward to whole bins. The drift is between days on which it was seen. An `undecided` bump has a
-`reason`:
+`timescale` is the curve that it belongs to. A source that ignores daylight saving shows at two
+times on a `clock` curve that spans a change. It's one bump, whose `time` is by the clocks when it
+was last seen. The width is taken at half its height, and rounded outward to whole bins. The drift
+is between days on which it was seen. An `undecided` bump has a `reason`:
 
 | Reason | Meaning |
 |-|-|
 | `too_little_drift` | The drift isn't more than its width yet. It has to be seen `days_needed` days apart |
 | `not_repeated` | It comes back too unevenly to rule out chance, or to be a star |
-| `no_clear_timescale` | The days don't line up clearly better on its timescale than on the other |
+| `no_clear_timescale` | The days don't line up clearly better on its timescale than on the other, or something that comes back every 24 hours could explain it |
+
+Until the days can tell a star from something that comes back every 24 hours, its bump stays
+`undecided`. That takes at least 15 days for each hour of its width, or 46 for three hours, and can
+take a month more if the clocks go forward. A star also has to be seen to move while the clocks stay
+as they are, between samples taken in the same half minute of different days. So a few days on each
+side of a clock change may not be enough, however far apart they are. Samples that are minutes
+apart, and at different times each day, need more days too.
 
 ## What's proved
 
@@ -73,4 +81,6 @@ outward to whole bins. The drift is between days on which it was seen. An `undec
   averages, who may call each route, and batches under crashes, disk faults and races.
 - Tested on made-up skies, and never on a real receiver's data: finding the bumps, and whether their
   verdicts are right. That's statistical, and NOTES.md says how often it goes wrong.
+- Tested on random skies in six time zones, across both changes of the clocks: nothing that comes
+  back every 24 hours is called sky, and a star still is.
 - Checked on every write: the ranges and sizes of inputs, and that no instant has two moves.
