@@ -1,5 +1,5 @@
 import random
-import ./fake_sky { Schedule, Sky, Source }
+import ./fake_sky { Schedule, Sky, Source, SunInBeam }
 import ./helpers { known_site, moment, sydney }
 import ./timescale { Timescale }
 
@@ -99,10 +99,10 @@ fn autumn_term(sources: [Source]) -> Sky {
   }
 }
 
-// What a reader would have been told at the end of each of the first 90 days.
-fn daily_reports(sky: Sky) -> List<List<Bump>> {
+// What a reader would have been told at the end of each of the first `count` days.
+fn daily_reports(sky: Sky, count: Int = 90) -> List<List<Bump>> {
   days = sky.stack().days
-  List.filled_by(90, last => find_bumps(days[..last + 1], sky.site))
+  List.filled_by(count, last => find_bumps(days[..last + 1], sky.site))
 }
 
 // Returns the tallest bump of the last day.
@@ -177,9 +177,90 @@ test "beside the Sun, only a real star is sky" {
   set_time_limit(120s)
   star = Source { timescale: :star, hour: 5.0, minutes: 120.0 }
   reports = daily_reports(autumn_term([sun, star]))
-  called_sky = reports.flat_map(bumps => bumps.filter(bump => bump.verdict is :sky))
-  expect called_sky.count(bump => star.minutes_from(bump.center_seconds) > 60.0) == 0
+  expect reports.flat_map(called_sky).count(bump => star.minutes_from(bump.center_seconds) > 60.0)
+    == 0
   expect reports[89].count(bump => bump.verdict is :sky) == 1 and reports[89][0].verdict is :local
+}
+
+// It covers 120 local days, with the antenna tilted south.
+fn real_sun_term(start: Str, elevation: F64, beam_width: F64) -> Sky {
+  Sky {
+    ..autumn_term([]),
+    days: 121,
+    start: moment(start),
+    sun: SunInBeam { meridian: -74.0, declination: elevation - 49.3, width: beam_width },
+  }
+}
+
+fn spring_term() -> Sky { real_sun_term("2024-03-04T00:00:00-05:00", 60.0, 30.0) }
+
+test "the made-up Sun has the strengths that were worked out for it" {
+  (at, expected) = each(("2024-03-04T17:00:00Z", -65.111), ("2024-04-18T17:00:00Z", -62.237))
+  (_, strength) = Sky { ..spring_term(), days: 1, start: moment(at) }.readings()[0]
+  expect (strength - expected).abs() <= 0.0005
+}
+
+fn called_sky(bumps: [Bump]) -> List<Bump> { bumps.filter(bump => bump.verdict is :sky) }
+
+fn expect_never_sky(sky: Sky, local_on_day: Int) {
+  reports = daily_reports(sky, 120)
+  expect reports.flat_map(called_sky).size == 0
+  expect reports[local_on_day - 1][0].verdict == :local
+}
+
+test "the Sun's climb through the beam in spring makes no star" {
+  set_time_limit(120s)
+  expect_never_sky(spring_term(), 120)
+}
+
+test "nor does its fall before the clocks change" {
+  set_time_limit(120s)
+  expect_never_sky(real_sun_term("2024-08-12T00:00:00-04:00", 50.0, 20.0), 120)
+}
+
+test "nor does its fall in noise" {
+  set_time_limit(120s)
+  term = real_sun_term("2024-09-03T00:00:00-04:00", 40.0, 30.0)
+  expect_never_sky(Sky { ..term, noise: 0.05 }, 120)
+}
+
+test "nor does its quick passage through a narrow beam" {
+  set_time_limit(120s)
+  expect_never_sky(real_sun_term("2024-09-03T00:00:00-04:00", 50.0, 10.0), 32)
+}
+
+fn expect_only_the_star_is_sky(sky: Sky, star: Source, sky_on_days: [Int]) {
+  reports = daily_reports(sky, 120).map(called_sky)
+  expect reports.sum(bumps => bumps.count(bump => star.minutes_from(bump.center_seconds) > 60.0))
+    == 0
+  for day in sky_on_days { expect reports[day - 1].size == 1 }
+}
+
+test "a faint star that's clear of the real Sun is sky, and nothing else is" {
+  set_time_limit(120s)
+  star = Source { timescale: :star, hour: 19.0, minutes: 120.0, height: 0.4 }
+  expect_only_the_star_is_sky(Sky { ..spring_term(), sources: [star] }, star, [120])
+}
+
+test "so is one that starts under the Sun's edge and drifts clear" {
+  set_time_limit(120s)
+  star = Source { timescale: :star, hour: 21.0, minutes: 120.0 }
+  expect_only_the_star_is_sky(Sky { ..spring_term(), sources: [star] }, star, [120])
+}
+
+test "a star stays sky when it drifts into school hours" {
+  set_time_limit(120s)
+  star = Source { timescale: :star, hour: 20.0, minutes: 120.0 }
+
+  // It's on for the sample at 07:30, and off for the one at 15:30.
+  school = Source { ..microwave, hour: 11.49, minutes: 480.0, height: 2.0 }
+  term = Sky {
+    ..autumn_term([star, school]),
+    days: 121,
+    start: moment("2024-09-03T00:00:00-04:00"),
+  }
+
+  expect_only_the_star_is_sky(term, star, [60, 120])
 }
 
 // Up to four sources that may overlap, with any season, rate of samples, noise and hours of
@@ -333,6 +414,5 @@ test "across a clock change, a star is never local and ends up as sky, with or w
   sources: List<Source> = each([star], [star, other])
   sky = across_a_clock_change(edit rng, 150, sources)
   for days in [30, 60, 150] { _ = expect_true_verdicts(Sky { ..sky, days }) }
-  called_sky = bumps_of(sky).filter(bump => bump.verdict is :sky)
-  expect called_sky.any(bump => is_within(star.minutes / 4.0, star, bump))
+  expect called_sky(bumps_of(sky)).any(bump => is_within(star.minutes / 4.0, star, bump))
 }

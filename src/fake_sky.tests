@@ -45,9 +45,36 @@ pub fn Source.minutes_from(self, second_of_day: Int) -> F64 {
   min(apart, 1440.0 - apart)
 }
 
+// The Sun as it really comes through a beam. It grows and fades over weeks, and its noon wanders.
+// Angles are in degrees.
+pub data SunInBeam {
+  meridian: F64,  // of the beam's center, east of Greenwich. Facing south, it's the site's longitude
+  declination: F64,
+  width: F64,
+  power: F64 = 5.0,  // at the beam's center, as a multiple of the receiver's own
+}
+
+fn SunInBeam.strength(self, at: Moment) -> F64 {
+  days = F64(at.seconds() - 946_728_000) / 86_400.0
+  anomaly = (357.529 + 0.98560028 * days).to_radians()
+  mean_longitude = 280.459 + 0.98564736 * days
+  longitude = (mean_longitude + 1.915 * anomaly.sin() + 0.020 * (2.0 * anomaly).sin()).to_radians()
+  tilt = 23.439.to_radians()
+
+  // The dot product of the Sun's direction and the beam's, on axes that are fixed to the stars.
+  turn = (280.46061837 + 360.98564736629 * days + @meridian).to_radians()
+  declination = @declination.to_radians()
+  along_equator = turn.cos() * longitude.cos() + turn.sin() * tilt.cos() * longitude.sin()
+  cosine = declination.cos() * along_equator + declination.sin() * tilt.sin() * longitude.sin()
+
+  widths = cosine.clamp(-1.0, 1.0).acos() / @width.to_radians()
+  10.0 * (1.0 + @power * 0.5.pow(4.0 * widths * widths)).log10()
+}
+
 pub data Sky {
   days: Int,
   sources: List<Source> = [],
+  sun: SunInBeam? = none,
   site: Site = new_york(),
   start: Moment = moment("2026-11-09T00:00:00-05:00"),
   gap: Duration = 1m,
@@ -71,9 +98,10 @@ pub fn Sky.readings(self) -> List<(Moment, F64)> {
     seconds = (at - @start).seconds()
     if seconds / 3600 % 24 < @hours_a_day {
       signal = @sources.sum(source => source.strength(@site, at, seconds / 86_400))
+      sunshine = @sun?.strength(at) else 0.0
       wander = @wander * (tau * F64(seconds) / 33_000.0).sin()
       spike = if rng.below(300) == 0 { @spike } else { 0.0 }
-      readings.push((at, baseline + signal + wander + spike + @noise * rng.normal()))
+      readings.push((at, baseline + signal + sunshine + wander + spike + @noise * rng.normal()))
     }
 
     at += @gap
