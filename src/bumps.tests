@@ -1,6 +1,7 @@
+import math { tau }
 import random
 import ./fake_sky { Schedule, Sky, Source, SunInBeam }
-import ./helpers { known_site, moment, sydney }
+import ./helpers { known_site, moment, new_york, sydney }
 import ./timescale { Timescale }
 
 fn bumps_of(sky: Sky) -> List<Bump> { find_bumps(sky.stack().days, sky.site) }
@@ -415,4 +416,67 @@ test "across a clock change, a star is never local and ends up as sky, with or w
   sky = across_a_clock_change(edit rng, 150, sources)
   for days in [30, 60, 150] { _ = expect_true_verdicts(Sky { ..sky, days }) }
   expect called_sky(bumps_of(sky)).any(bump => is_within(star.minutes / 4.0, star, bump))
+}
+
+// Any season and site, through a beam that the Sun enters, leaves or grazes.
+fn random_sunny_sky(edit rng: random.Rng, beam_width: F64, days: Int) -> Sky {
+  (longitude, zone_name, _) = clock_changes[rng.below(clock_changes.size)]
+  day_of_year = rng.below(366)
+
+  // This is roughly the Sun's declination, halfway through.
+  midway = -23.4 * (tau * F64(day_of_year + days / 2 + 10) / 365.0).cos()
+  Sky {
+    days,
+    sun: SunInBeam {
+      meridian: longitude + 120.0 * (rng.float() - 0.5),
+      declination: midway + beam_width * (rng.float() - rng.float()),
+      width: beam_width,
+      power: 0.5 * 200.0.pow(rng.float()),
+    },
+    site: known_site(longitude, zone_name),
+    start: moment("2024-01-01T00:00:00Z") + 24h * day_of_year + 1h * rng.below(24),
+    gap: [2m, 5m, 1s * rng.between(120, 700)][rng.below(3)],
+    noise: [0.0, 0.0, 0.02, 0.1][rng.below(4)],
+    seed: u64(rng.below(1_000_000)),
+  }
+}
+
+fn expect_the_real_sun_is_not_sky(seed: u64) {
+  var rng = random.new(seed)
+  beam_width = 3.0 * 30.0.pow(rng.float())
+
+  // The stars drift by about a degree a day, so it's read as verdicts on its parts fall due.
+  due = beam_width.ceil().to_int() else panic("a width is finite")
+  sky = random_sunny_sky(edit rng, beam_width, min(5 * due, due + 100))
+  days = sky.stack().days
+  for last in due..days.size by 1 + due / 2 {
+    expect called_sky(find_bumps(days[..last + 1], sky.site)).size == 0
+  }
+}
+
+test "the real Sun makes no star, in any season, through any beam" (seed: u64) {
+  set_time_limit(120s)
+  expect_the_real_sun_is_not_sky(seed)
+}
+
+// The seeds are fixed for the same reason as those of the 200 skies.
+test "a faint star that's been watched clear of the Sun is the only sky, before or after they meet" {
+  set_time_limit(120s)
+  var rng = random.new(u64(each(0..12)))
+  beam_width = 10.0 + 20.0 * rng.float()
+  sunny = random_sunny_sky(edit rng, beam_width, 120)
+  sun_in_beam = SunInBeam { ..(sunny.sun else panic("it's sunny")), meridian: -74.0, power: 5.0 }
+
+  // It crosses the beam at noon 15 days from one end, and is over three hours away for 60 days.
+  site = new_york()
+  meeting = site.next_midnight(sunny.start + 24h * each(15, 105)) + 12h
+  star = Source {
+    timescale: :star,
+    hour: F64(site.time_of_day(:star, meeting)) / 3600.0,
+    minutes: 30.0 + 45.0 * rng.float(),
+    height: 0.4 + 0.6 * rng.float(),
+  }
+
+  in_sky = called_sky(bumps_of(Sky { ..sunny, site, sun: sun_in_beam, sources: [star] }))
+  expect in_sky.size == 1 and is_within(star.minutes / 4.0, star, in_sky[0])
 }

@@ -48,7 +48,8 @@ pub fn Source.minutes_from(self, second_of_day: Int) -> F64 {
 // The Sun as it really comes through a beam. It grows and fades over weeks, and its noon wanders.
 // Angles are in degrees.
 pub data SunInBeam {
-  meridian: F64,  // of the beam's center, east of Greenwich. Facing south, it's the site's longitude
+  // The longitude that the beam's center is over. Facing south, that's the site's own.
+  meridian: F64,
   declination: F64,
   width: F64,
   power: F64 = 5.0,  // at the beam's center, as a multiple of the receiver's own
