@@ -2,7 +2,7 @@
 // mustn't be reported as a bump of its own. So, as in radio astronomy's CLEAN, the search subtracts
 // the tallest bump from every day, and looks for the next in what's left.
 import ./candidate { Candidate }
-import ./days { Day, Mean, curve_of, fold }
+import ./days { Cell, Day, Mean, curve_of, fold }
 import ./peaks { measure, significance }
 import ./timescale { Rhythm, Site, bin_count, bin_seconds, seconds_per_day }
 import ./verdict { Evidence, Verdict, judge }
@@ -21,15 +21,11 @@ pub fn find_bumps(days: [Day], site: Site) -> List<Bump> {
   var search = Search { days, rhythms: distinct_rhythms(days) }
   while search.next_candidate() is some(candidate) { search.accept(candidate) }
 
-  // Each is judged with all of the others out of the way. One that no day shows isn't real.
+  // Each is judged with all of the others out of the way.
   var bumps = List<Bump>()
   for _ in 0..search.removals.size {
     candidate = search.put_back(0) else continue
-    evidence = candidate.evidence(days, search.days, site)
-    if not evidence.sightings.is_empty() {
-      bumps.push(judged(candidate, evidence, days[0].steady_offset))
-    }
-
+    if search.bump_of(candidate, days, site) is some(bump) { bumps.push(bump) }
     search.remove(candidate)
   }
 
@@ -57,6 +53,10 @@ fn judged(candidate: Candidate, take evidence: Evidence, steady_offset: Int) -> 
 
 // A bump that has been subtracted, and how much of it each day gave up.
 data Removal { candidate: Candidate, scales: List<F64> }
+
+fn Removal.taken_from(self, day_number: Int, cell: Cell) -> F64 {
+  if @candidate.shape_at(cell) is some(shape) { @scales[day_number] * shape } else { 0.0 }
+}
 
 type Search {
   days: List<Day>,
@@ -134,6 +134,75 @@ fn subtract(edit days: List<Day>, candidate: Candidate, scales: [F64]) {
       if candidate.shape_at(cell) is some(shape) { cell.lower(scale * shape) }
     }
   }
+}
+
+// Judges a candidate that's been put back. Returns none if no day shows it, since it isn't real.
+// allow(may-not-terminate): an outshone candidate has a day that isn't clear, so each call has fewer
+fn Search.bump_of(self, candidate: Candidate, received: [Day], site: Site) -> Bump? {
+  var evidence = candidate.evidence(received, @days, site)
+  if @is_outshone(candidate) {
+    if @on_clear_days(candidate, received, site) is some(bump) and bump.verdict is :sky {
+      return bump
+    }
+
+    evidence.lines_up = false
+  }
+
+  if evidence.sightings.is_empty() { return none }
+  judged(candidate, evidence, received[0].steady_offset)
+}
+
+// The Sun grows, fades and wanders with the seasons, so subtracting one shape from every day leaves
+// some of it behind, and that can keep star time for months. It's seldom over an eighth of the Sun.
+const outshining_ratio = 4.0
+
+// Whether a peak of the star curve is ever under a daily source whose changes could have made it.
+fn Search.is_outshone(self, candidate: Candidate) -> Bool {
+  candidate.rhythm is :star
+    and @daily_glare(candidate).any(glare => glare > outshining_ratio * candidate.peak.height)
+}
+
+// For each day, the most that the daily sources add anywhere between the candidate's feet.
+fn Search.daily_glare(self, candidate: Candidate) -> List<F64> {
+  daily = @removals.filter(removal => removal.candidate.rhythm is not :star)
+  List.filled_by(@days.size, number => {
+    var glare = 0.0
+    for (cell, _) in candidate.cells_under(@days[number]) {
+      glare = max(glare, daily.sum(removal => removal.taken_from(number, cell)))
+    }
+
+    glare
+  })
+}
+
+// Measures and judges the candidate again, on just the days when the glare is no taller than it.
+fn Search.on_clear_days(self, candidate: Candidate, received: [Day], site: Site) -> Bump? {
+  glare = @daily_glare(candidate)
+  numbers = List.filled_by(@days.size, number => number)
+  clear = numbers.filter(number => glare[number] <= candidate.peak.height)
+  var search = Search {
+    ..self,
+    days: pick(@days, clear),
+    removals: @removals.map(removal => Removal { ..removal, scales: pick(removal.scales, clear) }),
+  }
+
+  // A taller star was measured under the glare too, so what it left here could pass for another.
+  var position = 0
+  for removal in @removals {
+    other = removal.candidate
+    if other.rhythm is not :star or other.peak.height < candidate.peak.height {
+      position += 1
+    } else if search.put_back(position) is some(remeasured) {
+      search.remove(remeasured)
+    }
+  }
+
+  remeasured = try search.tallest_on(:star, index => candidate.peak.contains(index))
+  search.bump_of(remeasured, pick(received, clear), site)
+}
+
+fn pick<T: Copy>(items: [T], positions: [Int]) -> List<T> {
+  positions.map(position => copy items[position])
 }
 
 // How much has been subtracted from each bin by the bumps of its own rhythm.

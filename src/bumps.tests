@@ -264,6 +264,29 @@ test "a star stays sky when it drifts into school hours" {
   expect_only_the_star_is_sky(term, star, [60, 120])
 }
 
+test "a star that's always under a daily source is sky only if it's a quarter as tall" {
+  // The star measures 0.88, since the source takes some of it, so these are 3.8 and 4.3 times that.
+  (height, verdict) = each((3.2, Verdict.sky), (3.6, Verdict.undecided(:no_clear_timescale)))
+
+  // The star starts at 16:45 by the clocks, and ends at 14:10.
+  heater = Source { ..microwave, hour: 15.5, minutes: 420.0, height, schedule: :daily }
+  bumps = bumps_of(Sky { days: 40, sources: [heater, cygnus], noise: 0.02 })
+  expect bumps.map(bump => bump.verdict) == [too_soon, verdict]
+}
+
+test "what a star leaves behind on its days clear of the Sun isn't a second star" {
+  sun_in_beam = SunInBeam { meridian: -74.0, declination: 14.80, width: 21.18 }
+  star = Source { timescale: :star, hour: 1.95, minutes: 57.90, height: 0.40 }
+  sky = Sky {
+    ..autumn_term([star]),
+    days: 100,
+    start: moment("2024-05-29T05:00:00Z"),
+    sun: sun_in_beam,
+  }
+
+  expect called_sky(bumps_of(sky)).size == 1
+}
+
 // Up to four sources that may overlap, with any season, rate of samples, noise and hours of
 // listening.
 fn random_sky(seed: u64) -> Sky {

@@ -10,7 +10,7 @@ pub data Candidate { rhythm: Rhythm, curve: List<Point?>, peak: Peak }
 pub fn Candidate.shape_at(self, cell: Cell) -> F64? { @peak.shape[cell.bin(@rhythm)] }
 
 // The cells between the peak's feet, each with the peak's rise there.
-fn Candidate.cells_under(self, day: Day) -> List<(Cell, F64)> {
+pub fn Candidate.cells_under(self, day: Day) -> List<(Cell, F64)> {
   day.cells.filter_map(cell => (cell, try @shape_at(cell)))
 }
 
