@@ -482,6 +482,19 @@ test "the real Sun makes no star, in any season, through any beam" (seed: u64) {
   expect_the_real_sun_is_not_sky(seed)
 }
 
+// A star's day is nearly 124 of these gaps, so for days on end the samples skip the same bins.
+test "nor does it when the samples are minutes apart" {
+  sky = Sky {
+    ..autumn_term([]),
+    sun: SunInBeam { meridian: 160.0, declination: -26.6, width: 27.3, power: 82.0 },
+    site: sydney(),
+    start: moment("2024-07-11T08:00:00Z"),
+    gap: 695s,
+  }
+
+  expect daily_reports(sky, 30).flat_map(called_sky).size == 0
+}
+
 // The seeds are fixed for the same reason as those of the 200 skies.
 test "a faint star that's been watched clear of the Sun is the only sky, before or after they meet" {
   set_time_limit(120s)
