@@ -67,25 +67,54 @@ pub fn fold(cells: [Cell], rhythm: Rhythm) -> List<Mean> {
   bins
 }
 
-// Averages the days with equal weight, and estimates the noise of each bin. No day may be empty.
+// Averages the days with equal weight, and estimates the noise of each bin from the days that have
+// samples in it. No day may be empty.
 pub fn curve_of(days: [Day], rhythm: Rhythm) -> List<Point?> {
-  var columns = List.filled(bin_count, List<F64>())
+  var columns = List.filled(bin_count, List<F64>()), means = List.filled(bin_count, Mean {})
   for day in days {
-    for index, bin in fold(day.cells, rhythm) {
+    bins = fold(day.cells, rhythm)
+    for index, bin in bins {
       if not bin.is_empty() { columns[index].push(bin.value()) }
+      if level_at(bins, index) is some(level) { means[index].add(level) }
     }
   }
 
-  filled = columns.filter(levels => not levels.is_empty())
-  baseline = median(filled.map(levels => mean(levels))) else return List.filled(bin_count, none)
-  noise = noise_of_one_day(filled)
-  columns.map(levels => {
-    if levels.is_empty() { return none }
+  levels = List.filled_by(bin_count, index => {
+    if columns[index].is_empty() { none } else { some(means[index].value()) }
+  })
+
+  baseline = median(levels.filter_map(level => level)) else return List.filled(bin_count, none)
+  noise = noise_of_one_day(columns.filter(column => not column.is_empty()))
+  List.filled_by(bin_count, index => {
+    level = try levels[index]
     some(Point {
-      height: mean(levels) - baseline,
-      noise: max(noise / F64(levels.size).sqrt(), resolution),
+      height: level - baseline,
+      noise: max(noise / F64(columns[index].size).sqrt(), resolution),
     })
   })
+}
+
+// A day's level in a bin. If its samples skip the bin, that's read off the line between the nearest
+// ones. Otherwise neighboring bins would average different days, and a source that grows or fades
+// would break up into narrow peaks.
+fn level_at(bins: [Mean], index: Int) -> F64? {
+  if not bins[index].is_empty() { return bins[index].value() }
+  (back, before) = try nearest_level(bins, index, -1)
+  (ahead, after) = try nearest_level(bins, index, 1)
+  before + (after - before) * F64(back) / F64(back + ahead)
+}
+
+// A sample that's more bins away than this is across a break in the listening.
+const sample_reach = 3
+
+// Returns how many bins away it is, too.
+fn nearest_level(bins: [Mean], index: Int, direction: Int) -> (Int, F64)? {
+  for distance in 1..=sample_reach {
+    bin = bins[(index + direction * distance).floor_mod(bin_count)]
+    if not bin.is_empty() { return (distance, bin.value()) }
+  }
+
+  none
 }
 
 // Strengths are rounded to this, and averaging can't be trusted to undo that.
