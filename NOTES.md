@@ -1,21 +1,19 @@
 # Notes
 
 ## Open questions
+- **Is rule 9 close enough to "never"?** It can fail when the search takes the Sun itself for a
+  star, so that what's left doesn't look four times as tall. Of 3,000 random terms with only the Sun
+  and listening all day, none got a false `sky`. With the school too, 2 of 1,000 did, and listening
+  for 12 hours a day, 7 of 2,000.
 - **Is a spike an "accepted sample"?** Taken as yes. It keeps its place in both bins, but its
   strength is replaced by that of its neighbors.
 - **Where does the antenna point before anyone has logged a move?** Taken as straight up. If it
   didn't, log a backdated move, and the samples follow it.
 - **Does "clock time" follow daylight saving?** Taken as yes, since the school's day does. A clock
   change can delay a verdict, but never counts toward the drift that one needs.
-- **What about a timer that's reset days after the clocks change?** Taken as outside rule 7, like
-  interference that starts, stops or moves partway through. Only rule 5 covers those.
-- **How rare must a wrong verdict be?** Rule 5 is statistical. Of 11,000 hard skies from
-  `random_sky` in src/bumps.tests, 5 got one (seeds 4247, 5465, 8465, 10379 and 10847). Rule 8 is
-  statistical too. What's left of a star can be listed as a separate `local` bump, chiefly if the
-  star fills most of the hours of listening, or the samples are ten minutes or more apart.
 - **What's a bump's width?** Taken as its measured width at half height. A source that overlaps
-  another, or is only partly covered, can measure narrower than it is. In 82 of those skies, one
-  was decided before the data spanned enough days for its true width.
+  another, or is only partly covered, can measure narrower than it is. In about 80 of 11,000 hard
+  skies, one was decided before the data spanned enough days for its true width.
 - **Who may see what?** Anyone may read the stacks. The equipment log names students, so only
   members may read it.
 
@@ -31,6 +29,19 @@
    clocks do. Nor is any part or smear of it.
 8. A real star is called sky once it has been watched for long enough, even across a change of the
    clocks and with the Sun in the readings, and is never called local.
+9. The Sun's growing, fading and wandering with the seasons never make a bump that's called sky.
+10. A real star that has been watched for long enough, clear of stronger sources, is called sky,
+    however faint it is beside them. README.md says what "clear" means, which also limits rule 8.
+
+The real Sun counts as coming back every 24 hours. A timer that's reset days after the clocks change
+doesn't, and nor does interference that starts, stops or moves partway through, so only rule 5
+covers those.
+
+The verdicts are statistical. Of 11,000 hard skies from `random_sky` in src/bumps.tests, 5 get a
+wrong one (seeds 5465, 5819, 7172, 10379 and 10847). What's left of a star can be listed as a
+separate `local` bump, chiefly if the star fills most of the hours of listening, or the samples are
+ten minutes or more apart. About 1 in 100 faint stars that were watched clear of the Sun lose their
+verdict in a stack that also has them passing under it.
 
 ## Other rules
 - A batch of samples is saved whole or not at all. A second strength for one instant gets 409.
@@ -52,4 +63,6 @@
 - A bump is seen on a day that shows at least half of its average height, which a stronger bump
   passing by can hide. To be `sky`, it has to be seen on most days, and hold its strength throughout.
   Over half of its height also has to show between samples taken at the same time of day.
+- In the search for bumps, a day whose samples skip a bin gives it the level between the nearest
+  ones, if both are within 12 minutes. The served curves have only real samples.
 - Changing `LONGITUDE` or `TIME_ZONE` refolds all of the stored samples.

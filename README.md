@@ -63,6 +63,14 @@ as they are, between samples taken in the same half minute of different days. So
 side of a clock change may not be enough, however far apart they are. Samples that are minutes
 apart, and at different times each day, need more days too.
 
+The Sun grows, fades and wanders with the seasons, and those changes can look just like a faint
+star. So **if a bump ever lies under a daily source over four times its height, only its clear days
+can make it `sky`.** Those are the days when no daily source adds more than the bump's own height
+anywhere under it, which is up to a width and a half from its center. They have to span the drift
+that it needs, and once it's `sky`, its height, width and counts of days are from them alone. Until
+then it's `undecided`, or unlisted. The school counts as a daily source on the days that it's on,
+and a faint star that's never clear of a strong one is never decided.
+
 ## What's proved
 
 - Each sample that's stacked is counted in exactly one bin on each timescale, the one for its time,
@@ -83,4 +91,6 @@ apart, and at different times each day, need more days too.
   verdicts are right. That's statistical, and NOTES.md says how often it goes wrong.
 - Tested on random skies in six time zones, across both changes of the clocks: nothing that comes
   back every 24 hours is called sky, and a star still is.
+- Tested in random seasons, through beams from 3° to 90° wide: the real Sun's changes make no `sky`,
+  and a faint star that was watched clear of it is still `sky`. NOTES.md gives the rare exceptions.
 - Checked on every write: the ranges and sizes of inputs, and that no instant has two moves.
