@@ -40,7 +40,7 @@ covers those.
 The verdicts are statistical. Of 11,000 hard skies from `random_sky` in src/bumps.tests, 5 get a
 wrong one (seeds 5465, 5819, 7172, 10379 and 10847). What's left of a star can be listed as a
 separate `local` bump, chiefly if the star fills most of the hours of listening, or the samples are
-ten minutes or more apart. About 1 in 100 faint stars that were watched clear of the Sun lose their
+ten minutes or more apart. Of 100 faint stars that were watched clear of the Sun, 1 to 3 lose their
 verdict in a stack that also has them passing under it.
 
 ## Other rules
