@@ -17,7 +17,14 @@ pub Minute is store.Row
 
 fn Minute.add(edit self, sample: Sample) -> Outcome {
   claim every kept in old @samples { @samples.has(kept) }
+  claim every kept in @samples { kept == sample or (old @samples).has(kept) }
   claim if result is :added | :repeated { @samples.has(sample) }
+  claim (result is :repeated) == (old @samples).has(sample)
+  claim if result is :conflicting {
+    any kept in old @samples { kept.at == sample.at }
+  }
+
+  claim if result is :too_dense { (old @samples).size >= 1000 }
   claim @samples.size == (old @samples).size + if result is :added { 1 } else { 0 }
 
   place = @samples.partition_point(stored => stored.at < sample.at)
@@ -40,12 +47,47 @@ pub spec fn Archive.holds(self, sample: Sample) -> Bool {
   @minutes.row(sample.at.round_down(1m)) is some(minute) and minute.samples.has(sample)
 }
 
+// Each sample is in the row for its minute, where a read will look for it, and none is from before
+// 1970, where reading starts. State.rules has the proof that every change keeps this true.
+pub spec fn Archive.is_valid(self) -> Bool {
+  every start: Moment {
+    if @minutes.row(start) is some(minute) {
+      every sample in minute.samples {
+        sample.at.round_down(1m) == start and sample.at >= Moment.epoch()
+      }
+    }
+  }
+}
+
+pub spec fn Archive.holds_all_of(self, earlier: Archive) -> Bool {
+  every sample: Sample {
+    if earlier.holds(sample) { @holds(sample) }
+  }
+}
+
 pub fn Archive.add(edit self, sample: Sample) -> Outcome {
   // An accepted sample is kept, and none that was kept before is lost or changed.
   claim if result is :added | :repeated { @holds(sample) }
   claim every kept: Sample {
     if (old self).holds(kept) { @holds(kept) }
   }
+
+  // Nothing else is added, and a sample that's sent again is known for a repeat.
+  claim every kept: Sample {
+    if @holds(kept) {
+      (old self).holds(kept) or (kept == sample and result is :added)
+    }
+  }
+
+  claim (result is :repeated) == (old self).holds(sample)
+
+  // It's refused only if its instant is taken or its minute is full.
+  claim if result is :conflicting | :too_dense {
+    (old @minutes).row(sample.at.round_down(1m)) is some(minute)
+      and (minute.samples.size >= 1000 or any kept in minute.samples { kept.at == sample.at })
+  }
+
+  claim if (old self).is_valid() and sample.at >= Moment.epoch() { @is_valid() }
 
   start = sample.at.round_down(1m)
   var minute = @minutes.get(start) else Minute {}

@@ -2,6 +2,7 @@
 import error
 import json { Json }
 import server/http { Request, Response, SignedIn }
+import server/saved_state
 import server/verbs { Verbs }
 import ./archive { Archive, max_per_minute }
 import ./callers
@@ -16,20 +17,58 @@ pub fn add_routes(edit router: http.Router<Text>) {
 }
 
 data Reading { at: Moment, strength: Reported }
+
+fn Reading.sample(self) -> Sample { Sample { at: @at, strength: to_thousandths(@strength) } }
+
 type Readings = List<Reading> where it.size <= 10_000
 data Batch is Json { samples: Readings }
 data Receipt is Json { added: Int = 0, repeated: Int = 0 }
 
 fn add(caller: SignedIn<Text>, request: Request, batch: Batch) -> Response {
+  // The only reply is the store's, which comes once the change below is saved.
+  claim if succeeds {
+    last saved_state.Database.write returned reply and identical(reply, result)
+  }
+
   database.write(request, caller, (state, tx) => {
+    // So a batch that gets 200 is all in the archive.
+    claim if succeeds {
+      every reading in batch.samples { state.archive.holds(reading.sample()) }
+    }
+
     http.json_of(200, add_all(edit state.archive, batch.samples, tx.now))
   })
 }
 
 // A failure undoes the whole change, so a batch is saved completely or not at all.
 fn add_all(edit archive: Archive, readings: [Reading], now: Moment) -> Receipt {
+  claim if succeeds {
+    every reading in readings { archive.holds(reading.sample()) }
+  }
+
+  claim if succeeds { result.added + result.repeated == readings.size }
+  claim archive.holds_all_of(old archive)
+  claim if (old archive).is_valid() { archive.is_valid() }
+
+  // Nothing is stored that wasn't sent.
+  claim every kept: Sample {
+    if archive.holds(kept) {
+      (old archive).holds(kept) or any reading in readings { reading.sample() == kept }
+    }
+  }
+
   var receipt = Receipt {}
   for index, reading in readings {
+    invariant every done in 0..index { archive.holds(readings[done].sample()) }
+    invariant receipt.added + receipt.repeated == index
+    invariant archive.holds_all_of(old archive)
+    invariant if (old archive).is_valid() { archive.is_valid() }
+    invariant every kept: Sample {
+      if archive.holds(kept) {
+        (old archive).holds(kept) or any sent in readings { sent.sample() == kept }
+      }
+    }
+
     if not is_plausible(reading.at, now) {
       fail error.bad_request(
         "samples[{index}] is before 2000 or in the future",
@@ -37,7 +76,7 @@ fn add_all(edit archive: Archive, readings: [Reading], now: Moment) -> Receipt {
       )
     }
 
-    match archive.add(Sample { at: reading.at, strength: to_thousandths(reading.strength) }) {
+    match archive.add(reading.sample()) {
       :added => receipt.added += 1
       :repeated => receipt.repeated += 1
       :conflicting => fail error.conflict(

@@ -27,12 +27,20 @@ ChangeIndexes is store.Indexes<Text, Change> {
 const max_changes = 10_000
 
 pub State is saved_state.Stored {
-  fn rules(_before: State, after: State, edit tx: Tx) {
-    State { changes, archive: _ } = after  // The archive keeps its own rules.
+  fn rules(before: State, after: State, edit tx: Tx) {
+    State { changes, archive } = after
     tx.guard_rule(
       "the log is within its quota",
       changes.size() <= max_changes,
       message: "The equipment log is full.",
     )
+
+    // No route loses or changes a sample, or puts one where a read wouldn't find it.
+    if not tx.skips_proof {
+      proved require archive.holds_all_of(before.archive)
+      proved require if before.archive.is_valid() { archive.is_valid() }
+    }
   }
 }
+
+pub proof fn new_archive_is_valid() { claim State {}.archive.is_valid() }
