@@ -96,23 +96,80 @@ pub fn Archive.add(edit self, sample: Sample) -> Outcome {
   outcome
 }
 
+pub spec fn are_in_order(samples: [Sample]) -> Bool {
+  every later in 0..samples.size {
+    every earlier in 0..later { samples[earlier].at < samples[later].at }
+  }
+}
+
 // Returns the samples from `start` up to but not including `end`, in order.
 pub fn Archive.between(self, start: Moment, end: Moment) -> List<Sample> {
   claim every sample in result { start <= sample.at < end }
 
+  // It has each of those once, and no others.
+  claim if @is_valid() {
+    every sample: Sample {
+      result.has(sample) == (@holds(sample) and start <= sample.at < end)
+    }
+  }
+
+  claim if @is_valid() { are_in_order(result) }
+
   var found = List<Sample>()
   for row in @minutes.all().from(start.round_down(1m)).before(end) {
-    for sample in row.value().samples {
-      if start <= sample.at < end { found.push(sample) }
+    invariant if @is_valid() {
+      every sample: Sample {
+        found.has(sample)
+          == (@holds(sample)
+            and start <= sample.at < end
+            and not _rest.rows_left().has(sample.at.round_down(1m)))
+      }
     }
+
+    invariant if @is_valid() { are_in_order(found) }
+    invariant if @is_valid() {
+      every sample in found {
+        every left: Moment {
+          if _rest.rows_left().has(left) { sample.at.round_down(1m) < left }
+        }
+      }
+    }
+
+    row.value().add_between(start, end, edit found)
   }
 
   found
 }
 
+fn Minute.add_between(self, start: Moment, end: Moment, edit found: List<Sample>) {
+  claim found == old found + @samples.filter(sample => start <= sample.at < end)
+
+  for sample in @samples {
+    if start <= sample.at < end { found.push(sample) }
+  }
+}
+
 // Returns the time of the first sample at or after `start`.
 pub fn Archive.first_from(self, start: Moment) -> Moment? {
+  claim if result is some(first) { first >= start }
+  claim if @is_valid() and result is some(first) {
+    any sample: Sample { @holds(sample) and sample.at == first }
+  }
+
+  // It passes over no sample.
+  claim if @is_valid() {
+    every sample: Sample {
+      if @holds(sample) and sample.at >= start { result is some(first) and first <= sample.at }
+    }
+  }
+
   for row in @minutes.all().from(start.round_down(1m)) {
+    invariant if @is_valid() {
+      every sample: Sample {
+        if @holds(sample) and sample.at >= start { _rest.rows_left().has(sample.at.round_down(1m)) }
+      }
+    }
+
     if row.value().samples.first_where(sample => sample.at >= start) is some(first) {
       return first.at
     }

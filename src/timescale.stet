@@ -78,10 +78,30 @@ pub fn Site.date(self, at: Moment) -> time.Date { @zone.to_local(at).date }
 
 pub fn Site.start_of_day(self, date: time.Date) -> Moment { @zone.start_of_day(date) }
 
+// False where the clocks have gone back across midnight, as Newfoundland's did until 2010.
+pub spec fn Site.has_dates_in_order(self) -> Bool {
+  every earlier: Moment {
+    every later: Moment {
+      if earlier <= later { @date(earlier) <= @date(later) }
+    }
+  }
+}
+
 pub fn Site.next_midnight(self, at: Moment) -> Moment {
+  require 1 <= @date(at).year <= 9997
+
+  claim result > at
+  claim if @has_dates_in_order() {
+    every moment: Moment {
+      if at <= moment < result { @date(moment) == @date(at) }
+    }
+  }
+
   tomorrow = @date(at).plus_days(1) else panic("a sample isn't from the calendar's last day")
   midnight = @start_of_day(tomorrow)
+  prove @date(at) < tomorrow and tomorrow <= @date(midnight)
   if midnight > at { return midnight }
+  prove not @has_dates_in_order()
 
   // The clocks went back across midnight, so it comes a second time.
   at.round_down(1s) + 1s * (seconds_per_day - @time_of_day(:clock, at))

@@ -1,4 +1,4 @@
-import ./helpers { moment, new_york }
+import ./helpers { known_site, moment, new_york }
 
 fn star_time(longitude: F64, at: Str) -> Int {
   site = site_at(longitude, "UTC") else panic("that's a zone")
@@ -35,4 +35,21 @@ test "a day ends at local midnight, however long it is" {
   st_johns = site_at(-52.7, "America/St_Johns") else panic("that's a zone")
   expect st_johns.next_midnight(moment("2010-11-06T23:30:00-03:30"))
     == moment("2010-11-07T00:00:00-03:30")
+}
+
+// Between changes of the clocks, local time only goes forward.
+fn date_ever_goes_back(zone_name: Str) -> Bool {
+  site = known_site(0.0, zone_name)
+  var at = moment("1800-01-01T00:00:00Z")
+  while site.zone.next_change(at) is some(change) and change < moment("2100-01-01T00:00:00Z") {
+    if site.date(change) < site.date(change - 1us) { return true }
+    at = change
+  }
+
+  false
+}
+
+test "usual zones meet the condition of the claims about dates, even if they change at midnight" {
+  usual = each("America/New_York", "Europe/London", "Australia/Sydney", "America/Santiago")
+  expect not date_ever_goes_back(usual) and date_ever_goes_back("America/St_Johns")
 }
