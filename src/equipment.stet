@@ -28,6 +28,17 @@ pub spec fn is_pointing_at(changes: [Change], moment: Moment, pointing: Pointing
   moved_there or (never_moved and pointing == straight_up)
 }
 
+// The store checks this on every write. Without it, a moment could have two pointings.
+pub spec fn has_no_tied_moves(changes: [Change]) -> Bool {
+  every one in changes {
+    every other in changes {
+      if one.at == other.at and one.moved_to is not none and other.moved_to is not none {
+        one.moved_to == other.moved_to
+      }
+    }
+  }
+}
+
 // Returns when the equipment next changes after `start`, or `limit` if that comes first.
 pub fn unchanged_until(changes: [Change], start: Moment, limit: Moment) -> Moment {
   claim result <= limit and (result == limit or result > start)

@@ -1,11 +1,11 @@
 // The days of one pointing, cleaned and folded on both timescales.
 import time
-import ./archive { Archive }
+import ./archive { Archive, are_in_order }
 import ./cleaning { Cleaned, clean }
 import ./days { Day }
-import ./equipment { Change, is_pointing_at }
+import ./equipment { Change, has_no_tied_moves, is_pointing_at }
 import ./pointing { Pointing }
-import ./runs { all_runs }
+import ./runs { all_runs, cover }
 import ./sample { Sample }
 import ./timescale { BinIndex, Site, Timescale, bin_count }
 
@@ -24,45 +24,55 @@ pub fn Bin.mean(self) -> F64? {
 }
 
 pub type Stack {
+  pub readonly pointing: Pointing,
+  pub readonly site: Site,
   pub readonly samples: Int = 0,
   pub readonly star: List<Bin> = List.filled(bin_count, Bin {}),
   pub readonly clock: List<Bin> = List.filled(bin_count, Bin {}),
   pub readonly days: List<Day> = [],
+  pub readonly folded: ProofOnly<List<Sample>> = proof_only([]),  // what went into it
 }
   claim @star.size == bin_count and @clock.size == bin_count
   claim @star.sum(bin => bin.samples) == @samples and @clock.sum(bin => bin.samples) == @samples
-
-fn Stack.add_run(edit self, site: Site, date: time.Date, run: [Sample]) {
-  spec times = run.map(sample => sample.at)
-
   // On each timescale, a sample is counted in the bin for its time, and in no other.
-  claim @samples == old @samples + run.size
+  claim @samples == @folded.size
   claim every index: BinIndex {
-    @star[index].samples == (old @star)[index].samples + count_in(times, site, :star, index)
-      and @clock[index].samples
-        == (old @clock)[index].samples + count_in(times, site, :clock, index)
+    @star[index].samples == count_in(@folded, @site, :star, index)
+      and @clock[index].samples == count_in(@folded, @site, :clock, index)
   }
 
-  steady_offset = @days.first()?.steady_offset else site.utc_offset(site.start_of_day(date))
+fn Stack.add_run(edit self, date: time.Date, run: [Sample]) {
+  claim @folded == old @folded + run
+  claim @pointing == old @pointing and identical(@site, old @site)
+  claim @samples == old @samples + run.size
+  claim every index: BinIndex {
+    @star[index].samples == (old @star)[index].samples + count_in(run, @site, :star, index)
+      and @clock[index].samples == (old @clock)[index].samples + count_in(run, @site, :clock, index)
+  }
+
+  steady_offset = @days.first()?.steady_offset else @site.utc_offset(@site.start_of_day(date))
   if @days.last()?.date != date { @days.push(Day { date, steady_offset }) }
   for done, sample in clean(run) {
     invariant every index: BinIndex {
       @star[index].samples
-          == (old @star)[index].samples + count_in(times[..done], site, :star, index)
+          == (old @star)[index].samples + count_in(run[..done], @site, :star, index)
         and @clock[index].samples
-          == (old @clock)[index].samples + count_in(times[..done], site, :clock, index)
+          == (old @clock)[index].samples + count_in(run[..done], @site, :clock, index)
     }
 
-    (star, clock) = (site.bin(:star, sample.at), site.bin(:clock, sample.at))
+    prove sample.at == run[done].at
+    (star, clock) = (@site.bin(:star, sample.at), @site.bin(:clock, sample.at))
     @samples += 1
     @star[star].add(sample)
     @clock[clock].add(sample)
     @days[@days.size - 1].add(sample, star, clock)
   }
+
+  @folded = proof_only(@folded + run)
 }
 
-spec fn count_in(times: [Moment], site: Site, timescale: Timescale, index: Int) -> Int {
-  times.count(at => site.bin(timescale, at) == index)
+pub spec fn count_in(samples: [Sample], site: Site, timescale: Timescale, index: Int) -> Int {
+  samples.count(sample => site.bin(timescale, sample.at) == index)
 }
 
 // Both dates are local, and are included.
@@ -72,17 +82,73 @@ fn Selection.has_date(self, date: time.Date) -> Bool {
   (@from else date) <= date <= (@to else date)
 }
 
+// The stack has each stored sample of that pointing and those dates once, and no others.
+pub spec fn Stack.is_of(self, archive: Archive, changes: [Change], selection: Selection) -> Bool {
+  has_one_pointing = @pointing == selection.pointing
+    and every sample in @folded { is_pointing_at(changes, sample.at, @pointing) }
+
+  has_each_once = are_in_order(@folded) and every sample in @folded { archive.holds(sample) }
+
+  // A run is selected by the date on which it starts.
+  dates_apply = @site.has_dates_in_order() or (selection.from is none and selection.to is none)
+  has_no_other_date = every sample in @folded { selection.has_date(@site.date(sample.at)) }
+  misses_none = every sample: Sample {
+    if archive.holds(sample)
+        and is_pointing_at(changes, sample.at, @pointing)
+        and selection.has_date(@site.date(sample.at)) {
+      @folded.has(sample)
+    }
+  }
+
+  has_one_pointing
+    and (if archive.is_valid() { has_each_once })
+    and (if dates_apply { has_no_other_date })
+    and (if archive.is_valid() and has_no_tied_moves(changes) and dates_apply { misses_none })
+}
+
 pub fn stack_of(archive: Archive, changes: [Change], site: Site, selection: Selection) -> Stack {
+  claim identical(result.site, site) and result.is_of(archive, changes, selection)
+
   // Whatever is stacked was received while the antenna had the selected pointing.
   claim before Stack.add_run(run: stacked) {
     every sample in stacked { is_pointing_at(changes, sample.at, selection.pointing) }
   }
 
-  var stack = Stack {}
-  for run in all_runs(archive, changes, site) {
+  spec dates_apply = site.has_dates_in_order() or (selection.from is none and selection.to is none)
+  runs = all_runs(archive, changes, site)
+  var stack = Stack { pointing: selection.pointing, site }
+  for done, run in runs {
+    invariant stack.pointing == selection.pointing and identical(stack.site, site)
+    invariant every sample in stack.folded {
+      is_pointing_at(changes, sample.at, selection.pointing)
+    }
+
+    invariant every sample in stack.folded {
+      every later in done..runs.size { sample.at < runs[later].start }
+    }
+
+    invariant if archive.is_valid() { are_in_order(stack.folded) }
+    invariant if archive.is_valid() {
+      every sample in stack.folded { archive.holds(sample) }
+    }
+
+    invariant if dates_apply {
+      every sample in stack.folded { selection.has_date(site.date(sample.at)) }
+    }
+
+    invariant if archive.is_valid() and has_no_tied_moves(changes) and dates_apply {
+      every sample: Sample {
+        if archive.holds(sample)
+            and is_pointing_at(changes, sample.at, selection.pointing)
+            and selection.has_date(site.date(sample.at)) {
+          stack.folded.has(sample) or cover(runs[done..], sample.at)
+        }
+      }
+    }
+
     date = site.date(run.start)
     if run.pointing == selection.pointing and selection.has_date(date) {
-      stack.add_run(site, date, archive.between(run.start, run.end))
+      stack.add_run(date, archive.between(run.start, run.end))
     }
   }
 
