@@ -21,6 +21,14 @@ pub fn Angles.pointing(self) -> Pointing {
   Pointing { azimuth: if @azimuth == 360 { 0 } else { @azimuth }, elevation: @elevation }
 }
 
+// Two directions share a stack only if they really are the same.
+pub proof fn only_equal_directions_match(one: Angles, other: Angles) {
+  spec turn = one.azimuth - other.azimuth
+  claim (one.pointing() == other.pointing())
+    == (one.elevation == other.elevation
+      and (one.elevation == 90 or turn == 0 or turn.abs() == 360))
+}
+
 expect Angles { azimuth: 123, elevation: 90 }.pointing() == straight_up
 expect Angles { azimuth: 360, elevation: 45 }.pointing() == Pointing { azimuth: 0, elevation: 45 }
 expect Angles { azimuth: 0, elevation: 89.99 }.pointing() != straight_up

@@ -6,12 +6,11 @@ import time
 import server/http { Anyone, Request }
 import server/rate
 import server/verbs { Verbs }
-import ./bumps { find_bumps }
 import ./pointing { Angles, Azimuth, Elevation, Pointing }
 import ./runs { all_runs }
-import ./stack { Selection, stack_of }
+import ./stack { Selection, Stack, stack_of }
 import ./stack_view { StackView }
-import ./state { database }
+import ./state { State, database }
 import ./timescale { Site }
 
 pub fn add_routes(edit router: http.Router<Text>) {
@@ -52,19 +51,37 @@ fn show(
   elevation: Elevation,
   dates: Dates,
 ) -> StackView {
+  // The reply is the view of the pointing and the dates that were asked for.
+  claim before view_of(_, _, asked) {
+    asked.pointing == Angles { azimuth, elevation }.pointing()
+      and asked.from == dates.from
+      and asked.to == dates.to
+  }
+
+  claim if succeeds {
+    any view_of(_, _, _) returned view { identical(view, result) }
+  }
+
   site = settings.Given<Site>.get()
   pointing = Angles { azimuth, elevation }.pointing()
   selection = Selection { pointing, from: dates.from, to: dates.to }
-  database.read(request, state => {
-    stack = stack_of(state.archive, state.changes.all().values(), site, selection)
-    if stack.samples == 0 {
-      fail error.new(
-        404,
-        "there are no samples for that pointing and those days",
-        code: "no_samples",
-      )
-    }
+  database.read(request, state => view_of(state, site, selection))
+}
 
-    StackView(pointing, stack, find_bumps(stack.days, site))
-  })
+fn view_of(state: State, site: Site, selection: Selection) -> StackView {
+  spec log = state.changes.entries().map(((_, change)) => change)
+
+  // It serves the selection's stack, by the whole of the stored log, and refuses only an empty one.
+  claim any stack: Stack {
+    identical(stack.site, site)
+      and stack.is_of(state.archive, log, selection)
+      and if succeeds { result.shows(stack) } else { stack.samples == 0 }
+  }
+
+  stack = stack_of(state.archive, state.changes.all().values(), site, selection)
+  if stack.samples == 0 {
+    fail error.new(404, "there are no samples for that pointing and those days", code: "no_samples")
+  }
+
+  StackView(stack)
 }

@@ -1,6 +1,6 @@
 // A stack and its bumps, as they're served.
 import json { Json }
-import ./bumps { Bump }
+import ./bumps { Bump, find_bumps }
 import ./pointing { Pointing }
 import ./stack { Bin, Stack }
 import ./timescale { Timescale, bin_seconds }
@@ -15,16 +15,36 @@ pub data StackView is Json {
   clock: List<BinView>,
 }
 
-pub fn StackView.new(pointing: Pointing, stack: Stack, bumps: [Bump]) -> StackView {
+// It names the stack's pointing, and serves each of its bins in its own place on its own timescale.
+pub spec fn StackView.shows(self, stack: Stack) -> Bool {
+  @pointing == stack.pointing
+    and @samples == stack.samples
+    and @days == stack.days.size
+    and shows_curve(@star, stack.star)
+    and shows_curve(@clock, stack.clock)
+}
+
+spec fn shows_curve(served: [BinView], bins: [Bin]) -> Bool {
+  served.size == 360 and bins.size == 360 and every index in 0..360 {
+    served[index].time == hours_and_minutes(index * 240)
+      and served[index].samples == bins[index].samples
+      and served[index].spikes == bins[index].spikes
+      and identical(served[index].level, bins[index].mean().map(rounded))
+  }
+}
+
+pub fn StackView.new(stack: Stack) -> StackView {
+  claim result.shows(stack)
+
   // The bins of each curve account for all of the samples.
   claim result.star.sum(bin => bin.samples) == result.samples
   claim result.clock.sum(bin => bin.samples) == result.samples
 
   StackView {
-    pointing,
+    pointing: stack.pointing,
     samples: stack.samples,
     days: stack.days.size,
-    bumps: bumps.map(bump_view),
+    bumps: find_bumps(stack.days, stack.site).map(bump_view),
     star: curve_view(stack.star),
     clock: curve_view(stack.clock),
   }
