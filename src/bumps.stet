@@ -2,7 +2,7 @@
 // mustn't be reported as a bump of its own. So, as in radio astronomy's CLEAN, the search subtracts
 // the tallest bump from every day, and looks for the next in what's left.
 import ./candidate { Candidate }
-import ./days { Cell, Day, Mean, curve_of, fold }
+import ./days { Cell, Day, Mean, are_among, curve_of, fold, have_same_cells }
 import ./peaks { measure, significance }
 import ./timescale { Rhythm, Site, bin_count, bin_seconds, seconds_per_day }
 import ./verdict { Evidence, Verdict, judge }
@@ -12,20 +12,34 @@ pub type Bump {
   pub readonly height: F64,
   pub readonly evidence: Evidence,
   pub readonly verdict: Verdict,
+  // What it was measured on: all of the days or just its clear ones, without the other bumps.
+  pub readonly days: ProofOnly<List<Day>>,
+  candidate: ProofOnly<Candidate>,
 }
   // No bump is decided before the timescales have drifted apart by more than its width.
   claim @verdict is :undecided(_) or @evidence.spans_its_width()
+  // Its width is that of a peak of those days' curve.
+  claim @candidate.is_measured_on(@days) and @candidate.is_described_by(@evidence)
 
 // Returns the bumps, tallest first.
 pub fn find_bumps(days: [Day], site: Site) -> List<Bump> {
-  var search = Search { days, rhythms: distinct_rhythms(days) }
-  while search.next_candidate() is some(candidate) { search.accept(candidate) }
+  claim every bump in result { are_among(bump.days, days) }
+
+  var search = Search { received: days, days, rhythms: distinct_rhythms(days) }
+  while search.next_candidate() is some(candidate) {
+    invariant identical(search.received, days)
+
+    search.accept(candidate)
+  }
 
   // Each is judged with all of the others out of the way.
   var bumps = List<Bump>()
   for _ in 0..search.removals.size {
+    invariant identical(search.received, days)
+    invariant every bump in bumps { are_among(bump.days, days) }
+
     candidate = search.put_back(0) else continue
-    if search.bump_of(candidate, days, site) is some(bump) { bumps.push(bump) }
+    if search.bump_of(candidate, site) is some(bump) { bumps.push(bump) }
     search.remove(candidate)
   }
 
@@ -38,17 +52,26 @@ fn distinct_rhythms(days: [Day]) -> List<Rhythm> {
   Rhythm.all.filter(rhythm => clocks_changed or rhythm is not :steady)
 }
 
-fn judged(candidate: Candidate, take evidence: Evidence, steady_offset: Int) -> Bump {
+fn judged(candidate: Candidate, take evidence: Evidence, days: [Day]) -> Bump {
+  proved require candidate.is_measured_on(days) and candidate.is_described_by(evidence)
+
   peak = candidate.peak
   var center = (peak.left + peak.right + 1) * bin_seconds / 2
 
   // Steady time isn't served, so say what the clocks showed when the bump was last seen.
   if candidate.rhythm is :steady and evidence.sightings.last() is some(latest) {
-    center += latest.utc_offset - steady_offset
+    center += latest.utc_offset - days[0].steady_offset
   }
 
   center_seconds = center.floor_mod(seconds_per_day)
-  Bump { center_seconds, height: peak.height, verdict: judge(evidence), evidence }
+  Bump {
+    center_seconds,
+    height: peak.height,
+    verdict: judge(evidence),
+    evidence,
+    days: proof_only(days),
+    candidate: proof_only(candidate),
+  }
 }
 
 // A bump that has been subtracted, and how much of it each day gave up.
@@ -59,12 +82,15 @@ fn Removal.taken_from(self, day_number: Int, cell: Cell) -> F64 {
 }
 
 type Search {
-  days: List<Day>,
+  received: [Day],
+  days: List<Day>,  // with the removals subtracted
   rhythms: List<Rhythm>,
   removals: List<Removal> = [],
   // A bin that's inside a bump can't be the top of a new one, so the search ends.
   taken: Set<(Rhythm, Int)> = Set(),
 }
+  claim have_same_cells(@days, @received)
+  claim every method { identical(@received, old @received) }
 
 // Several bumps can pile up into a smear that's taller than any of them, and a wide one is as tall
 // in the wrong rhythm as in its own. So the one whose rhythm beats the most others goes first.
@@ -80,6 +106,8 @@ fn Search.next_candidate(self) -> Candidate? {
 }
 
 fn Search.tallest_on(self, rhythm: Rhythm, may_be_top: fn(Int) -> Bool) -> Candidate? {
+  claim if result is some(found) { found.is_measured_on(@days) }
+
   curve = curve_of(@days, rhythm)
   residues = @residues(rhythm)
   var tops = List<(Int, F64)>()
@@ -123,13 +151,19 @@ fn Search.remove(edit self, candidate: Candidate) {
 
 // Undoes a removal, and measures the bump afresh. Returns none if it no longer stands out.
 fn Search.put_back(edit self, position: Int) -> Candidate? {
+  claim if result is some(found) { found.is_measured_on(@days) }
+
   Removal { candidate, scales } = @removals.remove(position)
   subtract(edit @days, candidate, scales.map(scale => -scale))
   @tallest_on(candidate.rhythm, index => candidate.peak.contains(index))
 }
 
 fn subtract(edit days: List<Day>, candidate: Candidate, scales: [F64]) {
+  claim have_same_cells(days, old days)
+
   for number, scale in scales {
+    invariant have_same_cells(days, old days)
+
     for edit cell in days[number].cells {
       if candidate.shape_at(cell) is some(shape) { cell.lower(scale * shape) }
     }
@@ -138,18 +172,20 @@ fn subtract(edit days: List<Day>, candidate: Candidate, scales: [F64]) {
 
 // Judges a candidate that's been put back. Returns none if no day shows it, since it isn't real.
 // allow(may-not-terminate): an outshone candidate has a day that isn't clear, so each call has fewer
-fn Search.bump_of(self, candidate: Candidate, received: [Day], site: Site) -> Bump? {
-  var evidence = candidate.evidence(received, @days, site)
+fn Search.bump_of(self, candidate: Candidate, site: Site) -> Bump? {
+  proved require candidate.is_measured_on(@days)
+
+  claim if result is some(bump) { are_among(bump.days, @received) }
+
+  var evidence = candidate.evidence(@received, @days, site)
   if @is_outshone(candidate) {
-    if @on_clear_days(candidate, received, site) is some(bump) and bump.verdict is :sky {
-      return bump
-    }
+    if @on_clear_days(candidate, site) is some(bump) and bump.verdict is :sky { return bump }
 
     evidence.lines_up = false
   }
 
   if evidence.sightings.is_empty() { return none }
-  judged(candidate, evidence, received[0].steady_offset)
+  judged(candidate, evidence, @days)
 }
 
 // The Sun grows, fades and wanders with the seasons, so subtracting one shape from every day leaves
@@ -176,12 +212,16 @@ fn Search.daily_glare(self, candidate: Candidate) -> List<F64> {
 }
 
 // Measures and judges the candidate again, on just the days when the glare is no taller than it.
-fn Search.on_clear_days(self, candidate: Candidate, received: [Day], site: Site) -> Bump? {
+fn Search.on_clear_days(self, candidate: Candidate, site: Site) -> Bump? {
+  claim if result is some(bump) { are_among(bump.days, @received) }
+
   glare = @daily_glare(candidate)
   numbers = List.filled_by(@days.size, number => number)
   clear = numbers.filter(number => glare[number] <= candidate.peak.height)
+  received = pick(@received, clear)
   var search = Search {
     ..self,
+    received,
     days: pick(@days, clear),
     removals: @removals.map(removal => Removal { ..removal, scales: pick(removal.scales, clear) }),
   }
@@ -189,6 +229,8 @@ fn Search.on_clear_days(self, candidate: Candidate, received: [Day], site: Site)
   // A taller star was measured under the glare too, so what it left here could pass for another.
   var position = 0
   for removal in @removals {
+    invariant identical(search.received, received)
+
     other = removal.candidate
     if other.rhythm is not :star or other.peak.height < candidate.peak.height {
       position += 1
@@ -198,7 +240,7 @@ fn Search.on_clear_days(self, candidate: Candidate, received: [Day], site: Site)
   }
 
   remeasured = try search.tallest_on(:star, index => candidate.peak.contains(index))
-  search.bump_of(remeasured, pick(received, clear), site)
+  search.bump_of(remeasured, site)
 }
 
 fn pick<T: Copy>(items: [T], positions: [Int]) -> List<T> {

@@ -1,10 +1,22 @@
 // Compares a peak of a stacked curve with the days that went into it, to gather its evidence.
-import ./days { Cell, Day, Mean, fold, mean, standard_deviation }
+import ./days { Cell, Day, Mean, curve_of, fold, mean, standard_deviation }
 import ./peaks { Peak, Point }
 import ./timescale { Rhythm, Site, bin_seconds }
 import ./verdict { Evidence, Sighting }
 
 pub data Candidate { rhythm: Rhythm, curve: List<Point?>, peak: Peak }
+
+pub spec fn Candidate.is_measured_on(self, days: [Day]) -> Bool {
+  days.size <= Size.max_items()
+    and identical(@curve, curve_of(days, @rhythm))
+    and @peak.is_measured_on(@curve)
+}
+
+// The evidence has the peak's own timescale and width.
+pub spec fn Candidate.is_described_by(self, evidence: Evidence) -> Bool {
+  evidence.timescale == @rhythm.timescale
+    and evidence.width_seconds == (@peak.right - @peak.left) * 240
+}
 
 // How far the peak rises at this cell, or none if the cell is beyond its feet.
 pub fn Candidate.shape_at(self, cell: Cell) -> F64? { @peak.shape[cell.bin(@rhythm)] }
@@ -98,6 +110,8 @@ fn Candidate.moves_with_the_stars(self, days: [Day]) -> Bool {
 // show in both, so that it's neither another bump passing by nor a product of the subtraction.
 pub fn Candidate.evidence(self, received: [Day], isolated: [Day], site: Site) -> Evidence {
   require received.size == isolated.size
+
+  claim @is_described_by(result)
 
   var scales = List<F64>(), sightings = List<Sighting>()
   for number, day in isolated {

@@ -48,6 +48,26 @@ pub fn Mean.value(self) -> F64 {
 // All of a stack's days have one `steady_offset`, which is the clocks' as its first day began.
 pub data Day { date: time.Date, steady_offset: zone.OffsetSeconds, cells: List<Cell> = [] }
 
+// The two days have the same samples, though something may have been subtracted from their levels.
+pub spec fn Day.has_cells_of(self, other: Day) -> Bool {
+  @cells.size == other.cells.size
+    and every index in 0..@cells.size { @cells[index].place() == other.cells[index].place() }
+}
+
+spec fn Cell.place(self) -> (Moment, BinIndex, BinIndex, BinIndex) { (@at, @star, @clock, @steady) }
+
+pub spec fn have_same_cells(days: [Day], others: [Day]) -> Bool {
+  days.size == others.size
+    and every number in 0..days.size { days[number].has_cells_of(others[number]) }
+}
+
+// Each of `days` is one of `originals`, apart from its levels.
+pub spec fn are_among(days: [Day], originals: [Day]) -> Bool {
+  every day in days {
+    any original in originals { day.has_cells_of(original) }
+  }
+}
+
 pub fn Day.add(edit self, sample: Cleaned, star: BinIndex, clock: BinIndex) {
   steady = steady_bin(sample.at, @steady_offset)
   if @cells.last().map(last => (last.star, last.clock, last.steady)) != (star, clock, steady) {

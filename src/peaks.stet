@@ -6,24 +6,52 @@ import ./timescale { BinIndex, bin_count }
 pub const significance = 6.0
 
 // `height` is above the curve's median, so some point has a height of 0.
-pub data Point { height: F64, noise: F64 }
+pub data Point { height: F64, noise: F64 } where noise > 0.0
 
 pub data Peak {
   // The nearest bins on either side that are below half of its height. They aren't wrapped, so
   // `left` may be negative. Empty bins next to a peak may hide more of it, so they count as inside.
   left: Int,
   right: Int,
+  top: BinIndex,
   height: F64,
   // For each bin from one foot to the other, how far the peak is above the line between its feet.
   shape: List<F64?>,
-}
+} where height > 0.0
 
 fn wrap(position: Int) -> BinIndex { position.floor_mod(bin_count) }
 
 pub fn Peak.contains(self, index: Int) -> Bool { 0 < wrap(index - @left) < @right - @left }
 
+// Its edges are on either side of its top, where the curve is under half of its height, so it's
+// never narrower than the curve shows. Nor do they pass a bin that's two noises under half.
+pub spec fn Peak.is_measured_on(self, curve: [Point?]) -> Bool {
+  summit = point_at(curve, @top) else return false
+  half = summit.height / 2.0
+  @height == summit.height
+    and @left < @top < @right
+    and is_under(curve, @left, half)
+    and is_under(curve, @right, half)
+    and every position in @left + 1..@right {
+      position == @top or not is_under(curve, position, half - 2.0 * summit.noise)
+    }
+}
+
+spec fn point_at(curve: [Point?], position: Int) -> Point? {
+  if curve.size == 360 { curve[position.floor_mod(360)] } else { none }
+}
+
+spec fn is_under(curve: [Point?], position: Int, height: F64) -> Bool {
+  point_at(curve, position) is some(point) and point.height < height
+}
+
 // The bin `top` has to be significant.
 pub fn measure(curve: [Point?], top: BinIndex) -> Peak {
+  require curve.size == bin_count
+
+  claim result.top == top and result.is_measured_on(curve)
+  claim result.contains(top)
+
   summit = curve[top] else panic("a peak's top isn't empty")
 
   // An edge has to be clearly below half, or a dip in the noise would make a faint peak seem
@@ -43,11 +71,23 @@ pub fn measure(curve: [Point?], top: BinIndex) -> Peak {
     shape[wrap(position)] = point.height - ground
   }
 
-  Peak { left, right, height: summit.height, shape }
+  Peak { left, right, top, height: summit.height, shape }
 }
 
 fn find_edge(curve: [Point?], top: Int, direction: Int, height: F64) -> Int {
+  proved require curve.size == bin_count and (direction == 1 or direction == -1)
+
+  claim 0 < (result - top) * direction < bin_count and is_under(curve, result, height)
+  claim every position in min(top, result) + 1..max(top, result) {
+    not is_under(curve, position, height)
+  }
+
   for distance in 1..bin_count {
+    invariant every position in min(top, top + direction * distance) + 1
+        ..max(top, top + direction * distance) {
+      not is_under(curve, position, height)
+    }
+
     position = top + direction * distance
     if curve[wrap(position)] is some(point) and point.height < height { return position }
   }
