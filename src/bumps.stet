@@ -20,6 +20,8 @@ pub type Bump {
   claim @verdict is :undecided(_) or @evidence.spans_its_width()
   // Its width is that of a peak of those days' curve.
   claim @candidate.is_measured_on(@days) and @candidate.is_described_by(@evidence)
+  // Each sighting is a time at which one of those days had samples under that peak.
+  claim @candidate.is_passed_at_each(@evidence.sightings, @days)
 
 // Returns the bumps, tallest first.
 pub fn find_bumps(days: [Day], site: Site) -> List<Bump> {
@@ -54,6 +56,7 @@ fn distinct_rhythms(days: [Day]) -> List<Rhythm> {
 
 fn judged(candidate: Candidate, take evidence: Evidence, days: [Day]) -> Bump {
   proved require candidate.is_measured_on(days) and candidate.is_described_by(evidence)
+  proved require candidate.is_passed_at_each(evidence.sightings, days)
 
   peak = candidate.peak
   var center = (peak.left + peak.right + 1) * bin_seconds / 2

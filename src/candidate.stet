@@ -18,6 +18,19 @@ pub spec fn Candidate.is_described_by(self, evidence: Evidence) -> Bool {
     and evidence.width_seconds == (@peak.right - @peak.left) * 240
 }
 
+// The day has a cell at that time, between the peak's feet.
+pub spec fn Candidate.is_passed_at(self, at: Moment, day: Day) -> Bool {
+  any cell in day.cells {
+    cell.at == at and @peak.shape.get(cell.bin(@rhythm)) is some(some(_))
+  }
+}
+
+pub spec fn Candidate.is_passed_at_each(self, sightings: [Sighting], days: [Day]) -> Bool {
+  every sighting in sightings {
+    any day in days { @is_passed_at(sighting.at, day) }
+  }
+}
+
 // How far the peak rises at this cell, or none if the cell is beyond its feet.
 pub fn Candidate.shape_at(self, cell: Cell) -> F64? { @peak.shape[cell.bin(@rhythm)] }
 
@@ -32,6 +45,8 @@ pub data Pass { at: Moment, scale: F64 }
 // Fits the peak's shape to one day, by least squares. Returns none if the day's samples cover too
 // little of its rise to tell.
 pub fn Candidate.pass_on(self, day: Day) -> Pass? {
+  claim if result is some(pass) { @is_passed_at(pass.at, day) }
+
   covered = @cells_under(day)
   (top_cell, highest) = try covered.max_by(((_, shape)) => shape)
   if covered.all(((_, shape)) => highest - shape < @peak.height / 2.0) { return none }
@@ -112,9 +127,13 @@ pub fn Candidate.evidence(self, received: [Day], isolated: [Day], site: Site) ->
   require received.size == isolated.size
 
   claim @is_described_by(result)
+  claim @is_passed_at_each(result.sightings, isolated)
+  claim result.sightings.size <= result.days_watched <= isolated.size
 
   var scales = List<F64>(), sightings = List<Sighting>()
   for number, day in isolated {
+    invariant @is_passed_at_each(sightings, isolated)
+
     pass = @pass_on(day) else continue
     scales.push(pass.scale)
     if @pass_on(received[number]) is some(raw) and min(pass.scale, raw.scale) >= 0.5 {

@@ -69,6 +69,10 @@ pub spec fn are_among(days: [Day], originals: [Day]) -> Bool {
 }
 
 pub fn Day.add(edit self, sample: Cleaned, star: BinIndex, clock: BinIndex) {
+  claim every cell in @cells {
+    cell.at == sample.at or any earlier in old @cells { earlier.at == cell.at }
+  }
+
   steady = steady_bin(sample.at, @steady_offset)
   if @cells.last().map(last => (last.star, last.clock, last.steady)) != (star, clock, steady) {
     @cells.push(Cell { at: sample.at, star, clock, steady })

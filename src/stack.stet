@@ -40,6 +40,25 @@ pub type Stack {
     @star[index].samples == count_in(@folded, @site, :star, index)
       and @clock[index].samples == count_in(@folded, @site, :clock, index)
   }
+  claim are_timed_by(@days, @folded)
+
+// The time of each cell is that of a sample.
+spec fn are_timed_by(days: [Day], samples: [Sample]) -> Bool {
+  every day in days {
+    every cell in day.cells {
+      any sample in samples { sample.at == cell.at }
+    }
+  }
+}
+
+// Between two of its samples, the stars gain more than this on a steady clock.
+pub spec fn Stack.drifts_more_than(self, seconds: Int) -> Bool {
+  any first in @folded {
+    any last in @folded {
+      (last.at.seconds() - first.at.seconds()) * 236_556 > seconds * 86_400_000
+    }
+  }
+}
 
 fn Stack.add_run(edit self, date: time.Date, run: [Sample]) {
   claim @folded == old @folded + run
@@ -59,6 +78,8 @@ fn Stack.add_run(edit self, date: time.Date, run: [Sample]) {
         and @clock[index].samples
           == (old @clock)[index].samples + count_in(run[..done], @site, :clock, index)
     }
+
+    invariant are_timed_by(@days, @folded + run)
 
     prove sample.at == run[done].at
     (star, clock) = (@site.bin(:star, sample.at), @site.bin(:clock, sample.at))

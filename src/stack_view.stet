@@ -1,6 +1,7 @@
 // A stack and its bumps, as they're served.
 import json { Json }
 import ./bumps { Bump, find_bumps }
+import ./days { are_among }
 import ./pointing { Pointing }
 import ./stack { Bin, Stack }
 import ./timescale { Timescale, bin_seconds }
@@ -22,6 +23,32 @@ pub spec fn StackView.shows(self, stack: Stack) -> Bool {
     and @days == stack.days.size
     and shows_curve(@star, stack.star)
     and shows_curve(@clock, stack.clock)
+    and every served in @bumps { served.is_from(stack) }
+}
+
+// It was measured on the stack's own days, and is undecided unless the stack's own samples span a
+// drift of more than the width that's served.
+spec fn BumpView.is_from(self, stack: Stack) -> Bool {
+  is_measured = any bump: Bump { @shows(bump) and are_among(bump.days, stack.days) }
+  is_measured and (@verdict is :undecided or stack.drifts_more_than(@width_seconds))
+}
+
+spec fn BumpView.shows(self, bump: Bump) -> Bool {
+  (@verdict is :sky) == (bump.verdict is :sky)
+    and (@verdict is :local) == (bump.verdict is :local)
+    and @timescale == bump.evidence.timescale
+    and @width_seconds == bump.evidence.width_seconds
+    and @days_seen == bump.evidence.sightings.size
+}
+
+proof fn sightings_are_samples(bump: Bump, stack: Stack) {
+  require are_among(bump.days, stack.days)
+
+  claim every sighting in bump.evidence.sightings {
+    any sample in stack.folded { sample.at == sighting.at }
+  }
+
+  claim bump.verdict is :undecided(_) or stack.drifts_more_than(bump.evidence.width_seconds)
 }
 
 spec fn shows_curve(served: [BinView], bins: [Bin]) -> Bool {
@@ -40,11 +67,18 @@ pub fn StackView.new(stack: Stack) -> StackView {
   claim result.star.sum(bin => bin.samples) == result.samples
   claim result.clock.sum(bin => bin.samples) == result.samples
 
+  bumps = find_bumps(stack.days, stack.site)
+  served = bumps.map(bump_view)
+  prove every index in 0..bumps.size { served[index].is_from(stack) } by {
+    sightings_are_samples(bumps[index], stack)
+    prove served[index].shows(bumps[index])
+  }
+
   StackView {
     pointing: stack.pointing,
     samples: stack.samples,
     days: stack.days.size,
-    bumps: find_bumps(stack.days, stack.site).map(bump_view),
+    bumps: served,
     star: curve_view(stack.star),
     clock: curve_view(stack.clock),
   }
@@ -68,6 +102,7 @@ data BumpView {
 fn bump_view(bump: Bump) -> BumpView {
   claim result.verdict is :undecided or bump.evidence.spans_its_width()
   claim result.width_seconds == bump.evidence.width_seconds
+  claim result.shows(bump)
 
   evidence = bump.evidence
   BumpView {
