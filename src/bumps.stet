@@ -26,12 +26,15 @@ pub type Bump {
 // Returns the bumps, tallest first.
 pub fn find_bumps(days: [Day], site: Site) -> List<Bump> {
   claim every bump in result { are_among(bump.days, days) }
+  claim terminates
 
   var search = Search { received: days, days, rhythms: distinct_rhythms(days) }
   while search.next_candidate() is some(candidate) {
     invariant identical(search.received, days)
+    decreases 3 * bin_count - search.taken.size
 
     search.accept(candidate)
+    proof has_room_for_each_bin(search.taken)
   }
 
   // Each is judged with all of the others out of the way.
@@ -93,11 +96,27 @@ type Search {
   taken: Set<(Rhythm, Int)> = Set(),
 }
   claim have_same_cells(@days, @received)
+  claim every bin in @taken { 0 <= bin.1 < bin_count }
   claim every method { identical(@received, old @received) }
+
+spec fn can_take(taken: Set<(Rhythm, Int)>, candidate: Candidate) -> Bool {
+  top = Int(candidate.peak.top)
+  candidate.peak.contains(top) and not taken.has((candidate.rhythm, top))
+}
+
+proof fn has_room_for_each_bin(taken: Set<(Rhythm, Int)>) {
+  require every bin in taken { 0 <= bin.1 < bin_count }
+
+  claim taken.size <= 3 * bin_count
+
+  pigeonhole_in_range(taken.keys(), ((rhythm, index)) => Int(rhythm) * 360 + index, 0, 1080)
+}
 
 // Several bumps can pile up into a smear that's taller than any of them, and a wide one is as tall
 // in the wrong rhythm as in its own. So the one whose rhythm beats the most others goes first.
 fn Search.next_candidate(self) -> Candidate? {
+  claim if result is some(found) { can_take(@taken, found) }
+
   candidates = @rhythms.filter_map(rhythm => {
     @tallest_on(rhythm, index => not @taken.has((rhythm, index)))
   })
@@ -110,6 +129,9 @@ fn Search.next_candidate(self) -> Candidate? {
 
 fn Search.tallest_on(self, rhythm: Rhythm, may_be_top: fn(Int) -> Bool) -> Candidate? {
   claim if result is some(found) { found.is_measured_on(@days) }
+  claim if result is some(found) {
+    found.rhythm == rhythm and found.peak.contains(found.peak.top) and may_be_top(found.peak.top)
+  }
 
   curve = curve_of(@days, rhythm)
   residues = @residues(rhythm)
@@ -127,7 +149,14 @@ fn Search.tallest_on(self, rhythm: Rhythm, may_be_top: fn(Int) -> Bool) -> Candi
 // The bumps of the other rhythms were measured with this one's smear in them, and took part of it
 // with them. Left like that, the holes would make false bumps, so they and it are measured again.
 fn Search.accept(edit self, candidate: Candidate) {
+  claim if can_take(old @taken, candidate) { @taken.size > old @taken.size }
+
   for index in 0..bin_count {
+    invariant @taken.size >= old @taken.size
+    invariant if can_take(old @taken, candidate) and @taken.size == old @taken.size {
+      index <= candidate.peak.top and can_take(@taken, candidate)
+    }
+
     if candidate.peak.contains(index) { @taken.add((candidate.rhythm, index)) }
   }
 
@@ -174,16 +203,18 @@ fn subtract(edit days: List<Day>, candidate: Candidate, scales: [F64]) {
 }
 
 // Judges a candidate that's been put back. Returns none if no day shows it, since it isn't real.
-// allow(may-not-terminate): an outshone candidate has a day that isn't clear, so each call has fewer
+// allow(deep-input): each call has fewer days, and a stack's days are between 2000 and today
 fn Search.bump_of(self, candidate: Candidate, site: Site) -> Bump? {
   proved require candidate.is_measured_on(@days)
 
   claim if result is some(bump) { are_among(bump.days, @received) }
+  claim terminates
+  decreases (@days.size, 1)
 
   var evidence = candidate.evidence(@received, @days, site)
-  if @is_outshone(candidate) {
-    if @on_clear_days(candidate, site) is some(bump) and bump.verdict is :sky { return bump }
-
+  if candidate.rhythm is :star
+      and clear_days_if_outshone(@daily_glare(candidate), candidate.peak.height) is some(clear) {
+    if @on_clear_days(candidate, clear, site) is some(bump) and bump.verdict is :sky { return bump }
     evidence.lines_up = false
   }
 
@@ -195,14 +226,30 @@ fn Search.bump_of(self, candidate: Candidate, site: Site) -> Bump? {
 // some of it behind, and that can keep star time for months. It's seldom over an eighth of the Sun.
 const outshining_ratio = 4.0
 
-// Whether a peak of the star curve is ever under a daily source whose changes could have made it.
-fn Search.is_outshone(self, candidate: Candidate) -> Bool {
-  candidate.rhythm is :star
-    and @daily_glare(candidate).any(glare => glare > outshining_ratio * candidate.peak.height)
+// If a peak of the star curve is ever under a daily source whose changes could have made it,
+// returns the numbers of the days when the glare is no taller than it.
+fn clear_days_if_outshone(glare: [F64], height: F64) -> List<Int>? {
+  proved require height > 0.0
+
+  claim (result is not none) == any day in glare { day > 4.0 * height }
+  claim if result is some(clear) {
+    every number in 0..glare.size { clear.has(number) == (glare[number] <= height) }
+  }
+
+  // The day on which it's outshone isn't clear, which is why the search ends.
+  claim if result is some(clear) { clear.size < glare.size }
+
+  outshone = try glare.find_where(day => day > outshining_ratio * height)
+  numbers = List.filled_by(glare.size, number => number)
+  prove outshining_ratio * height >= height
+  prove numbers[outshone] == outshone and not (glare[outshone] <= height)
+  numbers.filter(number => glare[number] <= height)
 }
 
 // For each day, the most that the daily sources add anywhere between the candidate's feet.
 fn Search.daily_glare(self, candidate: Candidate) -> List<F64> {
+  claim result.size == @days.size
+
   daily = @removals.filter(removal => removal.candidate.rhythm is not :star)
   List.filled_by(@days.size, number => {
     var glare = 0.0
@@ -214,13 +261,14 @@ fn Search.daily_glare(self, candidate: Candidate) -> List<F64> {
   })
 }
 
-// Measures and judges the candidate again, on just the days when the glare is no taller than it.
-fn Search.on_clear_days(self, candidate: Candidate, site: Site) -> Bump? {
-  claim if result is some(bump) { are_among(bump.days, @received) }
+// Measures and judges the candidate again, on just the days with those numbers.
+fn Search.on_clear_days(self, candidate: Candidate, clear: [Int], site: Site) -> Bump? {
+  proved require clear.size < @days.size
 
-  glare = @daily_glare(candidate)
-  numbers = List.filled_by(@days.size, number => number)
-  clear = numbers.filter(number => glare[number] <= candidate.peak.height)
+  claim if result is some(bump) { are_among(bump.days, @received) }
+  claim terminates
+  decreases (@days.size, 0)
+
   received = pick(@received, clear)
   var search = Search {
     ..self,

@@ -55,6 +55,9 @@ pub fn all_runs(archive: Archive, changes: [Change], site: Site) -> List<Run> {
       }
     }
 
+    // Each run ends later than the last, and no Moment is later than this.
+    decreases (1 << 59) - done.micros()
+
     run = run_from(start, changes, site)
     done = run.end
     runs.push(run)

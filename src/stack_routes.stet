@@ -30,6 +30,8 @@ data Summaries is Json { stacks: List<Summary> }
 fn list(_: Anyone<Readers>, request: Request) -> Summaries {
   site = settings.Given<Site>.get()
   database.read(request, state => {
+    claim terminates
+
     runs = all_runs(state.archive, state.changes.all().values(), site)
     stacks = runs.group_by(run => run.pointing).map((pointing, its_runs) => Summary {
       pointing,
@@ -77,6 +79,9 @@ fn view_of(state: State, site: Site, selection: Selection) -> StackView {
       and stack.is_of(state.archive, log, selection)
       and if succeeds { result.shows(stack) } else { stack.samples == 0 }
   }
+
+  // Anyone may ask for this, so no data may keep it running forever.
+  claim terminates
 
   stack = stack_of(state.archive, state.changes.all().values(), site, selection)
   if stack.samples == 0 {

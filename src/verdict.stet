@@ -73,6 +73,11 @@ fn drift_between(first: Sighting, last: Sighting) -> Int {
 // How many days apart two sightings have to be for a verdict, if the clocks don't go forward.
 pub fn days_needed(width_seconds: Size) -> Int {
   var days = 1
-  while star_gain(days * seconds_per_day) <= width_seconds { days += 1 }
+  while star_gain(days * seconds_per_day) <= width_seconds {
+    decreases width_seconds + 1 - days
+
+    days += 1
+  }
+
   days
 }
