@@ -208,6 +208,16 @@ fn Search.bump_of(self, candidate: Candidate, site: Site) -> Bump? {
   proved require candidate.is_measured_on(@days)
 
   claim if result is some(bump) { are_among(bump.days, @received) }
+
+  // If it's ever outshone, only its clear days can make it sky.
+  claim if result is some(bump)
+      and bump.verdict is :sky
+      and clear_days_if_outshone(@daily_glare(candidate), candidate.peak.height) returns some(
+        clear
+      ) {
+    are_picked_from(bump.days, @received, clear)
+  }
+
   claim terminates
   decreases (@days.size, 1)
 
@@ -266,6 +276,7 @@ fn Search.on_clear_days(self, candidate: Candidate, clear: [Int], site: Site) ->
   proved require clear.size < @days.size
 
   claim if result is some(bump) { are_among(bump.days, @received) }
+  claim if result is some(bump) { are_picked_from(bump.days, @received, clear) }
   claim terminates
   decreases (@days.size, 0)
 
@@ -292,6 +303,14 @@ fn Search.on_clear_days(self, candidate: Candidate, clear: [Int], site: Site) ->
 
   remeasured = try search.tallest_on(:star, index => candidate.peak.contains(index))
   search.bump_of(remeasured, site)
+}
+
+spec fn are_picked_from(days: [Day], received: [Day], numbers: [Int]) -> Bool {
+  every day in days {
+    any number in numbers {
+      received.get(number) is some(picked) and day.has_cells_of(picked)
+    }
+  }
 }
 
 fn pick<T: Copy>(items: [T], positions: [Int]) -> List<T> {

@@ -249,6 +249,21 @@ test "so is one that starts under the Sun's edge and drifts clear" {
   expect_only_the_star_is_sky(Sky { ..spring_term(), sources: [star] }, star, [120])
 }
 
+test "its width and its sightings are then from its clear days" {
+  star = Source { timescale: :star, hour: 21.0, minutes: 120.0 }
+  sky = Sky { ..spring_term(), sources: [star] }
+  evidence = called_sky(bumps_of(sky))[0].evidence
+  expect 7200 <= evidence.width_seconds <= 7680
+
+  // The Sun starts two hours away, and adds the star's height for two hours around it. The star's
+  // foot is three hours out, so it's clear after three hours of drift, which is 46 of the 121 days.
+  expect evidence.sightings.size == evidence.days_watched and 70 <= evidence.days_watched <= 80
+  expect evidence.sightings[0].at > sky.start + 24h * 40
+  for sighting in evidence.sightings {
+    expect star.minutes_from(sky.site.time_of_day(:star, sighting.at)) <= 8.0
+  }
+}
+
 test "a star stays sky when it drifts into school hours" {
   set_time_limit(120s)
   star = Source { timescale: :star, hour: 20.0, minutes: 120.0 }
@@ -362,6 +377,25 @@ test "in 200 made-up skies, each verdict has a source of that kind behind it" {
 
 test "what a subtraction leaves behind gets no verdict" {
   _ = expect_true_verdicts(random_sky(each(289, 297, 351, 506, 557, 587, 726, 1476, 2751, 2994)))
+}
+
+// The claims tie a width to the curve, and this ties it to the source. NOTES.md says when the two
+// can differ.
+test "a lone source is undecided until the drift passes its true width" (seed: u64) {
+  var rng = random.new(seed)
+  source = Source {
+    timescale: Timescale.all[rng.below(2)],
+    hour: 24.0 * rng.float(),
+    minutes: 16.0 * 8.0.pow(rng.float()),
+    height: 2.0 * 10.0.pow(rng.float()),
+    is_square: rng.chance(0.5),
+  }
+
+  // The timescales drift by 236.556 seconds a day, so one more day would pass its width.
+  days = (source.minutes * 60.0 / 236.556).floor().to_int() else panic("a width is finite")
+  bumps = bumps_of(Sky { days, sources: [source], noise: [0.0, 0.1][rng.below(2)], seed })
+  expect bumps.size >= 1 and bumps.all(bump => bump.verdict == too_soon)
+  expect F64(bumps[0].evidence.width_seconds) >= source.minutes * 60.0
 }
 
 // Each site's changes of the clocks in 2024. Lord Howe's are half an hour, and Troll's are two.

@@ -55,6 +55,10 @@ pub fn drift_seconds(sightings: [Sighting]) -> Int {
     any last in sightings { result == drift_between(first, last) }
   }
 
+  claim every first in sightings {
+    every last in sightings { result >= drift_between(first, last) }
+  }
+
   var furthest = 0
   for first in sightings {
     for last in sightings { furthest = max(furthest, drift_between(first, last)) }
