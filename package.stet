@@ -6,6 +6,7 @@ limits src/main.stet
   may read $BACKUP_SENT
   // `including` lets an operator link a subfolder to another disk, which they name in MORE_DATA.
   may edit ($DATA or data) including $MORE_DATA
-  // State.rules has the proof that no route removes a sample, and this keeps any other from adding one.
+  // State.rules proves that no route removes a sample, and this keeps all but one from adding any.
   only src/sample_routes may use src/archive.Archive.add
   nobody may use saved_state.Tx.skip_proof
+  only src/stack_routes may use http.Anyone.admit

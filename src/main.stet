@@ -19,6 +19,9 @@ import ./state { database }
 import ./timescale
 
 fn add_routes(edit router: http.Router<Text>) {
+  // No route lets a stranger write.
+  claim before http.Router.adds(_, route, _) { route.entry is :credential or not route.writes }
+
   sample_routes.add_routes(edit router)
   change_routes.add_routes(edit router)
   stack_routes.add_routes(edit router)

@@ -238,3 +238,158 @@ test "days at another pointing don't help to decide a bump" {
     }
   })
 }
+
+// Few enough instants that samples and changes often share one. They're around the midnights of a
+// day that has 25 hours.
+data Slot { number: Int } where 0 <= number < 8
+
+fn Slot.at(self) -> Moment {
+  moment("2026-11-01T00:00:00-04:00") + [-1s, 0s, 30s, 90m, 150m, 25h - 1s, 25h, 25h + 1s][@number]
+}
+
+fn Slot.date(self) -> Text {
+  match @number {
+    0 => "2026-10-31"
+    1..=5 => "2026-11-01"
+    else => "2026-11-02"
+  }
+}
+
+// 01:30 comes twice.
+fn Slot.clock_bin(self) -> Int { [359, 0, 0, 22, 22, 359, 0, 0][@number] }
+
+// Mean sidereal time at 74° west is 01:45:51 as that day begins.
+fn Slot.star_bin(self) -> Int { [26, 26, 26, 49, 64, 42, 42, 42][@number] }
+
+type Step = send(Slot, Slot, Bool) | move(Slot, Bool) | withdraw_oldest | lose_power
+type Steps = List<Step> where it.size <= 10
+
+data Move { id: Text, slot: Slot, elevation: Int }
+
+// What the server should hold, with each sample's strength.
+data Model { samples: Map<Int, F64> = Map(), moves: List<Move> = [] }
+
+fn Model.take_step(edit self, step: Step) {
+  match step {
+    :send(first, second, is_strong) => {
+      strength = if is_strong { 2.0 } else { 1.0 }
+      reply = post_samples([(first.at(), strength), (second.at(), strength)])
+      conflicts = [first, second].any(slot => (@samples.get(slot.number) else strength) != strength)
+      expect reply.status() == if conflicts { 409 } else { 200 }
+      if conflicts { return }
+
+      known = @samples.size
+      for slot in [first, second] { @samples[slot.number] = strength }
+      expect reply.int_at("added") == @samples.size - known
+    }
+    :move(slot, is_up) => {
+      elevation = if is_up { 90 } else { 45 }
+      reply = log_move(slot.at(), 0, elevation)
+      is_taken = @moves.any(move => move.slot == slot)
+      expect reply.status() == if is_taken { 409 } else { 201 }
+      if not is_taken {
+        @moves.push(Move { id: reply.text_at("id"), slot, elevation })
+      }
+    }
+    :withdraw_oldest => if not @moves.is_empty() {
+      expect signed_in("bo").delete("/changes/{@moves.remove(0).id}").status() == 204
+    }
+    :lose_power => {
+      power_loss()
+      start([])
+    }
+  }
+}
+
+fn Model.slots_at(self, elevation: Int) -> List<Slot> {
+  @samples.keys().sorted().map(number => Slot { number }).filter(slot => {
+    earlier = @moves.filter(move => move.slot.number <= slot.number)
+    (earlier.max_by(move => move.slot.number)?.elevation else 90) == elevation
+  })
+}
+
+fn expect_stack(elevation: Int, query: Str, slots: [Slot]) {
+  reply = anonymous().get("/stacks/0/{elevation}{query}")
+  expect reply.status() == if slots.is_empty() { 404 } else { 200 }
+  if slots.is_empty() { return }
+
+  expect reply.json_at("pointing") == "\{\"azimuth\":0.00,\"elevation\":{elevation}.00}"
+  expect reply.int_at("samples") == slots.size
+  expect reply.int_at("days") == slots.chunks_by(slot => slot.date()).size
+  for slot in slots {
+    (star, clock) = (slot.star_bin(), slot.clock_bin())
+    expect reply.int_at("star.{star}.samples") == slots.count(other => other.star_bin() == star)
+    expect reply.int_at("clock.{clock}.samples") == slots.count(other => other.clock_bin() == clock)
+  }
+}
+
+fn Model.expect_served(self) {
+  listed = anonymous().get("/stacks")
+  var stacks = List<(Int, List<Slot>)>()
+  for elevation in [90, 45] {
+    slots = @slots_at(elevation)
+    expect_stack(elevation, "", slots)
+    one_day = slots.filter(slot => slot.date() == "2026-11-01")
+    expect_stack(elevation, "?from=2026-11-01&to=2026-11-01", one_day)
+    if not slots.is_empty() { stacks.push((elevation, slots)) }
+  }
+
+  expect listed.int_at("stacks.size") == stacks.size
+  for index, (elevation, slots) in stacks.sorted_by(stack => stack.1[0].number) {
+    expect listed.json_at("stacks.{index}.pointing.elevation") == "{elevation}.00"
+    expect listed.int_at("stacks.{index}.samples") == slots.size
+    expect listed.text_at("stacks.{index}.first_day") == slots[0].date()
+    expect listed.text_at("stacks.{index}.last_day") == slots[slots.size - 1].date()
+  }
+}
+
+fn expect_agreement(steps: [Step]) {
+  with_server(() => {
+    var model = Model {}
+    for step in steps {
+      model.take_step(step)
+      model.expect_served()
+    }
+  })
+}
+
+test "the server agrees with a plain list of samples and moves" (steps: Steps) {
+  set_time_limit(120s)
+  expect_agreement(steps)
+}
+
+// Generated steps seldom fill every slot, or meet both kinds of conflict.
+test "it agrees with the plain list when moves and samples share instants" {
+  slots = List.filled_by(8, number => Slot { number })
+  expect_agreement([
+    :move(slots[6], true),
+    :send(slots[7], slots[0], false),
+    :send(slots[2], slots[0], true),
+    :send(slots[2], slots[1], true),
+    :move(slots[2], false),
+    :move(slots[2], true),
+    :send(slots[4], slots[4], false),
+    :send(slots[3], slots[7], false),
+    :lose_power,
+    :send(slots[6], slots[5], true),
+    :withdraw_oldest,
+    :withdraw_oldest,
+  ])
+}
+
+test "a read that races a batch and a move sees all or none of each" {
+  with_server(() => {
+    _ = post_samples([(new_year, 1.0), (new_year + 2h, 1.0)])
+    replies = simulate(only: [], () => tasks.map_index(3, caller => match caller {
+      0 => post_samples([1h, 61m, 62m, 3h].map(delay => (new_year + delay, 1.0)))
+      1 => log_move(new_year + 90m, 180, 45)
+      else => anonymous().get("/stacks/0/90")
+    }))
+
+    // It saw neither, just the batch, just the move, or both.
+    expect replies.map(reply => reply.status()) == [200, 201, 200]
+    expect replies[2].int_at("samples") is 2 | 6 | 1 | 4
+    expect anonymous().get("/stacks/0/90").int_at("samples") == 4
+    expect anonymous().get("/stacks/180/45").int_at("samples") == 2
+  })
+}
