@@ -56,6 +56,8 @@ verdict in a stack that also has them passing under it.
   azimuth. Going back to a pointing continues its stack.
 - A day runs from local midnight, and its baseline is its median. An equipment change of any kind
   starts a new baseline. Leveling assumes that bumps fill less than half of that time.
+- Where the clocks go back across midnight, as Newfoundland's did until 2010, the repeated hour
+  counts with the new day if that already has a sample.
 - A spike is far from the median of its neighbors: two minutes' worth on each side, but at least 2
   samples and at most 30.
 - A bump is six times the noise above its curve's median. Dips aren't bumps, and nor is the smear

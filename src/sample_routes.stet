@@ -18,7 +18,12 @@ pub fn add_routes(edit router: http.Router<Text>) {
 
 data Reading { at: Moment, strength: Reported }
 
-fn Reading.sample(self) -> Sample { Sample { at: @at, strength: to_thousandths(@strength) } }
+fn Reading.sample(self) -> Sample {
+  // It keeps its instant, and its strength to the nearest thousandth.
+  claim result.at == @at and (F64(result.strength) - @strength * 1000.0).abs() <= 0.500001
+
+  Sample { at: @at, strength: to_thousandths(@strength) }
+}
 
 type Readings = List<Reading> where it.size <= 10_000
 data Batch is Json { samples: Readings }

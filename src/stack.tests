@@ -1,4 +1,4 @@
-import ./helpers { History, moment, new_york, south }
+import ./helpers { History, known_site, moment, new_york, south }
 import ./pointing { straight_up }
 
 // A plain model, which replays the log up to that moment.
@@ -35,4 +35,18 @@ test "neither a new day's baseline nor a new amplifier leaves a step in the curv
 
   stack = stack_of(archive, [amplifier], new_york(), Selection { pointing: straight_up })
   expect (stack.star + stack.clock).all(bin => bin.mean() == 0.0)
+}
+
+// This is the case that the claims about dates leave out.
+test "where the clocks go back across midnight, the repeated hour stays with the day that had begun" {
+  st_johns = known_site(-52.7, "America/St_Johns")
+  var archive = Archive()
+  for at in ["06T23:30:00-02:30", "07T00:00:30-02:30", "06T23:30:00-03:30"] {
+    _ = archive.add(Sample { at: moment("2010-11-{at}"), strength: 0 })
+  }
+
+  (day, count) = each((6, 1), (7, 2))
+  date = time.Date.of(2010, 11, day)
+  selection = Selection { pointing: straight_up, from: date, to: date }
+  expect stack_of(archive, [], st_johns, selection).samples == count
 }
