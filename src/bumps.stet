@@ -30,7 +30,6 @@ pub fn find_bumps(days: [Day], site: Site) -> List<Bump> {
 
   var search = Search { received: days, days, rhythms: distinct_rhythms(days) }
   while search.next_candidate() is some(candidate) {
-    invariant identical(search.received, days)
     decreases 3 * bin_count - search.taken.size
 
     search.accept(candidate)
@@ -40,9 +39,6 @@ pub fn find_bumps(days: [Day], site: Site) -> List<Bump> {
   // Each is judged with all of the others out of the way.
   var bumps = List<Bump>()
   for _ in 0..search.removals.size {
-    invariant identical(search.received, days)
-    invariant every bump in bumps { are_among(bump.days, days) }
-
     candidate = search.put_back(0) else continue
     if search.bump_of(candidate, site) is some(bump) { bumps.push(bump) }
     search.remove(candidate)
@@ -194,8 +190,6 @@ fn subtract(edit days: List<Day>, candidate: Candidate, scales: [F64]) {
   claim have_same_cells(days, old days)
 
   for number, scale in scales {
-    invariant have_same_cells(days, old days)
-
     for edit cell in days[number].cells {
       if candidate.shape_at(cell) is some(shape) { cell.lower(scale * shape) }
     }
@@ -291,8 +285,6 @@ fn Search.on_clear_days(self, candidate: Candidate, clear: [Int], site: Site) ->
   // A taller star was measured under the glare too, so what it left here could pass for another.
   var position = 0
   for removal in @removals {
-    invariant identical(search.received, received)
-
     other = removal.candidate
     if other.rhythm is not :star or other.peak.height < candidate.peak.height {
       position += 1

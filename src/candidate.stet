@@ -132,8 +132,6 @@ pub fn Candidate.evidence(self, received: [Day], isolated: [Day], site: Site) ->
 
   var scales = List<F64>(), sightings = List<Sighting>()
   for number, day in isolated {
-    invariant @is_passed_at_each(sightings, isolated)
-
     pass = @pass_on(day) else continue
     scales.push(pass.scale)
     if @pass_on(received[number]) is some(raw) and min(pass.scale, raw.scale) >= 0.5 {

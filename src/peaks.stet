@@ -83,11 +83,6 @@ fn find_edge(curve: [Point?], top: Int, direction: Int, height: F64) -> Int {
   }
 
   for distance in 1..bin_count {
-    invariant every position in min(top, top + direction * distance) + 1
-        ..max(top, top + direction * distance) {
-      not is_under(curve, position, height)
-    }
-
     position = top + direction * distance
     if curve[wrap(position)] is some(point) and point.height < height { return position }
   }

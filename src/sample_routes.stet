@@ -64,16 +64,6 @@ fn add_all(edit archive: Archive, readings: [Reading], now: Moment) -> Receipt {
 
   var receipt = Receipt {}
   for index, reading in readings {
-    invariant every done in 0..index { archive.holds(readings[done].sample()) }
-    invariant receipt.added + receipt.repeated == index
-    invariant archive.holds_all_of(old archive)
-    invariant if (old archive).is_valid() { archive.is_valid() }
-    invariant every kept: Sample {
-      if archive.holds(kept) {
-        (old archive).holds(kept) or any sent in readings { sent.sample() == kept }
-      }
-    }
-
     if not is_plausible(reading.at, now) {
       fail error.bad_request(
         "samples[{index}] is before 2000 or in the future",

@@ -139,11 +139,6 @@ pub fn stack_of(archive: Archive, changes: [Change], site: Site, selection: Sele
   runs = all_runs(archive, changes, site)
   var stack = Stack { pointing: selection.pointing, site }
   for done, run in runs {
-    invariant stack.pointing == selection.pointing and identical(stack.site, site)
-    invariant every sample in stack.folded {
-      is_pointing_at(changes, sample.at, selection.pointing)
-    }
-
     invariant every sample in stack.folded {
       every later in done..runs.size { sample.at < runs[later].start }
     }

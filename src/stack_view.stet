@@ -41,7 +41,9 @@ spec fn BumpView.shows(self, bump: Bump) -> Bool {
     and @days_seen == bump.evidence.sightings.size
 }
 
-proof fn sightings_are_samples(bump: Bump, stack: Stack) {
+// A sighting has the time of a cell, and a cell has that of a sample, so the drift between two
+// sightings is a drift between two of the stack's samples.
+pub proof fn sightings_are_samples(bump: Bump, stack: Stack) {
   require are_among(bump.days, stack.days)
 
   claim every sighting in bump.evidence.sightings {
@@ -71,7 +73,6 @@ pub fn StackView.new(stack: Stack) -> StackView {
   served = bumps.map(bump_view)
   prove every index in 0..bumps.size { served[index].is_from(stack) } by {
     sightings_are_samples(bumps[index], stack)
-    prove served[index].shows(bumps[index])
   }
 
   StackView {

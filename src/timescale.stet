@@ -101,8 +101,8 @@ pub fn Site.next_midnight(self, at: Moment) -> Moment {
   midnight = @start_of_day(tomorrow)
   prove @date(at) < tomorrow and tomorrow <= @date(midnight)
   if midnight > at { return midnight }
-  prove not @has_dates_in_order()
 
   // The clocks went back across midnight, so it comes a second time.
+  prove not @has_dates_in_order()
   at.round_down(1s) + 1s * (seconds_per_day - @time_of_day(:clock, at))
 }
