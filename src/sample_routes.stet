@@ -41,8 +41,19 @@ fn add(caller: SignedIn<Text>, request: Request, batch: Batch) -> Response {
       every reading in batch.samples { state.archive.holds(reading.sample()) }
     }
 
+    claim gains_only(state.archive, old state.archive, batch.samples)
+
     http.json_of(200, add_all(edit state.archive, batch.samples, tx.now))
   })
+}
+
+// Nothing is stored that wasn't sent.
+spec fn gains_only(after: Archive, before: Archive, readings: [Reading]) -> Bool {
+  every kept: Sample {
+    if after.holds(kept) {
+      before.holds(kept) or any reading in readings { reading.sample() == kept }
+    }
+  }
 }
 
 // A failure undoes the whole change, so a batch is saved completely or not at all.
@@ -54,13 +65,7 @@ fn add_all(edit archive: Archive, readings: [Reading], now: Moment) -> Receipt {
   claim if succeeds { result.added + result.repeated == readings.size }
   claim archive.holds_all_of(old archive)
   claim if (old archive).is_valid() { archive.is_valid() }
-
-  // Nothing is stored that wasn't sent.
-  claim every kept: Sample {
-    if archive.holds(kept) {
-      (old archive).holds(kept) or any reading in readings { reading.sample() == kept }
-    }
-  }
+  claim gains_only(archive, old archive, readings)
 
   var receipt = Receipt {}
   for index, reading in readings {

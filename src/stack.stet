@@ -100,6 +100,11 @@ pub spec fn count_in(samples: [Sample], site: Site, timescale: Timescale, index:
 pub data Selection { pointing: Pointing, from: time.Date? = none, to: time.Date? = none }
 
 fn Selection.has_date(self, date: time.Date) -> Bool {
+  // The claims below call this too, so only this one would notice a slip in it.
+  spec is_early = @from is some(first) and date.is_before(first)
+  spec is_late = @to is some(last) and last.is_before(date)
+  claim result == not (is_early or is_late)
+
   (@from else date) <= date <= (@to else date)
 }
 

@@ -38,7 +38,7 @@ test "neither a new day's baseline nor a new amplifier leaves a step in the curv
 }
 
 // This is the case that the claims about dates leave out.
-test "where the clocks go back across midnight, the repeated hour stays with the day that had begun" {
+test "where the clocks go back across midnight, the repeated hour is in the new day" {
   st_johns = known_site(-52.7, "America/St_Johns")
   var archive = Archive()
   for at in ["06T23:30:00-02:30", "07T00:00:30-02:30", "06T23:30:00-03:30"] {
