@@ -73,24 +73,59 @@ and a faint star that's never clear of a strong one is never decided.
 
 ## What's proved
 
-- Each sample that's stacked is counted in exactly one bin on each timescale, the one for its time,
-  and cleaning drops none. The counts of each served curve add up to the stack's. That every stored
-  sample of the pointing is fetched for stacking, once, is only tested.
-- A bump is undecided unless two of its sightings are far enough apart for the stars to have
-  drifted by more than its reported width. Measuring the width and finding the sightings are only
-  tested.
-- A stack holds only samples that were received while the log had the antenna at its pointing.
-- Adding a sample to the archive keeps it if it's accepted, and never loses or changes another. The
-  proofs take the store's word for how it keeps rows.
+**Samples are kept.** A batch that gets 200 is all in the archive, to the nearest thousandth, and it
+stores nothing that wasn't sent. A sample that's sent again is a repeat, and isn't stored twice. No
+route, including any that's added later, loses or changes a stored sample, and only the module of
+`POST /samples` may call the function that adds one. That a valid batch is accepted, and that a
+refused one leaves nothing behind, are only tested.
+
+**Each sample is stacked once, with its own pointing.** A reply to `GET /stacks/:azimuth/:elevation`
+names the pointing that was asked for. Its stack has every stored sample that the log puts at that
+pointing, once, and no others. Each is counted in exactly one bin on each timescale, the one for its
+time, and each bin is served in its own place on its own curve. `from` and `to` select by each
+sample's local date, in any time zone whose clocks never go back across midnight. These proofs are
+about counts, so the levels, the labels and the working out of star time and clock time are only
+tested. So is the list at `GET /stacks`.
+
+**A verdict waits for the drift.** A served bump is `undecided` unless two of its stack's own
+samples are far enough apart for the stars to have drifted by more than its served width.
+
+- Its sightings are times of that stack's samples, taken under the bump, on the days that it was
+  measured on. Those are the stack's days or, if it was measured again, some of them.
+- Its width is measured on those days' curve, after the other bumps are subtracted. It runs between
+  two bins that are under half of its height, one on each side of its top.
+- A bump that's found to be under a daily source over four times its height is `sky` only from days
+  on which the glare is no taller than it.
+
+Subtracting the bumps, averaging the days into that curve, measuring the glare and whether a day
+really shows a bump are only tested. So are its other figures, and how well a measured width matches
+the true source's.
+
+**Reads end.** No stored data can keep either route under `/stacks` computing forever. How long they
+take, and that they don't panic, are only tested.
+
+**No route lets a stranger write.** Which token may call which route is only tested.
+
+The proofs take the store's word for how it keeps and saves rows, and the libraries' for requests,
+JSON and time zones. That each sample is stacked just once also rests on two things:
+
+- No instant has two moves, which is checked on every write.
+- Each stored sample is in its own minute's row. That's proved of a new store and after every
+  change, but isn't checked when data is loaded.
 
 ## What's only tested, or checked at run time
 
 - Tested: star time against published values, daylight saving, spike removal, leveling, the
   averages, who may call each route, and batches under crashes, disk faults and races.
+- Tested against a plain list: the counts served after random batches, moves, withdrawals and power
+  cuts.
+- Tested on random readings: wild ones can still be served, and a lone source is undecided until the
+  drift passes its true width.
 - Tested on made-up skies, and never on a real receiver's data: finding the bumps, and whether their
   verdicts are right. That's statistical, and NOTES.md says how often it goes wrong.
 - Tested on random skies in six time zones, across both changes of the clocks: nothing that comes
   back every 24 hours is called sky, and a star still is.
 - Tested in random seasons, through beams from 3° to 90° wide: the real Sun's changes make no `sky`,
   and a faint star that was watched clear of it is still `sky`. NOTES.md gives the rare exceptions.
-- Checked on every write: the ranges and sizes of inputs, and that no instant has two moves.
+- Checked on every write: the ranges and sizes of inputs, the log's quota, and that no instant has
+  two moves.
