@@ -56,6 +56,12 @@ test "stacking brings out a star that's fainter than the noise" {
   expect verdicts_of(Sky { days: 90, sources: [faint] }) == [:sky]
 }
 
+test "a star is whole when the receiver takes three readings every ten minutes" {
+  bumps = bumps_of(Sky { days: 40, sources: [cygnus], gap: 10m, burst: 3, noise: 0.05, spike: 0.0 })
+  expect bumps.map(bump => bump.verdict) == [:sky]
+  expect cygnus.minutes_from(bumps[0].center_seconds) <= 2.0 and 0.9 < bumps[0].height < 1.1
+}
+
 test "the verdicts hold across a clock change" {
   start = moment(each("2026-10-05T00:00:00-04:00", "2027-02-15T00:00:00-05:00"))
   expect verdicts_of(Sky { days: 56, start, sources: [cygnus, microwave] }) == [:local, :sky]

@@ -79,6 +79,7 @@ pub data Sky {
   site: Site = new_york(),
   start: Moment = moment("2026-11-09T00:00:00-05:00"),
   gap: Duration = 1m,
+  burst: Int = 1,  // how many readings it takes after each gap, a second apart
   hours_a_day: Int = 24,
   noise: F64 = 0.1,
   wander: F64 = 0.0,            // slow changes of gain, which keep to neither timescale
@@ -102,7 +103,10 @@ pub fn Sky.readings(self) -> List<(Moment, F64)> {
       sunshine = @sun?.strength(at) else 0.0
       wander = @wander * (tau * F64(seconds) / 33_000.0).sin()
       spike = if rng.below(300) == 0 { @spike } else { 0.0 }
-      readings.push((at, baseline + signal + sunshine + wander + spike + @noise * rng.normal()))
+      for count in 0..@burst {
+        strength = baseline + signal + sunshine + wander + spike + @noise * rng.normal()
+        readings.push((at + 1s * count, strength))
+      }
     }
 
     at += @gap
