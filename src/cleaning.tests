@@ -64,3 +64,38 @@ test "two spikes in a row are replaced, even between sparse samples" {
   strengths = List.filled_by(100, i => if i is 50 | 51 { 5000 } else { 0 })
   expect levels(strengths, 5m).all(level => level == 0)
 }
+
+// A star an hour wide and 1,000 tall, six hours after the epoch.
+fn star_at(at: Moment) -> F64 {
+  1000.0 * 0.5.pow(4.0 * (F64(at.seconds()) / 3600.0 - 6.0).powi(2))
+}
+
+// Twelve hours or so in which the receiver changes its pace at will, and reads singly or in bursts.
+fn uneven_times(edit rng: random.Rng) -> List<Moment> {
+  var times = List<Moment>(), at = Moment.epoch()
+  while at < Moment.epoch() + 12h {
+    (pause, burst) = ([1s, 10s, 1m, 5m][rng.below(4)], [1, 1, 2, 3, 20][rng.below(5)])
+    for _ in 0..rng.between(1, 60) {
+      for count in 0..burst { times.push(at + 100ms * count) }
+      at += 100ms * burst + pause
+    }
+  }
+
+  times
+}
+
+test "however the samples are spaced, a star is kept and a spike is removed" (seed: u64) {
+  var rng = random.new(seed)
+  times = uneven_times(edit rng)
+  spiked = rng.below(times.size)
+  samples = List.filled_by(times.size, i => Sample {
+    at: times[i],
+    strength: star_at(times[i]).to_int_clamped(0, 1000) + if i == spiked { 50_000 } else { 0 },
+  })
+
+  // A replaced sample may take the level of five minutes away, which differs by up to 120.
+  cleaned = clean(samples)
+  for sample in cleaned {
+    expect (F64(sample.level - cleaned[0].level) - star_at(sample.at)).abs() < 125.0
+  }
+}
