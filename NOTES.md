@@ -59,7 +59,8 @@ verdict in a stack that also has them passing under it.
 - Where the clocks go back across midnight, as Newfoundland's did until 2010, the repeated hour
   counts with the new day if that already has a sample.
 - A spike is far from the median of its neighbors: two minutes' worth on each side, but at least 2
-  samples and at most 30.
+  samples and at most 30. Up to 30 readings that are each within four seconds of the last are a
+  burst, which is also a spike if its median is far from those of the bursts around it.
 - A bump is six times the noise above its curve's median. Dips aren't bumps, and nor is the smear
   that a bump leaves on the other curve, though the served curves still show it.
 - A bump is seen on a day that shows at least half of its average height, which a stronger bump

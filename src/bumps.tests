@@ -57,7 +57,7 @@ test "stacking brings out a star that's fainter than the noise" {
 }
 
 test "a star is whole when the receiver takes three readings every ten minutes" {
-  bumps = bumps_of(Sky { days: 40, sources: [cygnus], gap: 10m, burst: 3, noise: 0.05, spike: 0.0 })
+  bumps = bumps_of(Sky { days: 40, sources: [cygnus], gap: 10m, burst: 3, noise: 0.05 })
   expect bumps.map(bump => bump.verdict) == [:sky]
   expect cygnus.minutes_from(bumps[0].center_seconds) <= 2.0 and 0.9 < bumps[0].height < 1.1
 }

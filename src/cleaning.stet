@@ -24,17 +24,50 @@ pub fn clean(samples: [Sample]) -> List<Cleaned> {
 
 // Returns the strengths, with each spike replaced by the median of the samples around it.
 fn without_spikes(samples: [Sample]) -> List<Int> {
-  strengths = samples.map(sample => Int(sample.strength))
-  if samples.size < 3 { return strengths }
-  replace_spikes(strengths, window_reach(samples), noise_tolerance(strengths))
+  var smooth = despiked(samples)
+
+  // A spike can fill a whole burst of readings, so each burst is also judged as if it were one.
+  bursts = bursts_of(samples)
+  if not bursts.any(burst => burst.is_short()) { return smooth }
+  medians = bursts.map(burst => Sample {
+    at: samples[burst.start].at,
+    strength: percentile(copy smooth[burst.start..burst.end], 50),
+  })
+
+  for number, strength in despiked(medians) {
+    burst = bursts[number]
+    if burst.is_short() and strength != medians[number].strength {
+      for i in burst.start..burst.end { smooth[i] = strength }
+    }
+  }
+
+  smooth
 }
 
-// How many samples on each side count as neighbors. It's two minutes' worth, which is much less
-// than a source takes to cross a small antenna's beam, but always enough to outvote two spikes.
-fn window_reach(samples: [Sample]) -> Int {
-  gaps = List.filled_by(samples.size - 1, i => (samples[i + 1].at - samples[i].at).micros())
-  wanted = 2m.micros() / percentile(gaps, 50)
-  min(wanted.clamp(2, 30), (samples.size - 1) / 2)
+// The positions of samples that were taken in quick succession. `end` isn't part of it.
+data Burst { start: Int, end: Int }
+
+// It has several samples, but no more than a spike can have where the readings never pause.
+fn Burst.is_short(self) -> Bool { 2 <= @end - @start <= max_neighbors }
+
+// A long burst is cut into pieces, so that each has the level of its own time.
+fn bursts_of(samples: [Sample]) -> List<Burst> {
+  var bursts = List<Burst>(), start = 0
+  for end in 1..=samples.size {
+    pauses = end == samples.size or samples[end].at - samples[end - 1].at > 4s
+    if pauses or end - start > max_neighbors {
+      bursts.push(Burst { start, end })
+      start = end
+    }
+  }
+
+  bursts
+}
+
+fn despiked(samples: [Sample]) -> List<Int> {
+  strengths = samples.map(sample => Int(sample.strength))
+  if samples.size < 3 { return strengths }
+  replace_spikes(samples, noise_tolerance(strengths))
 }
 
 // How far noise alone may take a sample from its neighbors. For Gaussian noise, this is 5.4
@@ -44,20 +77,42 @@ fn noise_tolerance(strengths: [Int]) -> Int {
   3 * percentile(steps, 80)
 }
 
-// Near either end, the window stays at its full size and stops sliding.
-fn replace_spikes(strengths: [Int], reach: Int, tolerance: Int) -> List<Int> {
-  var window = strengths[..2 * reach + 1].sorted(), smooth = List<Int>()
-  for i, strength in strengths {
-    if reach < i < strengths.size - reach {
-      (leaving, entering) = (strengths[i - reach - 1], strengths[i + reach])
-      _ = window.remove(window.partition_point(held => held < leaving))
+// A sample's neighbors on each side are those within two minutes, which is much less than a source
+// takes to cross a small antenna's beam. There are always enough to outvote two spikes.
+const neighborhood = 2m
+const min_neighbors = 2
+const max_neighbors = 30
+
+// `window` has the strengths of a sample and its neighbors, from `start` up to `end`, sorted.
+fn replace_spikes(samples: [Sample], tolerance: Int) -> List<Int> {
+  min_window = 2 * min_neighbors + 1
+  var window = List<Int>(), start = 0, end = 0, smooth = List<Int>()
+  for i, sample in samples {
+    while end < samples.size and (end < min_window or are_neighbors(samples, i, end)) {
+      entering = samples[end].strength
       window.insert(window.partition_point(held => held < entering), entering)
+      end += 1
     }
 
-    smooth.push(if is_spike(strength, window, tolerance) { window[reach] } else { strength })
+    while end - start > min_window and not are_neighbors(samples, start, i) {
+      leaving = samples[start].strength
+      _ = window.remove(window.partition_point(held => held < leaving))
+      start += 1
+    }
+
+    strength = sample.strength
+    smooth.push(
+      if is_spike(strength, window, tolerance) { window[window.size / 2] } else { strength }
+    )
   }
 
   smooth
+}
+
+fn are_neighbors(samples: [Sample], earlier: Int, later: Int) -> Bool {
+  later - earlier <= min_neighbors
+    or (later - earlier <= max_neighbors
+      and samples[later].at - samples[earlier].at <= neighborhood)
 }
 
 // A spike stands out from the noise, and from the spread of the sorted window too, so the top of

@@ -48,21 +48,48 @@ test "at most half of a run is on either side of its baseline" (strengths: [Stre
   expect leveled.count(level => level < 0) * 2 <= leveled.size
 }
 
-test "the sliding window agrees with sorting each window afresh" (bytes: [u8], tolerance: u8) {
-  strengths = bytes.map(byte => Int(byte))
-  for reach in 1..min(31, (strengths.size + 1) / 2) {
-    for i, smooth in replace_spikes(strengths, reach, tolerance) {
-      middle = i.clamp(reach, strengths.size - 1 - reach)
-      window = strengths[middle - reach..middle + reach + 1].sorted()
-      expect smooth
-        == if is_spike(strengths[i], window, tolerance) { window[reach] } else { strengths[i] }
-    }
+// The sorted strengths of a sample and its neighbors. Near either end there are still five.
+fn window_at(samples: [Sample], index: Int) -> List<Int> {
+  is_near = samples.map(other => (other.at - samples[index].at).micros().abs() <= 120_000_000)
+  before = is_near[..index].count(near => near).clamp(2, 30)
+  after = is_near[index + 1..].count(near => near).clamp(2, 30)
+  start = max(0, min(index - before, samples.size - 5))
+  end = min(samples.size, max(index + after + 1, 5))
+  samples[start..end].map(sample => Int(sample.strength)).sorted()
+}
+
+test "the sliding window agrees with sorting each window afresh" (
+  readings: [(u8, u8)],
+  tolerance: u8,
+) {
+  // From gaps that all give 30 neighbors to gaps that mostly give 2.
+  unit = each(10ms, 50ms, 250ms, 1s, 10s)
+  var samples = List<Sample>(), at = Moment.epoch()
+  for (gap, strength) in readings {
+    at += unit * (Int(gap) + 1)
+    samples.push(Sample { at, strength })
+  }
+
+  for i, smooth in replace_spikes(samples, tolerance) {
+    (strength, window) = (samples[i].strength, window_at(samples, i))
+    expect smooth
+      == if is_spike(strength, window, tolerance) { window[window.size / 2] } else { strength }
   }
 }
 
 test "two spikes in a row are replaced, even between sparse samples" {
   strengths = List.filled_by(100, i => if i is 50 | 51 { 5000 } else { 0 })
   expect levels(strengths, 5m).all(level => level == 0)
+}
+
+test "a spike that fills a burst of readings is replaced" {
+  size = each(2, 3, 10, 30)
+  samples = List.filled_by(40 * size, i => Sample {
+    at: Moment.epoch() + 10m * (i / size) + 1s * (i % size),
+    strength: if i / size == 20 { 5000 } else { 0 },
+  })
+
+  expect clean(samples).all(sample => sample.level == 0)
 }
 
 // A star an hour wide and 1,000 tall, six hours after the epoch.
