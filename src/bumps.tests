@@ -62,6 +62,14 @@ test "a star is whole when the receiver takes three readings every ten minutes" 
   expect cygnus.minutes_from(bumps[0].center_seconds) <= 2.0 and 0.9 < bumps[0].height < 1.1
 }
 
+test "stacking brings out a star that's fainter than one step of the receiver" {
+  faint = Source { ..cygnus, height: 0.25 }
+  quiet = Sky { days: 40, sources: [faint], gap: 20s, noise: 0.25, baseline_scatter: 0.0 }
+  bumps = bumps_of(Sky { ..quiet, is_whole: true })
+  expect bumps.map(bump => bump.verdict) == [:sky]
+  expect faint.minutes_from(bumps[0].center_seconds) <= 4.0
+}
+
 test "the verdicts hold across a clock change" {
   start = moment(each("2026-10-05T00:00:00-04:00", "2027-02-15T00:00:00-05:00"))
   expect verdicts_of(Sky { days: 56, start, sources: [cygnus, microwave] }) == [:local, :sky]

@@ -85,6 +85,7 @@ pub data Sky {
   wander: F64 = 0.0,            // slow changes of gain, which keep to neither timescale
   spike: F64 = 50.0,            // is added to one reading in 300
   baseline_scatter: F64 = 3.0,  // from day to day
+  is_whole: Bool = false,       // It rounds each reading to a whole decibel.
   changes_after: List<Duration> = [],
   seed: u64 = 1,
 }
@@ -105,7 +106,7 @@ pub fn Sky.readings(self) -> List<(Moment, F64)> {
       spike = if rng.below(300) == 0 { @spike } else { 0.0 }
       for count in 0..@burst {
         strength = baseline + signal + sunshine + wander + spike + @noise * rng.normal()
-        readings.push((at + 1s * count, strength))
+        readings.push((at + 1s * count, if @is_whole { strength.round() } else { strength }))
       }
     }
 
