@@ -126,3 +126,23 @@ test "however the samples are spaced, a star is kept and a spike is removed" (se
     expect (F64(sample.level - cleaned[0].level) - star_at(sample.at)).abs() < 125.0
   }
 }
+
+test "however coarse the receiver, cleaning keeps a faint bump's average" (seed: u64) {
+  var rng = random.new(seed)
+  step = [1, 100, 500, 1000][rng.below(4)]
+
+  // These are in steps. The bump fills the last third of the samples.
+  (ground, height, noise) = (rng.float(), rng.float(), 0.5 * rng.float())
+  strengths = List.filled_by(900, i => {
+    exact = ground + noise * rng.normal() + if i >= 600 { height } else { 0.0 }
+    step * (exact.round().to_int() else panic("noise is finite"))
+  })
+
+  leveled = levels(strengths, [1s, 20s, 1m][rng.below(3)])
+  (received, kept) = (rise_of(strengths), rise_of(leveled))
+  expect (kept - received).abs() <= 0.03 * F64(step)
+}
+
+fn rise_of(values: [Int]) -> F64 {
+  F64(values[600..].sum()) / 300.0 - F64(values[..600].sum()) / 600.0
+}
