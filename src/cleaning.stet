@@ -74,7 +74,19 @@ fn despiked(samples: [Sample]) -> List<Int> {
 // standard deviations. Steps between samples show the noise without the slow signal.
 fn noise_tolerance(strengths: [Int]) -> Int {
   steps = List.filled_by(strengths.size - 1, i => (strengths[i + 1] - strengths[i]).abs())
-  3 * percentile(steps, 80)
+  max(3 * percentile(steps, 80), resolution(steps) * 3 / 2)
+}
+
+// The least that the receiver's reading can change by. A quiet receiver mostly repeats itself, and
+// shows a faint source only by how often it flickers to the next value. Where the only steps are
+// spikes they'd pass for flickers, so this is at most one whole unit.
+fn resolution(steps: [Int]) -> Int {
+  var least = 1000
+  for step in steps {
+    if 0 < step < least { least = step }
+  }
+
+  least
 }
 
 // A sample's neighbors on each side are those within two minutes, which is much less than a source
