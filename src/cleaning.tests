@@ -22,6 +22,8 @@ test "a spike is replaced, whichever way it goes and wherever it falls" {
   expect cleaned[place].was_spike and cleaned.count(sample => sample.was_spike) == 1
 }
 
+expect levels([0, 0, 40_000, 0, 0]) == [0, 0, 0, 0, 0]
+
 test "a ten-minute burst keeps its edges, and a smooth bump keeps its top" {
   burst = List.filled_by(200, i => if 40 <= i < 50 { 900 } else { 0 })
   bump = List.filled_by(200, i => max(0, 100 - (i - 50).pow(2)))
