@@ -24,6 +24,13 @@ test "a spike is replaced, whichever way it goes and wherever it falls" {
 
 expect levels([0, 0, 40_000, 0, 0]) == [0, 0, 0, 0, 0]
 
+test "it's replaced in a run of any size that can outvote it" (seed: u64) {
+  var rng = random.new(seed)
+  var strengths = List.filled_by(rng.between(3, 12), _ => rng.below(100))
+  strengths[rng.below(strengths.size)] += [40_000, -40_000][rng.below(2)]
+  expect levels(strengths, [1s, 1m, 10m][rng.below(3)]).all(level => level.abs() < 100)
+}
+
 test "a ten-minute burst keeps its edges, and a smooth bump keeps its top" {
   burst = List.filled_by(200, i => if 40 <= i < 50 { 900 } else { 0 })
   bump = List.filled_by(200, i => max(0, 100 - (i - 50).pow(2)))
