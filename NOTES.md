@@ -61,6 +61,7 @@ verdict in a stack that also has them passing under it.
 - A spike is far from the median of its neighbors: two minutes' worth on each side, but at least 2
   samples and at most 30. Up to 30 readings that are each within four seconds of the last are a
   burst, which is also a spike if its median is far from those of the bursts around it.
+- One or two samples with a baseline to themselves have no spikes, since nothing can outvote them.
 - A flicker of one step of the receiver is never a spike, if its steps are a whole unit or finer.
 - A bump is six times the noise above its curve's median. Dips aren't bumps, and nor is the smear
   that a bump leaves on the other curve, though the served curves still show it.

@@ -14,7 +14,7 @@ pub fn clean(samples: [Sample]) -> List<Cleaned> {
 
   if samples.is_empty() { return [] }
   smooth = without_spikes(samples)
-  baseline = percentile(copy smooth, 50)
+  baseline = median_of(copy smooth)
   List.filled_by(samples.size, i => Cleaned {
     at: samples[i].at,
     level: smooth[i] - baseline,
@@ -31,7 +31,7 @@ fn without_spikes(samples: [Sample]) -> List<Int> {
   if not bursts.any(burst => burst.is_short()) { return smooth }
   medians = bursts.map(burst => Sample {
     at: samples[burst.start].at,
-    strength: percentile(copy smooth[burst.start..burst.end], 50),
+    strength: median_of(copy smooth[burst.start..burst.end]),
   })
 
   for number, strength in despiked(medians) {
@@ -74,7 +74,11 @@ fn despiked(samples: [Sample]) -> List<Int> {
 // standard deviations. Steps between samples show the noise without the slow signal.
 fn noise_tolerance(strengths: [Int]) -> Int {
   steps = List.filled_by(strengths.size - 1, i => (strengths[i + 1] - strengths[i]).abs())
-  max(3 * percentile(steps, 80), resolution(steps) * 3 / 2)
+
+  // A spike makes two steps, which are left out even if they're over a fifth of them.
+  place = min((steps.size - 1) * 80 / 100, steps.size - 3)
+  least = resolution(steps) * 3 / 2
+  if place < 0 { least } else { max(least, 3 * nth_smallest(steps, place)) }
 }
 
 // The least that the receiver's reading can change by. A quiet receiver mostly repeats itself, and
@@ -137,8 +141,13 @@ fn is_spike(strength: Int, window: [Int], tolerance: Int) -> Bool {
   (strength - median).abs() > max(tolerance, 4 * (far_quartile - median).abs())
 }
 
-fn percentile(take values: List<Int>, percent: Int) -> Int {
-  place = (values.size - 1) * percent / 100
+// Of two middle values, it's the lower.
+fn median_of(take values: List<Int>) -> Int {
+  middle = (values.size - 1) / 2
+  nth_smallest(values, middle)
+}
+
+fn nth_smallest(take values: List<Int>, place: Int) -> Int {
   sorted.select_nth(edit values, place, (a, b) => a < b)
   values[place]
 }
