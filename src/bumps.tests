@@ -99,6 +99,20 @@ test "interference that lasted a few days stays undecided, however long the data
   expect verdicts_of(Sky { days: 90, sources: [builders] }) == [too_soon]
 }
 
+// The source keeps its time until that day, and from then on comes `minutes` earlier.
+fn rescheduled(source: Source, day: Int, minutes: F64) -> List<Source> {
+  hour = (source.hour + 24.0 - minutes / 60.0) % 24.0
+  [
+    Source { ..source, schedule: :between_days(0, day - 1) },
+    Source { ..source, hour, schedule: :between_days(day, 999) },
+  ]
+}
+
+test "a lunch hour that's moved 45 minutes earlier isn't a star" {
+  lunch = Source { timescale: :clock, hour: 12.0, minutes: 60.0, height: 3.0 }
+  expect not verdicts_of(Sky { days: 24, sources: rescheduled(lunch, 12, 45.0) }).has(:sky)
+}
+
 const sun = Source { timescale: :clock, is_utc: true, hour: 17.0, minutes: 180.0, height: 4.0 }
 
 // Its days are 24 hours each, so it takes 91 to cover 90 local ones when the clocks go back.
