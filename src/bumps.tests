@@ -485,6 +485,25 @@ test "nothing that comes back every 24 hours is sky, whatever the clocks do" (se
 
 test "nor is a part of it that folds best in star time" { expect_no_daily_source_is_sky(3_639_446) }
 
+// It's moved about as far as a star would have drifted between the middles of the two parts, since
+// that's when it looks most like one. It may grow or fade at the same time.
+test "nor is one that's rescheduled partway through" (seed: u64) {
+  set_time_limit(120s)
+  var rng = random.new(seed)
+  source = Source {
+    ..random_daily_source(edit rng),
+    minutes: 20.0 * 6.0.pow(rng.float()),
+    height: 1.0 + 9.0 * rng.float(),
+  }
+
+  days = (source.minutes / 4.0 * (1.4 + rng.float())).to_int() else panic("a width is finite")
+  day = rng.between(days / 3, days * 2 / 3)
+  var sources = rescheduled(source, day, F64(days) * (1.5 + rng.float()))
+  sources[1].height *= 0.8 + 0.4 * rng.float()
+  sky = Sky { days, sources, gap: 2m, noise: [0.0, 0.02, 0.1][rng.below(3)], seed }
+  expect not verdicts_of(sky).has(:sky)
+}
+
 // The seeds are fixed for the same reason as those of the 200 skies.
 test "across a clock change, a star is never local and ends up as sky, with or without the Sun" {
   set_time_limit(120s)
