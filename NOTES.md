@@ -67,7 +67,8 @@ verdict in a stack that also has them passing under it.
   that a bump leaves on the other curve, though the served curves still show it.
 - A bump is seen on a day that shows at least half of its average height, which a stronger bump
   passing by can hide. To be `sky`, it has to be seen on most days, and hold its strength throughout.
-  Over half of its height also has to show between samples taken at the same time of day.
+  Over half of its height also has to show between samples taken at the same time of day, and still
+  show if the days are cut in two anywhere and only those in the same part are compared.
 - In the search for bumps, a day whose samples skip a bin gives it the level between the nearest
   ones, if both are within 12 minutes. The served curves have only real samples.
 - Changing `LONGITUDE` or `TIME_ZONE` refolds all of the stored samples.

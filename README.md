@@ -61,7 +61,8 @@ Until the days can tell a star from something that comes back every 24 hours, it
 take a month more if the clocks go forward. A star also has to be seen to move while the clocks stay
 as they are, between samples taken in the same half minute of different days. So a few days on each
 side of a clock change may not be enough, however far apart they are. Samples that are minutes
-apart, and at different times each day, need more days too.
+apart, and at different times each day, need more days too. One jump doesn't count as moving, so
+interference that's rescheduled to an earlier time isn't taken for a star.
 
 The Sun grows, fades and wanders with the seasons, and those changes can look just like a faint
 star. So **if a bump ever lies under a daily source over four times its height, only its clear days

@@ -105,20 +105,58 @@ fn scatter_of(cells: [Cell], rhythm: Rhythm) -> Scatter? {
 // one daily slot. So this fits a peak of the star curve to just the differences within each slot,
 // and asks whether they show over half of its height.
 fn Candidate.moves_with_the_stars(self, days: [Day]) -> Bool {
-  covered = days.flat_map(day => @cells_under(day))
-  var covariance = 0.0, variance = 0.0
-  for _, alike in covered.group_by(((cell, _)) => cell.daily_slot()) {
-    var mean_shape = Mean {}
-    for (cell, shape) in alike { mean_shape.add(shape, cell.level.weight) }
-    for (cell, shape) in alike {
-      deviation = shape - mean_shape.value()
-      covariance += cell.level.weight * deviation * cell.level.value()
-      variance += cell.level.weight * deviation * deviation
-    }
-  }
+  (in_first, in_last) = (@running_fits(days), @running_fits(days.reversed()))
 
   // It takes at least the variance of two samples that differ by half of the height to tell.
-  variance >= @peak.height.powi(2) / 8.0 and covariance / variance > 0.5
+  if in_first[days.size].variance < @peak.height.powi(2) / 8.0 { return false }
+
+  // Interference that's rescheduled can go the way that a star does, but in one jump. So wherever
+  // the days are cut in two, the motion has to show without comparing one part with the other.
+  for cut in 0..days.size {
+    fit = in_first[cut].plus(in_last[days.size - cut])
+    if fit.covariance <= 0.5 * fit.variance { return false }
+  }
+
+  true
+}
+
+// Returns the fit within the first `n` days, for each `n` from none of them to all.
+fn Candidate.running_fits(self, days: [Day]) -> List<Fit> {
+  var slots = Map<(Int, Int), Slot>(), fit = Fit {}, fits: List<Fit> = [Fit {}]
+  for day in days {
+    for (cell, shape) in @cells_under(day) {
+      fit = fit.plus(slots.get_or_insert(cell.daily_slot(), Slot {}).add(cell, shape))
+    }
+
+    fits.push(fit)
+  }
+
+  fits
+}
+
+// The sums of a least-squares fit of the peak's shape to some levels.
+data Fit { covariance: F64 = 0.0, variance: F64 = 0.0 }
+
+fn Fit.plus(self, other: Fit) -> Fit {
+  Fit { covariance: @covariance + other.covariance, variance: @variance + other.variance }
+}
+
+// The means of one daily slot's cells so far.
+data Slot { shape: Mean = Mean {}, level: Mean = Mean {} }
+
+// Returns what the cell adds to the fit, by Welford's method.
+fn Slot.add(edit self, cell: Cell, shape: F64) -> Fit {
+  var added = Fit {}
+  if not @shape.is_empty() {
+    weight = cell.level.weight * @shape.weight / (cell.level.weight + @shape.weight)
+    deviation = shape - @shape.value()
+    added.covariance = weight * deviation * (cell.level.value() - @level.value())
+    added.variance = weight * deviation * deviation
+  }
+
+  @shape.add(shape, cell.level.weight)
+  @level.add(cell.level.value(), cell.level.weight)
+  added
 }
 
 // `isolated` is the same days as `received`, with the other bumps subtracted. A sighting has to
