@@ -11,6 +11,7 @@ fn Change.is_move_by(self, moment: Moment) -> Bool { @moved_to is not none and @
 // The changes may be in any order. A move applies from its own instant on.
 pub fn pointing_at(changes: [Change], moment: Moment) -> Pointing {
   claim is_pointing_at(changes, moment, result)
+  claim never allocates  // A read asks this for each run, so it mustn't copy the log.
 
   latest = changes.filter(change => change.is_move_by(moment)).max_by(change => change.at)
   latest?.moved_to else straight_up
@@ -43,6 +44,7 @@ pub spec fn has_no_tied_moves(changes: [Change]) -> Bool {
 pub fn unchanged_until(changes: [Change], start: Moment, limit: Moment) -> Moment {
   claim result <= limit and (result == limit or result > start)
   claim every change in changes { not (start < change.at < result) }
+  claim never allocates
 
   var end = limit
   for change in changes {
