@@ -13,8 +13,9 @@ pub fn pointing_at(changes: [Change], moment: Moment) -> Pointing {
   claim is_pointing_at(changes, moment, result)
   claim never allocates  // A read asks this for each run, so it mustn't copy the log.
 
-  latest = changes.filter(change => change.is_move_by(moment)).max_by(change => change.at)
-  latest?.moved_to else straight_up
+  latest =
+    changes.find_max_by(change => (change.is_move_by(moment), change.at)) else return straight_up
+  if changes[latest].at > moment { straight_up } else { changes[latest].moved_to else straight_up }
 }
 
 // Either the antenna was moved there and not moved again, or it has never moved and points up.

@@ -1,5 +1,6 @@
 #!/usr/bin/env python3
 """Posts months of readings to the built server in the largest batches, kills it, and reads the stack.
+Then it fills the equipment log, and reads again.
 
 The sky is worked out here, from the Naval Observatory's formula for sidereal time.
 For a larger run, set DAYS, and GAP, which is the seconds between readings.
@@ -18,7 +19,9 @@ DAYS = int(os.environ.get("DAYS", 120))
 GAP = int(os.environ.get("GAP", 10))
 LONGITUDE = -74
 MAX_BATCH = 10_000
+MAX_CHANGES = 10_000
 TOKEN = "roof-0123456789abcdef"
+MEMBER_TOKEN = "ann-0123456789abcdef"
 
 END = datetime(2024, 5, 1, 4, tzinfo=timezone.utc)
 J2000 = datetime(2000, 1, 1, 12, tzinfo=timezone.utc)
@@ -43,12 +46,12 @@ def readings():
         yield {"at": local.isoformat(), "strength": strength}
 
 
-def call(path, body=None):
+def call(path, body=None, token=TOKEN):
     request = urllib.request.Request(os.environ["URL"] + path)
     if body is not None:
         request.data = json.dumps(body).encode()
         request.add_header("content-type", "application/json")
-        request.add_header("authorization", f"Bearer {TOKEN}")
+        request.add_header("authorization", f"Bearer {token}")
     try:
         with urllib.request.urlopen(request, timeout=60) as reply:
             return reply.status, reply.read()
@@ -62,7 +65,7 @@ class Server:
             "LONGITUDE": str(LONGITUDE),
             "TIME_ZONE": "America/New_York",
             "RECEIVER_TOKENS": f"roof:{TOKEN}",
-            "MEMBER_TOKENS": "ann:ann-0123456789abcdef",
+            "MEMBER_TOKENS": f"ann:{MEMBER_TOKEN}",
         }
         self.process = subprocess.Popen([os.environ["PROGRAM"]], env=os.environ | settings)
         for _ in range(600):
@@ -100,3 +103,18 @@ with Server():
         assert sum(each["samples"] for each in stack[timescale]) == total
     found = [(bump["verdict"], bump["time"]) for bump in stack["bumps"]]
     assert found == [("local", "12:00"), ("sky", "20:00")], found
+
+    # The antenna nods every ten minutes, until the log is full.
+    for number in range(MAX_CHANGES + 1):
+        change = {
+            "at": (END - timedelta(minutes=10 * (number + 1))).isoformat(),
+            "note": "x" * 2000,
+            "moved_to": {"azimuth": 0, "elevation": 89 + number % 2},
+        }
+        status, body = call("/changes", change, MEMBER_TOKEN)
+        assert status == (201 if number < MAX_CHANGES else 409), (status, body)
+
+    began = time.monotonic()
+    stacks = json.loads(call("/stacks")[1])["stacks"]
+    print(f"listed the stacks of a full log in {time.monotonic() - began:.1f} s")
+    assert len(stacks) == 2 and sum(each["samples"] for each in stacks) == total, stacks
