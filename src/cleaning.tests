@@ -106,6 +106,10 @@ fn star_at(at: Moment) -> F64 {
   1000.0 * 0.5.pow(4.0 * (F64(at.seconds()) / 3600.0 - 6.0).powi(2))
 }
 
+fn star_sample(at: Moment) -> Sample {
+  Sample { at, strength: star_at(at).to_int_clamped(0, 1000) }
+}
+
 // Twelve hours or so in which the receiver changes its pace at will, and reads singly or in bursts.
 fn uneven_times(edit rng: random.Rng) -> List<Moment> {
   var times = List<Moment>(), at = Moment.epoch()
@@ -134,6 +138,13 @@ test "however the samples are spaced, a star is kept and a spike is removed" (se
   for sample in cleaned {
     expect (F64(sample.level - cleaned[0].level) - star_at(sample.at)).abs() < 125.0
   }
+}
+
+test "ten minutes of quick readings under a star don't become the day's baseline" {
+  slow = List.filled_by(288, i => Moment.epoch() + 5m * i)
+  quick = List.filled_by(600, i => Moment.epoch() + 355m + 500ms + 1s * i)
+  cleaned = clean((slow + quick).sorted().map(at => star_sample(at)))
+  expect cleaned[0].level == 0 and cleaned.map(sample => sample.level).max() == 1000
 }
 
 test "however coarse the receiver, cleaning keeps a faint bump's average" (seed: u64) {
