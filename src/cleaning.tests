@@ -128,15 +128,12 @@ test "however the samples are spaced, a star is kept and a spike is removed" (se
   var rng = random.new(seed)
   times = uneven_times(edit rng)
   spiked = rng.below(times.size)
-  samples = List.filled_by(times.size, i => Sample {
-    at: times[i],
-    strength: star_at(times[i]).to_int_clamped(0, 1000) + if i == spiked { 50_000 } else { 0 },
-  })
+  var samples = times.map(at => star_sample(at))
+  samples[spiked].strength += 50_000
 
   // A replaced sample may take the level of five minutes away, which differs by up to 120.
-  cleaned = clean(samples)
-  for sample in cleaned {
-    expect (F64(sample.level - cleaned[0].level) - star_at(sample.at)).abs() < 125.0
+  for sample in clean(samples) {
+    expect (F64(sample.level) - star_at(sample.at)).abs() < 125.0
   }
 }
 
@@ -145,6 +142,19 @@ test "ten minutes of quick readings under a star don't become the day's baseline
   quick = List.filled_by(600, i => Moment.epoch() + 355m + 500ms + 1s * i)
   cleaned = clean((slow + quick).sorted().map(at => star_sample(at)))
   expect cleaned[0].level == 0 and cleaned.map(sample => sample.level).max() == 1000
+}
+
+test "the baseline is the level that most of the time has, whatever its pace" (seed: u64) {
+  var rng = random.new(seed)
+  times = uneven_times(edit rng)
+
+  // It's raised for up to five hours of quick readings before those twelve, and two hours into
+  // them.
+  raised_until = Moment.epoch() + 1m * rng.between(0, 120)
+  early = List.filled_by(rng.between(0, 1800), i => Moment.epoch() - 10s * (i + 1)).reversed()
+  samples =
+    (early + times).map(at => Sample { at, strength: if at < raised_until { 900 } else { 0 } })
+  expect clean(samples).last()?.level == 0
 }
 
 test "however coarse the receiver, cleaning keeps a faint bump's average" (seed: u64) {
