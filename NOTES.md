@@ -54,8 +54,9 @@ verdict in a stack that also has them passing under it.
   any change.
 - Pointings are the same only if they match to 0.01°. Azimuth 360 is 0, and straight up has no
   azimuth. Going back to a pointing continues its stack.
-- A day runs from local midnight, and its baseline is its median. An equipment change of any kind
-  starts a new baseline. Leveling assumes that bumps fill less than half of that time.
+- A day runs from local midnight, and its baseline is its median, in which each sample counts for
+  the time until the next, up to 12 minutes. An equipment change of any kind starts a new baseline.
+  Leveling assumes that bumps fill less than half of that time.
 - Where the clocks go back across midnight, as Newfoundland's did until 2010, the repeated hour
   counts with the new day if that already has a sample.
 - A spike is far from the median of its neighbors: two minutes' worth on each side, but at least 2

@@ -14,12 +14,35 @@ pub fn clean(samples: [Sample]) -> List<Cleaned> {
 
   if samples.is_empty() { return [] }
   smooth = without_spikes(samples)
-  baseline = median_of(copy smooth)
+  baseline = median_over_time(samples, smooth)
   List.filled_by(samples.size, i => Cleaned {
     at: samples[i].at,
     level: smooth[i] - baseline,
     was_spike: smooth[i] != samples[i].strength,
   })
+}
+
+// A longer gap than this is a break in the listening.
+const longest_gap = 12m
+
+// Each strength counts for the time until the next, or a spell of quick readings could outvote the
+// rest of the day. The last counts for as long as the one before it.
+fn median_over_time(samples: [Sample], strengths: [Int]) -> Int {
+  if samples.size == 1 { return strengths[0] }
+  var spans = List.filled_by(samples.size, i => {
+    next = min(i + 1, samples.size - 1)
+    (strengths[i], min(samples[next].at - samples[next - 1].at, longest_gap).micros())
+  })
+
+  spans.sort_by_int(((strength, _)) => strength)
+  total = spans.sum(((_, micros)) => micros)
+  var so_far = 0
+  for (strength, micros) in spans {
+    so_far += micros
+    if 2 * so_far >= total { return strength }
+  }
+
+  panic("a run has samples")
 }
 
 // Returns the strengths, with each spike replaced by the median of the samples around it.
