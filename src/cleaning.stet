@@ -51,7 +51,7 @@ fn without_spikes(samples: [Sample]) -> List<Int> {
 
   // A spike can fill a whole burst of readings, so each burst is also judged as if it were one.
   bursts = bursts_of(samples)
-  if not bursts.any(burst => burst.is_short()) { return smooth }
+  if not bursts.any(burst => burst.is_short) { return smooth }
   medians = bursts.map(burst => Sample {
     at: samples[burst.start].at,
     strength: median_of(copy smooth[burst.start..burst.end]),
@@ -59,7 +59,7 @@ fn without_spikes(samples: [Sample]) -> List<Int> {
 
   for number, strength in despiked(medians) {
     burst = bursts[number]
-    if burst.is_short() and strength != medians[number].strength {
+    if burst.is_short and strength != medians[number].strength {
       for i in burst.start..burst.end { smooth[i] = strength }
     }
   }
@@ -67,21 +67,21 @@ fn without_spikes(samples: [Sample]) -> List<Int> {
   smooth
 }
 
-// The positions of samples that were taken in quick succession. `end` isn't part of it.
-data Burst { start: Int, end: Int }
-
-// It has several samples, but no more than a spike can have where the readings never pause.
-fn Burst.is_short(self) -> Bool { 2 <= @end - @start <= max_neighbors }
+// The positions of samples that were taken in quick succession. `end` isn't part of it. A short one
+// has several, but no more than a spike can have where the readings never pause.
+data Burst { start: Int, end: Int, is_short: Bool }
 
 // A long burst is cut into pieces, so that each has the level of its own time.
 fn bursts_of(samples: [Sample]) -> List<Burst> {
-  var bursts = List<Burst>(), start = 0
+  var bursts = List<Burst>(), start = 0, last_pause = 0
   for end in 1..=samples.size {
     pauses = end == samples.size or samples[end].at - samples[end - 1].at > 4s
     if pauses or end - start > max_neighbors {
-      bursts.push(Burst { start, end })
+      bursts.push(Burst { start, end, is_short: 2 <= end - last_pause <= max_neighbors })
       start = end
     }
+
+    if pauses { last_pause = end }
   }
 
   bursts

@@ -101,6 +101,12 @@ test "a spike that fills a burst of readings is replaced" {
   expect clean(samples).all(sample => sample.level == 0)
 }
 
+test "the end of a long spell of readings isn't judged as a burst" {
+  // The last two are high, but within the noise.
+  strengths = List.filled_by(312, i => if i >= 310 { 3000 } else { i % 3 * 1000 })
+  expect clean(samples_of(strengths, 1s)).all(sample => not sample.was_spike)
+}
+
 // A star an hour wide and 1,000 tall, six hours after the epoch.
 fn star_at(at: Moment) -> F64 {
   1000.0 * 0.5.pow(4.0 * (F64(at.seconds()) / 3600.0 - 6.0).powi(2))
