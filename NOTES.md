@@ -1,10 +1,30 @@
 # Notes
 
 ## Open questions
+- **Is rule 5 close enough to "never"?** Interference that's rescheduled once isn't called sky,
+  unless it's about as faint as one sample's noise (2 of 1,000 drawn). But one that moves earlier
+  twice or more, at about the stars' pace, is: 30 minutes earlier every 8 days, for example.
+  Allowing for more jumps would delay or lose real stars. Logged changes of the timetable could
+  settle it.
 - **Is rule 9 close enough to "never"?** It can fail when the search takes the Sun itself for a
-  star, so that what's left doesn't look four times as tall. Of 3,000 random terms with only the Sun
-  and listening all day, none got a false `sky`. With the school too, 2 of 1,000 did, and listening
-  for 12 hours a day, 7 of 2,000.
+  star, so that what's left doesn't look four times as tall. That was seen in up to 7 of 2,000 terms
+  with the Sun and the school. A milder draw of 5,000 has none.
+- **Will the club listen for only part of the day?** Taken as no. A star that fills much of a day's
+  listening, or of the time between two changes, is partly leveled away. Of 1,000 lone stars heard
+  for 2 to 12 hours a day, 2 also made a `local` bump, and 2 were decided before the drift passed
+  their true width. Leveling the days against each other would suit that better.
+- **Does drift count once it has come full circle?** Taken as yes. Five days in one January and five
+  in the next decide a bump an hour wide, though the timescales are nearly back in step. It still
+  has to be seen to move. The alternative is to count only how far apart they were on those days.
+- **Are readings spikes if over a tenth of a day's are?** Taken as no. They count as noise, and none
+  is replaced, which can hide a star. Judging the noise by the median step would raise that limit to
+  about a quarter, and replace more of a noisy hour's samples.
+- **Will one stack hold years of heavy interference?** Taken as no. The search slows with the square
+  of the number of bumps. With about 75, a term takes under a second, a year takes 15 seconds, and
+  two years get 504 unless `from` and `to` narrow them.
+- **May strangers keep the server busy?** Taken as yes. Each read stacks afresh, so 70 at once on
+  six months of samples left others with 429 or 504, though the receiver wasn't held up. The
+  alternatives are a cache, or stacks for members only.
 - **Is a spike an "accepted sample"?** Taken as yes. It keeps its place in both bins, but its
   strength is replaced by that of its neighbors.
 - **Where does the antenna point before anyone has logged a move?** Taken as straight up. If it
@@ -45,8 +65,8 @@ verdict in a stack that also has them passing under it.
 
 ## Other rules
 - A batch of samples is saved whole or not at all. A second strength for one instant gets 409.
-- A strength is in any one unit, within ±1,000,000, and is kept to thousandths. Decibels suit best,
-  since leveling then cancels a change of gain.
+- A strength is in any one unit, within ±1,000,000, and is kept to thousandths, so a unit as large
+  as watts would make every sample 0. Decibels suit best, since leveling cancels a change of gain.
 - A sample or a change from before 2000, or over five minutes in the future, gets 400.
 - A minute holds up to 1,000 samples, and the log 10,000 changes, with notes of up to 2,000 bytes.
   One address may read the stacks 120 times a minute.
@@ -67,9 +87,10 @@ verdict in a stack that also has them passing under it.
 - A bump is six times the noise above its curve's median. Dips aren't bumps, and nor is the smear
   that a bump leaves on the other curve, though the served curves still show it.
 - A bump is seen on a day that shows at least half of its average height, which a stronger bump
-  passing by can hide. To be `sky`, it has to be seen on most days, and hold its strength throughout.
-  Over half of its height also has to show between samples taken at the same time of day, and still
-  show if the days are cut in two anywhere and only those in the same part are compared.
+  passing by can hide. To be `sky`, it has to be seen on most days, and hold its strength
+  throughout. Over half of its height also has to show between samples taken at the same time of
+  day, and still show if the days are cut in two anywhere and only those in the same part are
+  compared.
 - In the search for bumps, a day whose samples skip a bin gives it the level between the nearest
   ones, if both are within 12 minutes. The served curves have only real samples.
 - Changing `LONGITUDE` or `TIME_ZONE` refolds all of the stored samples.

@@ -17,8 +17,8 @@ timescale. A bump that stays put in star time is `sky`. One that comes back ever
 
 All four settings are required. `LONGITUDE` is in degrees east, and the tokens are `name:token`
 pairs with commas between them. It listens on `HOST` and `PORT` (127.0.0.1:8080), and keeps its data
-in `DATA` (data/). Six months at one sample a second take about 250 MB of memory, and under two
-seconds to stack.
+in `DATA` (data/). Six months at one sample a second take about 250 MB of memory, and about two
+seconds to stack. Dozens of bumps take longer, and NOTES.md has the figures.
 
     curl 127.0.0.1:8080/changes -H 'authorization: Bearer [REDACTED]' --json \
       '{"at":"2026-12-01T15:00:00-05:00","note":"Tilted south","moved_to":{"azimuth":180,"elevation":60}}'
@@ -62,7 +62,7 @@ take a month more if the clocks go forward. A star also has to be seen to move w
 as they are, between samples taken in the same half minute of different days. So a few days on each
 side of a clock change may not be enough, however far apart they are. Samples that are minutes
 apart, and at different times each day, need more days too. One jump doesn't count as moving, so
-interference that's rescheduled to an earlier time isn't taken for a star.
+interference that's rescheduled once isn't taken for a star. If it keeps moving earlier, it can be.
 
 The Sun grows, fades and wanders with the seasons, and those changes can look just like a faint
 star. So **if a bump ever lies under a daily source over four times its height, only its clear days
@@ -100,7 +100,7 @@ samples are far enough apart for the stars to have drifted by more than its serv
 
 Subtracting the bumps, averaging the days into that curve, measuring the glare and whether a day
 really shows a bump are only tested. So are its other figures, and how well a measured width matches
-the true source's.
+the true source's. The proofs don't say that any bump is found or decided.
 
 **Reads end.** No stored data can keep either route under `/stacks` computing forever. How long they
 take, and that they don't panic, are only tested.
@@ -121,11 +121,13 @@ JSON and time zones. That each sample is stacked just once also rests on two thi
 - Tested against a plain list: the counts served after random batches, moves, withdrawals and power
   cuts.
 - Tested on random readings: wild ones can still be served, and a lone source is undecided until the
-  drift passes its true width.
+  drift passes its true width, if the receiver listens all day. Cleaning keeps a star however the
+  samples are spaced, and when they're as coarse as whole decibels.
 - Tested on made-up skies, and never on a real receiver's data: finding the bumps, and whether their
   verdicts are right. That's statistical, and NOTES.md says how often it goes wrong.
 - Tested on random skies in six time zones, across both changes of the clocks: nothing that comes
   back every 24 hours is called sky, and a star still is.
+- Tested on random changes of timetable: clear interference that's rescheduled once isn't sky.
 - Tested in random seasons, through beams from 3° to 90° wide: the real Sun's changes make no `sky`,
   and a faint star that was watched clear of it is still `sky`. NOTES.md gives the rare exceptions.
 - Checked on every write: the ranges and sizes of inputs, the log's quota, and that no instant has
