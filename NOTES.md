@@ -1,61 +1,52 @@
 # Notes
 
 ## Open questions
-- **Is rule 5 close enough to "never"?** Interference that's rescheduled once isn't called sky,
-  unless it's about as faint as one sample's noise (2 of 1,000 drawn). But one that moves earlier
-  twice or more, at about the stars' pace, is: 30 minutes earlier every 8 days, for example.
-  Allowing for more jumps would delay or lose real stars. Logged changes of the timetable could
-  settle it.
-- **Is rule 9 close enough to "never"?** It can fail when the search takes the Sun itself for a
-  star, so that what's left doesn't look four times as tall. That was seen in up to 7 of 2,000 terms
-  with the Sun and the school. A milder draw of 5,000 has none.
-- **Will the club listen for only part of the day?** Taken as no. A star that fills much of a day's
-  listening, or of the time between two changes, is partly leveled away. Of 1,000 lone stars heard
-  for 2 to 12 hours a day, 2 also made a `local` bump, and 2 were decided before the drift passed
-  their true width. Leveling the days against each other would suit that better.
-- **Does drift count once it has come full circle?** Taken as yes. Five days in one January and five
-  in the next decide a bump an hour wide, though the timescales are nearly back in step. It still
-  has to be seen to move. The alternative is to count only how far apart they were on those days.
 - **Are readings spikes if over a tenth of a day's are?** Taken as no. They count as noise, and none
   is replaced, which can hide a star. Judging the noise by the median step would raise that limit to
   about a quarter, and replace more of a noisy hour's samples.
 - **Will one stack hold years of heavy interference?** Taken as no. The search slows with the square
   of the number of bumps. With about 75, a term takes under a second, a year takes 15 seconds, and
   two years get 504 unless `from` and `to` narrow them.
-- **May strangers keep the server busy?** Taken as yes. Each read stacks afresh, so 70 at once on
-  six months of samples left others with 429 or 504, though the receiver wasn't held up. The
-  alternatives are a cache, or stacks for members only.
-- **Is a spike an "accepted sample"?** Taken as yes. It keeps its place in both bins, but its
-  strength is replaced by that of its neighbors.
-- **Where does the antenna point before anyone has logged a move?** Taken as straight up. If it
-  didn't, log a backdated move, and the samples follow it.
-- **Does "clock time" follow daylight saving?** Taken as yes, since the school's day does. A clock
-  change can delay a verdict, but never counts toward the drift that one needs.
-- **What's a bump's width?** Taken as its measured width at half height. A source that overlaps
-  another, or is only partly covered, can measure narrower than it is. In about 80 of 11,000 hard
-  skies, one was decided before the data spanned enough days for its true width.
-- **Who may see what?** Anyone may read the stacks. The equipment log names students, so only
-  members may read it.
 
 ## Rules that must always hold
-1. Every sample that was accepted lands in exactly one bin of star time and one of clock time.
+1. Every sample that was accepted lands in exactly one bin of star time and one of clock time. That
+   includes a spike, though its strength is replaced by that of its neighbors.
 2. A bump stays undecided until the data spans enough days for the two timescales to drift apart by
    more than its width.
+   - That's its measured width at half height. A source that overlaps another, or is only partly
+     covered, can measure narrower than it is. In about 80 of 11,000 hard skies, one was decided
+     before the data spanned enough days for its true width.
+   - Drift counts once it has come full circle, so five days in one January and five in the next
+     decide a bump an hour wide. It still has to be seen to move.
+   - A change of the clocks can delay a verdict, but never counts toward the drift.
 3. Samples from different antenna pointings are never stacked together.
 4. An accepted sample is never lost or changed, and sending it again doesn't count it twice.
 5. The school's interference is never called sky, and the stars are never called local.
-6. Only the receiver adds samples, and only members change the equipment log.
+   - Interference that keeps moving earlier at the stars' pace may be called sky: 30 minutes earlier
+     every 8 days, for example. If it's rescheduled just once it isn't, unless it's about as faint
+     as one sample's noise (2 of 1,000 drawn).
+6. Only the receiver adds samples, and only members read or change the equipment log, which names
+   students. Anyone may read the stacks.
 7. Something that comes back every 24 hours, such as the Sun, is never called sky, whatever the
    clocks do. Nor is any part or smear of it.
 8. A real star is called sky once it has been watched for long enough, even across a change of the
    clocks and with the Sun in the readings, and is never called local.
 9. The Sun's growing, fading and wandering with the seasons never make a bump that's called sky.
+   - It can fail when the search takes the Sun itself for a star, so that what's left doesn't look
+     four times as tall. The owner accepts the rates measured: up to 7 of 2,000 terms with the Sun
+     and the school, and none in a milder draw of 5,000.
 10. A real star that has been watched for long enough, clear of stronger sources, is called sky,
     however faint it is beside them. README.md says what "clear" means, which also limits rule 8.
+11. Readers of the stacks never hold up the receiver. They may crowd each other out.
 
 The real Sun counts as coming back every 24 hours. A timer that's reset days after the clocks change
 doesn't, and nor does interference that starts, stops or moves partway through, so only rule 5
 covers those.
+
+Rules 2, 5 and 8 take it that the club listens all day. A star that fills much of a day's listening,
+or of the time between two changes, is partly leveled away. The owner accepts the rates measured: of
+1,000 lone stars heard for 2 to 12 hours a day, 2 also made a `local` bump, and 2 were decided before
+the drift passed their true width.
 
 The verdicts are statistical. Of 11,000 hard skies from `random_sky` in src/bumps.tests, 5 get a
 wrong one (seeds 5465, 5819, 7172, 10379 and 10847). What's left of a star can be listed as a

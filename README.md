@@ -38,9 +38,14 @@ seconds to stack. Dozens of bumps take longer, and NOTES.md has the figures.
 | `GET /stacks` | Anyone | Lists the pointings that have samples. Straight up is `0/90` |
 | `GET /stacks/:azimuth/:elevation` | Anyone | Serves one pointing's curves and bumps. `?from=` and `?to=` are its first and last local dates |
 
-A stack has two curves, `star` (local sidereal time) and `clock`. Each bin has its starting `time`,
-its mean `level` above the baseline (null if it's empty), and its counts of `samples` and `spikes`.
-Its `bumps` are listed tallest first, like this:
+The antenna points straight up until a move is logged. If it didn't, log a backdated move, and the
+samples follow it. Each read stacks afresh, so many at once can crowd each other out: 70 on six
+months of samples left others with 429 or 504. They don't hold up the receiver.
+
+A stack has two curves, `star` (local sidereal time) and `clock`, which follows daylight saving.
+Each bin has its starting `time`, its mean `level` above the baseline (null if it's empty), and its
+counts of `samples` and `spikes`. A replaced spike counts in both. The stack's `bumps` are listed
+tallest first, like this:
 
     {"verdict":"sky","timescale":"star","time":"20:00","height":0.39204,"width_seconds":4080,
      "drift_seconds":23529,"days_needed":18,"days_seen":102,"days_watched":120}
@@ -48,7 +53,8 @@ Its `bumps` are listed tallest first, like this:
 `timescale` is the curve that it belongs to. A source that ignores daylight saving shows at two
 times on a `clock` curve that spans a change. It's one bump, whose `time` is by the clocks when it
 was last seen. The width is taken at half its height, and rounded outward to whole bins. The drift
-is between days on which it was seen. An `undecided` bump has a `reason`:
+is between days on which it was seen, and still counts once it has come full circle after a year.
+An `undecided` bump has a `reason`:
 
 | Reason | Meaning |
 |-|-|
@@ -72,6 +78,15 @@ that it needs, and once it's `sky`, its height, width and counts of days are fro
 then it's `undecided`, or unlisted. The school counts as a daily source on the days that it's on,
 and a faint star that's never clear of a strong one is never decided.
 
+The verdicts have three more limits:
+
+- A source that overlaps another, or is only partly covered, can measure narrower than it is, and so
+  be decided early. That happened in about 80 of 11,000 hard made-up skies.
+- If the search takes the Sun itself for a star, its seasons can still make a `sky` bump. That
+  happened in up to 7 of 2,000 made-up terms with the Sun and the school.
+- The receiver should listen all day. Of 1,000 lone stars heard for 2 to 12 hours a day, 2 also made
+  a `local` bump, and 2 were decided early.
+
 ## What's proved
 
 **Samples are kept.** A batch that gets 200 is all in the archive, to the nearest thousandth, and it
@@ -84,9 +99,10 @@ refused one leaves nothing behind, are only tested.
 names the pointing that was asked for. Its stack has every stored sample that the log puts at that
 pointing, once, and no others. Each is counted in exactly one bin on each timescale, the one for its
 time, and each bin is served in its own place on its own curve. `from` and `to` select by each
-sample's local date, in any time zone whose clocks never go back across midnight. These proofs are
-about counts, so the levels, the labels and the working out of star time and clock time are only
-tested. So is the list at `GET /stacks`.
+sample's local date, in any time zone whose clocks never go back across midnight. (Where they do, the
+repeated hour counts with the new day if that already has a sample.) These proofs are about counts,
+so the levels, the labels and the working out of star time and clock time are only tested. So is the
+list at `GET /stacks`.
 
 **A verdict waits for the drift.** A served bump is `undecided` unless two of its stack's own
 samples are far enough apart for the stars to have drifted by more than its served width.
