@@ -116,10 +116,11 @@ pub fn Sky.readings(self) -> List<(Moment, F64)> {
   readings
 }
 
-pub fn Sky.stack(self) -> Stack {
+// `extra` says how much to add to each reading, by its number.
+pub fn Sky.stack_with(self, extra: fn(Int) -> F64) -> Stack {
   var archive = Archive()
-  for (at, strength) in @readings() {
-    _ = archive.add(Sample { at, strength: to_thousandths(strength) })
+  for number, (at, strength) in @readings() {
+    _ = archive.add(Sample { at, strength: to_thousandths(strength + extra(number)) })
   }
 
   changes = @changes_after.map(delay => Change {
@@ -131,3 +132,5 @@ pub fn Sky.stack(self) -> Stack {
 
   stack_of(archive, changes, @site, Selection { pointing: straight_up })
 }
+
+pub fn Sky.stack(self) -> Stack { @stack_with(_ => 0.0) }
