@@ -182,3 +182,66 @@ test "however coarse the receiver, cleaning keeps a faint bump's average" (seed:
 fn rise_of(values: [Int]) -> F64 {
   F64(values[600..].sum()) / 300.0 - F64(values[..600].sum()) / 600.0
 }
+
+// What spikes add to each of a day's readings. Up to a fifth have one, regularly or by chance, and
+// they go up, down or both ways. No five readings in a row have more than two.
+fn frequent_spikes(edit rng: random.Rng, count: Int) -> List<Int> {
+  (period, is_regular) = (rng.between(5, 10), rng.chance(0.5))
+  upward = [0.0, 0.5, 1.0][rng.below(3)]
+  var spikes = List<Int>(), left = count / 5
+  for i in 0..count {
+    is_due = if is_regular { i % period == 0 } else { rng.chance(1.2 / F64(period)) }
+    if is_due and left > 0 and spikes.last_items(4).count(spike => spike != 0) < 2 {
+      spikes.push(rng.between(5000, 30_000) * if rng.chance(upward) { 1 } else { -1 })
+      left -= 1
+    } else {
+      spikes.push(0)
+    }
+  }
+
+  spikes
+}
+
+// Cleans a star in noise, with those spikes added.
+fn expect_spikes_are_replaced(edit rng: random.Rng, spikes: [Int], gap: Duration) {
+  noise = [1, 10, 100][rng.below(3)]
+  samples = List.filled_by(spikes.size, i => {
+    star = star_sample(Moment.epoch() + gap * i)
+    Sample { ..star, strength: star.strength + rng.between(-noise, noise) + spikes[i] }
+  })
+
+  // The star changes by up to 24 a minute, and the baseline is somewhere in the noise.
+  for i, sample in clean(samples) {
+    expect sample.was_spike or spikes[i] == 0
+    expect (F64(sample.level) - star_at(sample.at)).abs() < 125.0 + 2.0 * F64(noise)
+  }
+}
+
+test "spikes in up to a fifth of a day's readings are replaced, and a star is kept" (seed: u64) {
+  var rng = random.new(seed)
+  seconds = [10, 20, 30, 40, 60, 120][rng.below(6)]
+  spikes = frequent_spikes(edit rng, 86_400 / seconds)
+  expect_spikes_are_replaced(edit rng, spikes, 1s * seconds)
+}
+
+test "so are spikes in every other reading, for part of the day" (seed: u64) {
+  var rng = random.new(seed)
+  seconds = [10, 20, 30, 40, 60, 120][rng.below(6)]
+  count = 86_400 / seconds
+  (first, height) = (rng.between(30, count / 2), [9000, -9000][rng.below(2)])
+  end = first + rng.between(1, count * 2 / 5)
+  spikes = List.filled_by(count, i => if first <= i < end and i % 2 == 0 { height } else { 0 })
+  expect_spikes_are_replaced(edit rng, spikes, 1s * seconds)
+}
+
+test "ten minutes of interference are kept among frequent spikes" (seed: u64) {
+  var rng = random.new(seed)
+  spikes = frequent_spikes(edit rng, 1440)
+  (first, height) = (rng.between(0, 1430), rng.between(500, 30_000))
+  leveled = levels(List.filled_by(1440, i => {
+    rng.between(-100, 100) + spikes[i] + if first <= i < first + 10 { height } else { 0 }
+  }))
+
+  // A spike near either end can outvote the readings there.
+  expect leveled[first + 2..first + 8].all(level => level >= height - 200)
+}
