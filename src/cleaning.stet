@@ -96,12 +96,15 @@ fn despiked(samples: [Sample]) -> List<Int> {
 // How far noise alone may take a sample from its neighbors. For Gaussian noise, this is 5.4
 // standard deviations. Steps between samples show the noise without the slow signal.
 fn noise_tolerance(strengths: [Int]) -> Int {
-  steps = List.filled_by(strengths.size - 1, i => (strengths[i + 1] - strengths[i]).abs())
-
-  // A spike makes two steps, which are left out even if they're over a fifth of them.
-  place = min((steps.size - 1) * 80 / 100, steps.size - 3)
+  var steps = List.filled_by(strengths.size - 1, i => (strengths[i + 1] - strengths[i]).abs())
   least = resolution(steps) * 3 / 2
-  if place < 0 { least } else { max(least, 3 * nth_smallest(steps, place)) }
+  if steps.size < 3 { return least }  // One spike could make them all.
+
+  // A spike makes two steps, so spikes and the edges of interference can make half of them. Those
+  // are left out by a rough limit from the smaller half, which 99% of the noise's steps are within.
+  rough_limit = max(least, 5 * percentile(edit steps, 40))
+  steps.retain(step => step <= rough_limit)
+  max(least, 3 * percentile(edit steps, 80))
 }
 
 // The least that the receiver's reading can change by. A quiet receiver mostly repeats itself, and
@@ -164,13 +167,11 @@ fn is_spike(strength: Int, window: [Int], tolerance: Int) -> Bool {
   (strength - median).abs() > max(tolerance, 4 * (far_quartile - median).abs())
 }
 
-// Of two middle values, it's the lower.
-fn median_of(take values: List<Int>) -> Int {
-  middle = (values.size - 1) / 2
-  nth_smallest(values, middle)
-}
+fn median_of(take values: List<Int>) -> Int { percentile(edit values, 50) }
 
-fn nth_smallest(take values: List<Int>, place: Int) -> Int {
+// If it falls between two values, it's the lower. It reorders them.
+fn percentile(edit values: [Int], percent: Int) -> Int {
+  place = (values.size - 1) * percent / 100
   sorted.select_nth(edit values, place, (a, b) => a < b)
   values[place]
 }
