@@ -90,7 +90,10 @@ fn bursts_of(samples: [Sample]) -> List<Burst> {
 fn despiked(samples: [Sample]) -> List<Int> {
   strengths = samples.map(sample => Int(sample.strength))
   if samples.size < 3 { return strengths }
-  replace_spikes(samples, noise_tolerance(strengths))
+  tolerance = noise_tolerance(strengths)
+  var smooth = replace_spikes(samples, strengths, tolerance)
+  replace_hidden_spikes(samples, edit smooth, tolerance)
+  smooth
 }
 
 // How far noise alone may take a sample from its neighbors. For Gaussian noise, this is 5.4
@@ -124,31 +127,61 @@ fn resolution(steps: [Int]) -> Int {
 const neighborhood = 2m
 const min_neighbors = 2
 const max_neighbors = 30
+const min_window = 2 * min_neighbors + 1
 
-// `window` has the strengths of a sample and its neighbors, from `start` up to `end`, sorted.
-fn replace_spikes(samples: [Sample], tolerance: Int) -> List<Int> {
-  min_window = 2 * min_neighbors + 1
-  var window = List<Int>(), start = 0, end = 0, smooth = List<Int>()
-  for i, sample in samples {
-    while end < samples.size and (end < min_window or are_neighbors(samples, i, end)) {
-      entering = samples[end].strength
-      window.insert(window.partition_point(held => held < entering), entering)
-      end += 1
-    }
+// The strengths of a sample and its neighbors, from `start` up to `end`.
+data Window { sorted: List<Int> = [], start: Int = 0, end: Int = 0 }
 
-    while end - start > min_window and not are_neighbors(samples, start, i) {
-      leaving = samples[start].strength
-      _ = window.remove(window.partition_point(held => held < leaving))
-      start += 1
-    }
-
-    strength = sample.strength
-    smooth.push(
-      if is_spike(strength, window, tolerance) { window[window.size / 2] } else { strength }
-    )
+// It only moves forward.
+inline fn Window.move_to(edit self, index: Int, samples: [Sample], strengths: [Int]) {
+  earliest = index - max_neighbors
+  if @end < earliest { self = Window { start: earliest, end: earliest } }
+  while @end < samples.size and (@end < min_window or are_neighbors(samples, index, @end)) {
+    @add(strengths[@end])
+    @end += 1
   }
 
-  smooth
+  while @end - @start > min_window and not are_neighbors(samples, @start, index) {
+    @remove(strengths[@start])
+    @start += 1
+  }
+}
+
+fn Window.add(edit self, strength: Int) { @sorted.insert(@place_of(strength), strength) }
+fn Window.remove(edit self, strength: Int) { _ = @sorted.remove(@place_of(strength)) }
+fn Window.place_of(self, strength: Int) -> Int { @sorted.partition_point(held => held < strength) }
+fn Window.median(self) -> Int { @sorted[@sorted.size / 2] }
+
+fn replace_spikes(samples: [Sample], strengths: [Int], tolerance: Int) -> List<Int> {
+  var window = Window {}
+  List.filled_by(samples.size, i => {
+    window.move_to(i, samples, strengths)
+    if is_spike(strengths[i], window.sorted, tolerance) { window.median() } else { strengths[i] }
+  })
+}
+
+// Spikes that are close together can hide one another, by moving the median or widening the spread.
+// So each jump that's left is judged again, now that the spikes around it have been replaced.
+fn replace_hidden_spikes(samples: [Sample], edit smooth: [Int], tolerance: Int) {
+  var window = Window {}
+  for i in 0..smooth.size {
+    strength = smooth[i]
+    if i > 0 and (strength - smooth[i - 1]).abs() <= tolerance { continue }
+    window.move_to(i, samples, smooth)
+    if not is_spike(strength, window.sorted, tolerance) { continue }
+
+    // The readings have to come back, or replacements could outvote a slope, one after another.
+    median = window.median()
+    comes_back =
+      smooth[i + 1..window.end].any(later => 2 * (later - median).abs() < (strength - median).abs())
+    if not comes_back and window.end < samples.size { continue }
+
+    // With the spikes ahead left in, the median would pass each replacement's level to the next.
+    smooth[i] =
+      median_of(window.sorted.filter(held => not is_spike(held, window.sorted, tolerance)))
+    window.remove(strength)
+    window.add(smooth[i])
+  }
 }
 
 fn are_neighbors(samples: [Sample], earlier: Int, later: Int) -> Bool {
@@ -162,9 +195,10 @@ fn are_neighbors(samples: [Sample], earlier: Int, later: Int) -> Bool {
 // widen it.
 fn is_spike(strength: Int, window: [Int], tolerance: Int) -> Bool {
   median = window[window.size / 2]
+  if (strength - median).abs() <= tolerance { return false }
   quarter = window.size / 4
   far_quartile = window[if strength > median { quarter } else { window.size - 1 - quarter }]
-  (strength - median).abs() > max(tolerance, 4 * (far_quartile - median).abs())
+  (strength - median).abs() > 4 * (far_quartile - median).abs()
 }
 
 fn median_of(take values: List<Int>) -> Int { percentile(edit values, 50) }

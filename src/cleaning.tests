@@ -79,10 +79,18 @@ test "the sliding window agrees with sorting each window afresh" (
     samples.push(Sample { at, strength })
   }
 
-  for i, smooth in replace_spikes(samples, tolerance) {
+  strengths = samples.map(sample => Int(sample.strength))
+  for i, smooth in replace_spikes(samples, strengths, tolerance) {
     (strength, window) = (samples[i].strength, window_at(samples, i))
     expect smooth
       == if is_spike(strength, window, tolerance) { window[window.size / 2] } else { strength }
+  }
+
+  // It may also skip ahead.
+  var window = Window {}
+  for i in 0..samples.size by Int(tolerance) + 1 {
+    window.move_to(i, samples, strengths)
+    expect window.sorted == window_at(samples, i)
   }
 }
 
