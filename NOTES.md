@@ -1,9 +1,10 @@
 # Notes
 
 ## Open questions
-- **Are readings spikes if over a tenth of a day's are?** Taken as no. They count as noise, and none
-  is replaced, which can hide a star. Judging the noise by the median step would raise that limit to
-  about a quarter, and replace more of a noisy hour's samples.
+- **Will spikes come often and by chance, at a reading a minute?** Taken as no. Three in a row are
+  then kept as interference (rule 12), and chance makes such rows: README.md has the figures. More
+  neighbors would outvote them, but would also erase interference that lasts three to five minutes.
+  A reading every 10 seconds avoids the choice.
 - **Will one stack hold years of heavy interference?** Taken as no. The search slows with the square
   of the number of bumps. With about 75, a term takes under a second, a year takes 15 seconds, and
   two years get 504 unless `from` and `to` narrow them.
@@ -38,6 +39,10 @@
 10. A real star that has been watched for long enough, clear of stronger sources, is called sky,
     however faint it is beside them. README.md says what "clear" means, which also limits rule 8.
 11. Readers of the stacks never hold up the receiver. They may crowd each other out.
+12. Spikes in up to a fifth of a day's readings, with ordinary readings around them, are replaced and
+    don't hide a star. They may go up or down, and come regularly or by chance.
+    - Where spikes are most of a reading and its neighbors, they may be kept as interference.
+13. A star, or interference that lasts ten minutes at a reading a minute, is never erased as spikes.
 
 The real Sun counts as coming back every 24 hours. A timer that's reset days after the clocks change
 doesn't, and nor does interference that starts, stops or moves partway through, so only rule 5
@@ -70,9 +75,10 @@ verdict in a stack that also has them passing under it.
   Leveling assumes that bumps fill less than half of that time.
 - Where the clocks go back across midnight, as Newfoundland's did until 2010, the repeated hour
   counts with the new day if that already has a sample.
-- A spike is far from the median of its neighbors: two minutes' worth on each side, but at least 2
-  samples and at most 30. Up to 30 readings that are each within four seconds of the last are a
-  burst, which is also a spike if its median is far from those of the bursts around it.
+- Up to 30 readings that are each within four seconds of the last are a burst, which is also a spike
+  if its median is far from those of the bursts around it.
+- The noise that a spike has to stand out from is that of the quieter part of the day. So in hours
+  that are many times noisier, some ordinary readings are replaced too.
 - One or two samples with a baseline to themselves have no spikes, since nothing can outvote them.
 - A flicker of one step of the receiver is never a spike, if its steps are a whole unit or finer.
 - A bump is six times the noise above its curve's median. Dips aren't bumps, and nor is the smear

@@ -87,6 +87,29 @@ The verdicts have three more limits:
 - The receiver should listen all day. Of 1,000 lone stars heard for 2 to 12 hours a day, 2 also made
   a `local` bump, and 2 were decided early.
 
+## Spikes
+
+A spike is a reading that's far from the median of its neighbors, and is replaced by that. Its
+neighbors are two minutes' worth on each side, but at least 2 readings and at most 30. There are two
+limits:
+
+- **Spikes may be up to a fifth of a day's readings,** up or down, regularly or by chance. Well past
+  that they pass for noise, and none is replaced: one in four still works, and one in three doesn't.
+  An equipment change starts a new count.
+- **Where spikes are most of a reading and its neighbors, they may be kept,** since they look like a
+  short spell of interference. At a reading a minute, that's three of five.
+
+Spikes that come by chance meet the second limit sooner when readings are sparse. This is how far off
+the worst bin of the star curve was after 60 days, with a star 1.0 high and spikes from 10 to 30:
+
+| A reading every | Chance of a spike | Worst bin |
+|-|-|-|
+| 10 or 15 seconds | 20% | 0.03 |
+| 30 seconds | 10% | 0.2 |
+| Minute | 2% | 0.03 |
+| Minute | 5% | 0.4 |
+| Minute | 20% | 2.0 |
+
 ## What's proved
 
 **Samples are kept.** A batch that gets 200 is all in the archive, to the nearest thousandth, and it
@@ -138,7 +161,8 @@ JSON and time zones. That each sample is stacked just once also rests on two thi
   cuts.
 - Tested on random readings: wild ones can still be served, and a lone source is undecided until the
   drift passes its true width, if the receiver listens all day. Cleaning keeps a star however the
-  samples are spaced, and when they're as coarse as whole decibels.
+  samples are spaced, and when they're as coarse as whole decibels. It replaces spikes in up to a
+  fifth of the readings, and keeps a star or ten minutes of interference among them.
 - Tested on made-up skies, and never on a real receiver's data: finding the bumps, and whether their
   verdicts are right. That's statistical, and NOTES.md says how often it goes wrong.
 - Tested on random skies in six time zones, across both changes of the clocks: nothing that comes
