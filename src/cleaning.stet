@@ -87,27 +87,35 @@ fn bursts_of(samples: [Sample]) -> List<Burst> {
   bursts
 }
 
+// The steps between samples show the noise, but spikes can make half of them. So a strict tolerance
+// from the smaller steps finds the suspects, and the steps without those say which were spikes.
 fn despiked(samples: [Sample]) -> List<Int> {
   strengths = samples.map(sample => Int(sample.strength))
   if samples.size < 3 { return strengths }
-  tolerance = noise_tolerance(strengths)
-  var smooth = replace_spikes(samples, strengths, tolerance)
-  replace_hidden_spikes(samples, edit smooth, tolerance)
+  strict = strict_tolerance(steps_of(strengths))
+  var smooth = replace_spikes(samples, strengths, strict)
+  replace_hidden_spikes(samples, edit smooth, 2 * strict)
+
+  // How far noise or a source's slope may take a sample from its neighbors. For Gaussian noise,
+  // this is 5.4 standard deviations.
+  tolerance = 3 * percentile(steps_of(smooth), 80)
+  for i, strength in strengths {
+    if (strength - smooth[i]).abs() <= tolerance { smooth[i] = strength }
+  }
+
   smooth
 }
 
-// How far noise alone may take a sample from its neighbors. For Gaussian noise, this is 5.4
-// standard deviations. Steps between samples show the noise without the slow signal.
-fn noise_tolerance(strengths: [Int]) -> Int {
-  var steps = List.filled_by(strengths.size - 1, i => (strengths[i + 1] - strengths[i]).abs())
-  least = resolution(steps) * 3 / 2
-  if steps.size < 3 { return least }  // One spike could make them all.
+fn steps_of(strengths: [Int]) -> List<Int> {
+  List.filled_by(strengths.size - 1, i => (strengths[i + 1] - strengths[i]).abs())
+}
 
-  // A spike makes two steps, so spikes and the edges of interference can make half of them. Those
-  // are left out by a rough limit from the smaller half, which 99% of the noise's steps are within.
-  rough_limit = max(least, 5 * percentile(edit steps, 40))
-  steps.retain(step => step <= rough_limit)
-  max(least, 3 * percentile(edit steps, 80))
+// For Gaussian noise, this is 3 standard deviations, or 5.5 if a fifth of the samples are spikes.
+fn strict_tolerance(take steps: List<Int>) -> Int {
+  least = resolution(steps) * 3 / 2
+
+  // One spike makes two steps.
+  if steps.size <= 2 { least } else { max(least, 4 * percentile(steps, 40)) }
 }
 
 // The least that the receiver's reading can change by. A quiet receiver mostly repeats itself, and
@@ -201,10 +209,10 @@ fn is_spike(strength: Int, window: [Int], tolerance: Int) -> Bool {
   (strength - median).abs() > 4 * (far_quartile - median).abs()
 }
 
-fn median_of(take values: List<Int>) -> Int { percentile(edit values, 50) }
+fn median_of(take values: List<Int>) -> Int { percentile(values, 50) }
 
-// If it falls between two values, it's the lower. It reorders them.
-fn percentile(edit values: [Int], percent: Int) -> Int {
+// If it falls between two values, it's the lower.
+fn percentile(take values: List<Int>, percent: Int) -> Int {
   place = (values.size - 1) * percent / 100
   sorted.select_nth(edit values, place, (a, b) => a < b)
   values[place]
