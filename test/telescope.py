@@ -1,0 +1,81 @@
+"""What the scripts share: the built server at a school in New York, and the two timescales there.
+
+Star time is worked out here, from the Naval Observatory's formula for sidereal time.
+"""
+import functools
+import itertools
+import json
+import os
+import subprocess
+import time
+import urllib.error
+import urllib.request
+from datetime import datetime, timedelta, timezone
+
+LONGITUDE = -74
+MAX_BATCH = 10_000
+TOKEN = "roof-0123456789abcdef"
+MEMBER_TOKEN = "ann-0123456789abcdef"
+
+J2000 = datetime(2000, 1, 1, 12, tzinfo=timezone.utc)
+SUMMER = timezone(timedelta(hours=-4))
+WINTER = timezone(timedelta(hours=-5))
+
+
+def star_hour(at):
+    return (18.697374558 + 24.06570982441908 * ((at - J2000) / timedelta(1)) + LONGITUDE / 15) % 24
+
+
+@functools.cache
+def summer_of(year):
+    """From the second Sunday of March to the first of November."""
+    earliest = [datetime(year, 3, 8, 2, tzinfo=WINTER), datetime(year, 11, 1, 2, tzinfo=SUMMER)]
+    return [(day + timedelta(6 - day.weekday())).astimezone(timezone.utc) for day in earliest]
+
+
+def local_time(at):
+    start, end = summer_of(at.year)
+    return at.astimezone(SUMMER if start <= at < end else WINTER)
+
+
+def call(path, body=None, token=TOKEN):
+    request = urllib.request.Request(os.environ["URL"] + path)
+    if body is not None:
+        request.data = json.dumps(body).encode()
+        request.add_header("content-type", "application/json")
+        request.add_header("authorization", f"Bearer {token}")
+    try:
+        with urllib.request.urlopen(request, timeout=60) as reply:
+            return reply.status, reply.read()
+    except urllib.error.HTTPError as refusal:
+        return refusal.code, refusal.read()
+
+
+def post_all(readings):
+    while batch := list(itertools.islice(readings, MAX_BATCH)):
+        status, body = call("/samples", {"samples": batch})
+        assert (status, json.loads(body)) == (200, {"added": len(batch), "repeated": 0}), body
+
+
+class Server:
+    def __enter__(self):
+        settings = {
+            "LONGITUDE": str(LONGITUDE),
+            "TIME_ZONE": "America/New_York",
+            "RECEIVER_TOKENS": f"roof:{TOKEN}",
+            "MEMBER_TOKENS": f"ann:{MEMBER_TOKEN}",
+        }
+        self.process = subprocess.Popen([os.environ["PROGRAM"]], env=os.environ | settings)
+        for _ in range(600):
+            try:
+                if call("/healthz")[0] == 200:
+                    return
+            except OSError:
+                pass
+            time.sleep(0.1)
+        self.__exit__()
+        raise SystemExit("the server didn't start")
+
+    def __exit__(self, *_):
+        self.process.kill()
+        self.process.wait()
