@@ -1,6 +1,10 @@
 #!/usr/bin/env python3
-"""Posts years of readings with a cycling timer in them, and times the built server's stacks."""
+"""Posts years of readings with a cycling timer in them, and times the built server's stacks.
+
+To draw other timers, set SEED.
+"""
 import json
+import os
 import random
 import time
 from dataclasses import dataclass
@@ -20,17 +24,20 @@ class Sky:
     star_hours: list
     period: int
     on: int
+    offset: int = 0  # the minute at which its first turn starts
+    is_reset: bool = True  # when the clocks change
 
     def readings(self, first_day, days):
         rng = random.Random(1)
         start = datetime(first_day.year, first_day.month, first_day.day, tzinfo=WINTER).astimezone(timezone.utc)
         for minutes in range(days * 1440):
             at = start + timedelta(minutes=minutes)
-            clock, star_minute = local_time(at), star_hour(at) * 60
+            clock = local_time(at) if self.is_reset else at.astimezone(WINTER)
+            star_minute = star_hour(at) * 60
             strength = -70 + rng.gauss(0, 0.1)
             for hour in self.star_hours:
                 strength += 0.5 ** (4 * (minutes_apart(star_minute, hour * 60) / 60) ** 2)
-            if (clock.hour * 60 + clock.minute) % self.period < self.on:
+            if (clock.hour * 60 + clock.minute - self.offset) % self.period < self.on:
                 strength += 1
             yield {"at": at.isoformat(), "strength": strength}
 
@@ -55,7 +62,7 @@ class Sky:
         assert sum(bump["verdict"] == "sky" for bump in stack["bumps"]) == len(self.star_hours)
         for hour in self.star_hours:
             assert any(0.9 <= bump["height"] <= 1.1 for bump in near("sky", hour * 60, 8)), hour
-        for start in range(0, 1440, self.period):
+        for start in range(self.offset, 1440, self.period):
             assert near("local", start + self.on / 2, 4), start
 
 
@@ -65,3 +72,18 @@ with Server():
     compressor.expect_verdicts(date(2024, 1, 8), 120, within_seconds=3)
     compressor.expect_verdicts(date(2024, 1, 8), 365, within_seconds=10)
     compressor.expect_verdicts(date(2023, 1, 9), 730, within_seconds=30)
+
+# A turn that's a whole hour after another fits both clock time and steady time, which is the most work.
+rng = random.Random(int(os.environ.get("SEED", 1)))
+for year, periods in [(2019, [20]), (2020, [30, 60]), (2021, [24, 40, 45])]:
+    period, first_star = rng.choice(periods), rng.uniform(0, 8)
+    sky = Sky(
+        star_hours=[first_star + 8 * number for number in range(rng.randint(1, 3))],
+        period=period,
+        on=round(period * rng.uniform(0.25, 0.35)),
+        offset=rng.randrange(period),
+        is_reset=rng.random() < 0.5,
+    )
+    with Server():
+        post_all(sky.readings(date(year, 1, 1), 365))
+        sky.expect_verdicts(date(year, 1, 1), 365, within_seconds=10)
