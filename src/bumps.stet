@@ -190,7 +190,8 @@ fn subtract(edit days: List<Day>, candidate: Candidate, scales: [F64]) {
   claim have_same_cells(days, old days)
 
   for number, scale in scales {
-    for edit cell in days[number].cells {
+    span = candidate.span_on(days[number])
+    for edit cell in days[number].cells[span.start..span.end] {
       if candidate.shape_at(cell) is some(shape) { cell.lower(scale * shape) }
     }
   }

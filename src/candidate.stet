@@ -1,5 +1,5 @@
 // Compares a peak of a stacked curve with the days that went into it, to gather its evidence.
-import ./days { Cell, Day, Mean, curve_of, fold, mean, standard_deviation }
+import ./days { Cell, Day, Mean, Span, curve_of, fold, mean, standard_deviation }
 import ./peaks { Peak, Point }
 import ./timescale { Rhythm, Site, bin_seconds }
 import ./verdict { Evidence, Sighting }
@@ -34,9 +34,15 @@ pub spec fn Candidate.is_passed_at_each(self, sightings: [Sighting], days: [Day]
 // How far the peak rises at this cell, or none if the cell is beyond its feet.
 pub fn Candidate.shape_at(self, cell: Cell) -> F64? { @peak.shape[cell.bin(@rhythm)] }
 
+// The part of the day that has all of the cells between the peak's feet.
+pub fn Candidate.span_on(self, day: Day) -> Span {
+  day.span_of(@rhythm, @peak.feet.0, @peak.feet.1)
+}
+
 // The cells between the peak's feet, each with the peak's rise there.
 pub fn Candidate.cells_under(self, day: Day) -> List<(Cell, F64)> {
-  day.cells.filter_map(cell => (cell, try @shape_at(cell)))
+  span = @span_on(day)
+  day.cells[span.start..span.end].filter_map(cell => (cell, try @shape_at(cell)))
 }
 
 // When one day passed the peak, and how strong it was then. A `scale` of 1 is the stack's average.
@@ -78,7 +84,7 @@ fn Candidate.lines_up(self, days: [Day]) -> Bool {
 // Folds the samples around the peak both ways, and asks whether they agree clearly better in its
 // own rhythm.
 pub fn Candidate.beats(self, rival: Rhythm, days: [Day]) -> Bool {
-  cells = days.flat_map(day => day.cells.filter(cell => @shape_at(cell) is not none))
+  cells = days.flat_map(day => @cells_under(day).map(((cell, _)) => cell))
   own = scatter_of(cells, @rhythm) else return false
   other = scatter_of(cells, rival) else return false
 

@@ -46,7 +46,35 @@ pub fn Mean.value(self) -> F64 {
 }
 
 // All of a stack's days have one `steady_offset`, which is the clocks' as its first day began.
-pub data Day { date: time.Date, steady_offset: zone.OffsetSeconds, cells: List<Cell> = [] }
+pub data Day {
+  date: time.Date,
+  steady_offset: zone.OffsetSeconds,
+  cells: List<Cell> = [],
+  // Where each bin's cells are, in each rhythm, so that a narrow bump needs only its part of the
+  // day.
+  spans: [[Span; bin_count]; 3] = [[Span {}; bin_count]; 3],
+}
+
+// Positions among a day's cells, of which there are up to three for each bin. `end` isn't part of
+// it.
+pub data Span { start: u16 = 0, end: u16 = 0 }
+
+fn Span.widen(edit self, other: Span) {
+  if other.end == 0 { return }
+  @start = if @end == 0 { other.start } else { min(@start, other.start) }
+  @end = max(@end, other.end)
+}
+
+// Returns a span that has all of the cells in those bins, and may have others. The bins' numbers
+// wrap around at midnight.
+pub fn Day.span_of(self, rhythm: Rhythm, first_bin: Int, last_bin: Int) -> Span {
+  // Looking up this many would save nothing.
+  if last_bin - first_bin >= bin_count / 2 { return Span { start: 0, end: u16(@cells.size) } }
+
+  var span = Span {}
+  for bin in first_bin..=last_bin { span.widen(@spans[Int(rhythm)][bin.floor_mod(bin_count)]) }
+  span
+}
 
 // The two days have the same samples, though something may have been subtracted from their levels.
 pub spec fn Day.has_cells_of(self, other: Day) -> Bool {
@@ -75,7 +103,10 @@ pub fn Day.add(edit self, sample: Cleaned, star: BinIndex, clock: BinIndex) {
 
   steady = steady_bin(sample.at, @steady_offset)
   if @cells.last().map(last => (last.star, last.clock, last.steady)) != (star, clock, steady) {
-    @cells.push(Cell { at: sample.at, star, clock, steady })
+    cell = Cell { at: sample.at, star, clock, steady }
+    span = Span { start: u16(@cells.size), end: u16(@cells.size + 1) }
+    for rhythm in Rhythm.all { @spans[Int(rhythm)][cell.bin(rhythm)].widen(span) }
+    @cells.push(cell)
   }
 
   @cells[@cells.size - 1].level.add(F64(sample.level) / 1000.0)

@@ -15,6 +15,7 @@ pub data Peak {
   right: Int,
   top: BinIndex,
   height: F64,
+  feet: (Int, Int),  // They aren't wrapped either.
   // For each bin from one foot to the other, how far the peak is above the line between its feet.
   shape: List<F64?>,
 } where height > 0.0
@@ -71,7 +72,7 @@ pub fn measure(curve: [Point?], top: BinIndex) -> Peak {
     shape[wrap(position)] = point.height - ground
   }
 
-  Peak { left, right, top, height: summit.height, shape }
+  Peak { left, right, top, height: summit.height, feet: (start, end), shape }
 }
 
 fn find_edge(curve: [Point?], top: Int, direction: Int, height: F64) -> Int {
