@@ -2,7 +2,7 @@
 // mustn't be reported as a bump of its own. So, as in radio astronomy's CLEAN, the search subtracts
 // the tallest bump from every day, and looks for the next in what's left.
 import ./candidate { Candidate }
-import ./days { Cell, Day, Mean, are_among, curve_of, fold, have_same_cells }
+import ./days { Cell, Day, Mean, are_among, curve_of, have_same_cells }
 import ./peaks { measure, significance }
 import ./timescale { Rhythm, Site, bin_count, bin_seconds, seconds_per_day }
 import ./verdict { Evidence, Verdict, judge }
@@ -130,15 +130,20 @@ fn Search.tallest_on(self, rhythm: Rhythm, may_be_top: fn(Int) -> Bool) -> Candi
   }
 
   curve = curve_of(@days, rhythm)
-  residues = @residues(rhythm)
   var tops = List<(Int, F64)>()
   for index, bin in curve {
     point = bin else continue
-    stands_out = point.height > max(significance * point.noise, residues[index].possible_height())
-    if stands_out and may_be_top(index) { tops.push((index, point.height)) }
+    if point.height > significance * point.noise and may_be_top(index) {
+      tops.push((index, point.height))
+    }
   }
 
-  (top, _) = try tops.max_by(((_, height)) => height)
+  // A bin's residue takes a pass over the days, so the tallest are tried first.
+  removed = Rhythm.all.map(own => @removed_from(own))
+  (top, _) = try tops.sorted_by(((_, height)) => -height).first_where(((index, height)) => {
+    height > @residue(rhythm, index, removed).possible_height()
+  })
+
   Candidate { rhythm, peak: measure(curve, top), curve }
 }
 
@@ -347,23 +352,20 @@ fn Residue.possible_height(self) -> F64 {
   max(from_binning, 3.0 * @squares_left.sqrt()) / @days
 }
 
-fn Search.residues(self, rhythm: Rhythm) -> List<Residue> {
-  from_star = @removed_from(:star)
-  from_clock = @removed_from(:clock)
-  from_steady = @removed_from(:steady)
-  var residues = List.filled(bin_count, Residue {})
+// `removed` has what each rhythm's bumps took from each of its bins.
+fn Search.residue(self, rhythm: Rhythm, index: Int, removed: [List<F64>]) -> Residue {
+  var residue = Residue {}
   for day in @days {
-    var removed = [0.0; bin_count]
-    for cell in day.cells {
-      index = cell.bin(rhythm)
-      from_all = from_star[cell.star] + from_clock[cell.clock] + from_steady[cell.steady]
-      removed[index] = max(removed[index], from_all)
+    var most_removed = 0.0, left = Mean {}
+    span = day.span_of(rhythm, index, index)
+    for cell in day.cells[span.start..span.end] {
+      if cell.bin(rhythm) != index { continue }
+      most_removed = max(most_removed, Rhythm.all.sum(own => removed[Int(own)][cell.bin(own)]))
+      left.add(cell.level.value(), cell.level.weight)
     }
 
-    for index, bin in fold(day.cells, rhythm) {
-      if not bin.is_empty() { residues[index].add_day(removed[index], bin.value()) }
-    }
+    if not left.is_empty() { residue.add_day(most_removed, left.value()) }
   }
 
-  residues
+  residue
 }
