@@ -2,8 +2,9 @@
 // mustn't be reported as a bump of its own. So, as in radio astronomy's CLEAN, the search subtracts
 // the tallest bump from every day, and looks for the next in what's left.
 import ./candidate { Candidate }
+import ./curves { Curves }
 import ./days { Cell, Day, Mean, are_among, curve_of, have_same_cells }
-import ./peaks { measure, significance }
+import ./peaks { Point, measure, significance }
 import ./timescale { Rhythm, Site, bin_count, bin_seconds, seconds_per_day }
 import ./verdict { Evidence, Verdict, judge }
 
@@ -39,7 +40,7 @@ pub fn find_bumps(days: [Day], site: Site) -> List<Bump> {
   // Each is judged with all of the others out of the way.
   var bumps = List<Bump>()
   for _ in 0..search.removals.size {
-    candidate = search.put_back(0) else continue
+    candidate = search.measure_afresh(search.put_back(0)) else continue
     if search.bump_of(candidate, site) is some(bump) { bumps.push(bump) }
     search.remove(candidate)
   }
@@ -85,7 +86,8 @@ fn Removal.taken_from(self, day_number: Int, cell: Cell) -> F64 {
 
 type Search {
   received: [Day],
-  days: List<Day>,  // with the removals subtracted
+  days: List<Day>,            // with the removals subtracted
+  curves: Curves = Curves(),  // of `days`
   rhythms: List<Rhythm>,
   removals: List<Removal> = [],
   // A bin that's inside a bump can't be the top of a new one, so the search ends.
@@ -110,12 +112,15 @@ proof fn has_room_for_each_bin(taken: Set<(Rhythm, Int)>) {
 
 // Several bumps can pile up into a smear that's taller than any of them, and a wide one is as tall
 // in the wrong rhythm as in its own. So the one whose rhythm beats the most others goes first.
-fn Search.next_candidate(self) -> Candidate? {
+fn Search.next_candidate(edit self) -> Candidate? {
   claim if result is some(found) { can_take(@taken, found) }
 
-  candidates = @rhythms.filter_map(rhythm => {
-    @tallest_on(rhythm, index => not @taken.has((rhythm, index)))
-  })
+  var candidates = List<Candidate>()
+  for rhythm in copy @rhythms {
+    curve = @curves.get(@days, rhythm)
+    tallest = @tallest_on(rhythm, curve, index => not @taken.has((rhythm, index))) else continue
+    candidates.push(tallest)
+  }
 
   copy candidates.max_by(candidate => {
     beaten = @rhythms.count(rival => rival != candidate.rhythm and candidate.beats(rival, @days))
@@ -123,13 +128,20 @@ fn Search.next_candidate(self) -> Candidate? {
   })
 }
 
-fn Search.tallest_on(self, rhythm: Rhythm, may_be_top: fn(Int) -> Bool) -> Candidate? {
-  claim if result is some(found) { found.is_measured_on(@days) }
+fn Search.tallest_on(
+  self,
+  rhythm: Rhythm,
+  take curve: List<Point?>,
+  may_be_top: fn(Int) -> Bool,
+) -> Candidate? {
+  claim if result is some(found) {
+    identical(found.curve, old curve) and found.peak.is_measured_on(found.curve)
+  }
+
   claim if result is some(found) {
     found.rhythm == rhythm and found.peak.contains(found.peak.top) and may_be_top(found.peak.top)
   }
 
-  curve = curve_of(@days, rhythm)
   var tops = List<(Int, F64)>()
   for index, bin in curve {
     point = bin else continue
@@ -168,8 +180,8 @@ fn Search.accept(edit self, candidate: Candidate) {
       // A bump that's measured again moves to the end, so the new one is last in each round.
       if remaining > 0 and @removals[position].candidate.rhythm == candidate.rhythm {
         position += 1
-      } else if @put_back(position) is some(remeasured) {
-        @remove(remeasured)
+      } else {
+        @remeasure(position)
       }
     }
   }
@@ -178,26 +190,44 @@ fn Search.accept(edit self, candidate: Candidate) {
 // Each day gives up as much of the bump as it had, so a day off isn't left with a hole.
 fn Search.remove(edit self, candidate: Candidate) {
   scales = @days.map(day => candidate.pass_on(day)?.scale else 1.0)
-  subtract(edit @days, candidate, scales)
+  subtract(edit @days, edit @curves, candidate, scales)
   @removals.push(Removal { candidate, scales })
 }
 
-// Undoes a removal, and measures the bump afresh. Returns none if it no longer stands out.
-fn Search.put_back(edit self, position: Int) -> Candidate? {
-  claim if result is some(found) { found.is_measured_on(@days) }
-
+// Undoes a removal, and returns the bump as it was measured before.
+fn Search.put_back(edit self, position: Int) -> Candidate {
   Removal { candidate, scales } = @removals.remove(position)
-  subtract(edit @days, candidate, scales.map(scale => -scale))
-  @tallest_on(candidate.rhythm, index => candidate.peak.contains(index))
+  subtract(edit @days, edit @curves, candidate, scales.map(scale => -scale))
+  candidate
 }
 
-fn subtract(edit days: List<Day>, candidate: Candidate, scales: [F64]) {
+// Measures a removal again, which makes it the last. It's dropped if it no longer stands out.
+fn Search.remeasure(edit self, position: Int) {
+  earlier = @put_back(position)
+  curve = @curves.get(@days, earlier.rhythm)
+  if @tallest_on(earlier.rhythm, curve, index => earlier.peak.contains(index)) is some(candidate) {
+    @remove(candidate)
+  }
+}
+
+// What's served is measured on the days themselves, so that its proof doesn't rest on `curves`.
+// Returns none if the bump no longer stands out.
+fn Search.measure_afresh(self, earlier: Candidate) -> Candidate? {
+  claim if result is some(found) { found.is_measured_on(@days) }
+
+  curve = curve_of(@days, earlier.rhythm)
+  @tallest_on(earlier.rhythm, curve, index => earlier.peak.contains(index))
+}
+
+fn subtract(edit days: List<Day>, edit curves: Curves, candidate: Candidate, scales: [F64]) {
   claim have_same_cells(days, old days)
 
   for number, scale in scales {
     span = candidate.span_on(days[number])
     for edit cell in days[number].cells[span.start..span.end] {
-      if candidate.shape_at(cell) is some(shape) { cell.lower(scale * shape) }
+      shape = candidate.shape_at(cell) else continue
+      cell.lower(scale * shape)
+      curves.note_change(cell)
     }
   }
 }
@@ -285,6 +315,7 @@ fn Search.on_clear_days(self, candidate: Candidate, clear: [Int], site: Site) ->
     ..self,
     received,
     days: pick(@days, clear),
+    curves: Curves(),
     removals: @removals.map(removal => Removal { ..removal, scales: pick(removal.scales, clear) }),
   }
 
@@ -294,12 +325,12 @@ fn Search.on_clear_days(self, candidate: Candidate, clear: [Int], site: Site) ->
     other = removal.candidate
     if other.rhythm is not :star or other.peak.height < candidate.peak.height {
       position += 1
-    } else if search.put_back(position) is some(remeasured) {
-      search.remove(remeasured)
+    } else {
+      search.remeasure(position)
     }
   }
 
-  remeasured = try search.tallest_on(:star, index => candidate.peak.contains(index))
+  remeasured = try search.measure_afresh(candidate)
   search.bump_of(remeasured, site)
 }
 

@@ -125,26 +125,43 @@ pub fn fold(cells: [Cell], rhythm: Rhythm) -> List<Mean> {
 // Averages the days with equal weight, and estimates the noise of each bin from the days that have
 // samples in it. No day may be empty.
 pub fn curve_of(days: [Day], rhythm: Rhythm) -> List<Point?> {
-  var columns = List.filled(bin_count, List<F64>()), means = List.filled(bin_count, Mean {})
+  curve_from(columns_of(days, rhythm, 0, bin_count - 1))
+}
+
+// One bin over the days that have samples in it. Its `level` also counts the days that skip it.
+pub data Column { days: Int, mean: F64, scatter: F64?, level: F64 }
+
+// Returns those of the bins from `first` to `last`, with none for an empty one.
+pub fn columns_of(days: [Day], rhythm: Rhythm, first: BinIndex, last: BinIndex) -> List<Column?> {
+  count = last - first + 1
+  var sampled = List.filled(count, List<F64>()), means = List.filled(count, Mean {})
+  for edit levels in sampled { levels.reserve(days.size) }
   for day in days {
-    bins = fold(day.cells, rhythm)
-    for index, bin in bins {
-      if not bin.is_empty() { columns[index].push(bin.value()) }
-      if level_at(bins, index) is some(level) { means[index].add(level) }
+    span = day.span_of(rhythm, first - sample_reach, last + sample_reach)
+    bins = fold(day.cells[span.start..span.end], rhythm)
+    for index in first..=last {
+      if not bins[index].is_empty() { sampled[index - first].push(bins[index].value()) }
+      if level_at(bins, index) is some(level) { means[index - first].add(level) }
     }
   }
 
-  levels = List.filled_by(bin_count, index => {
-    if columns[index].is_empty() { none } else { some(means[index].value()) }
+  List.filled_by(count, place => {
+    levels = sampled[place]
+    if levels.is_empty() { return none }
+    scatter = if levels.size >= 2 { some(standard_deviation(levels)) } else { none }
+    some(Column { days: levels.size, mean: mean(levels), scatter, level: means[place].value() })
   })
+}
 
-  baseline = median(levels.filter_map(level => level)) else return List.filled(bin_count, none)
-  noise = noise_of_one_day(columns.filter(column => not column.is_empty()))
+pub fn curve_from(columns: [Column?]) -> List<Point?> {
+  filled = columns.filter_map(column => column)
+  baseline = median(filled.map(column => column.level)) else return List.filled(bin_count, none)
+  noise = noise_of_one_day(filled)
   List.filled_by(bin_count, index => {
-    level = try levels[index]
+    column = try columns[index]
     some(Point {
-      height: level - baseline,
-      noise: max(noise / F64(columns[index].size).sqrt(), resolution),
+      height: column.level - baseline,
+      noise: max(noise / F64(column.days).sqrt(), resolution),
     })
   })
 }
@@ -160,7 +177,7 @@ fn level_at(bins: [Mean], index: Int) -> F64? {
 }
 
 // A sample that's more bins away than this is across a break in the listening.
-const sample_reach = 3
+pub const sample_reach = 3
 
 // Returns how many bins away it is, too.
 fn nearest_level(bins: [Mean], index: Int, direction: Int) -> (Int, F64)? {
@@ -175,17 +192,16 @@ fn nearest_level(bins: [Mean], index: Int, direction: Int) -> (Int, F64)? {
 // Strengths are rounded to this, and averaging can't be trusted to undo that.
 const resolution = 0.001
 
-// Each column has one bin's level on each day. Their scatter shows slow wandering as well as fast
-// noise, but can't be trusted until most have several days. Till then the steps between columns are
-// used too, though they take interference that repeats every few minutes for noise.
-fn noise_of_one_day(columns: [List<F64>]) -> F64 {
-  scatters = columns.filter(levels => levels.size >= 2).map(levels => standard_deviation(levels))
+// The columns' scatter shows slow wandering as well as fast noise, but can't be trusted until most
+// have several days. Till then the steps between columns are used too, though they take
+// interference that repeats every few minutes for noise.
+fn noise_of_one_day(columns: [Column]) -> F64 {
   var noise = 0.0
-  if median(scatters) is some(scatter) { noise = scatter }
-  if columns.count(levels => levels.size >= 5) * 2 > columns.size { return noise }
+  if median(columns.filter_map(column => column.scatter)) is some(scatter) { noise = scatter }
+  if columns.count(column => column.days >= 5) * 2 > columns.size { return noise }
 
   steps = List.filled_by(columns.size - 1, i => {
-    (mean(columns[i + 1]) - mean(columns[i])).abs() * F64(columns[i].size).sqrt()
+    (columns[i + 1].mean - columns[i].mean).abs() * F64(columns[i].days).sqrt()
   })
 
   if median(steps) is some(step) { max(noise, step) } else { noise }

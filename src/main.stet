@@ -2,8 +2,8 @@
 //
 // Only the raw samples (archive) and the members' log (equipment) are stored. A read cuts them into
 // runs of one day and one pointing (runs), cleans each run (cleaning), and folds it on both
-// timescales (timescale, stack). The search (bumps) then measures the stack's peaks (peaks),
-// compares each with the separate days (days, candidate), and judges it (verdict).
+// timescales (timescale, stack). The search (bumps) then measures the peaks of the stack's curves
+// (curves, peaks), compares each with the separate days (days, candidate), and judges it (verdict).
 
 import cores
 import settings
