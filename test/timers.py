@@ -7,6 +7,7 @@ import json
 import os
 import random
 import time
+from concurrent.futures import ThreadPoolExecutor
 from dataclasses import dataclass
 from datetime import date, datetime, timedelta, timezone
 
@@ -71,7 +72,21 @@ with Server():
     post_all(compressor.readings(date(2023, 1, 9), 730))
     compressor.expect_verdicts(date(2024, 1, 8), 120, within_seconds=3)
     compressor.expect_verdicts(date(2024, 1, 8), 365, within_seconds=10)
-    compressor.expect_verdicts(date(2023, 1, 9), 730, within_seconds=30)
+
+    # The receiver isn't held up by a long read, and the next read has what it posted.
+    with ThreadPoolExecutor() as readers:
+        long_read = readers.submit(compressor.expect_verdicts, date(2023, 1, 9), 730, within_seconds=30)
+        posted = 0
+        for reading in compressor.readings(date(2025, 1, 8), 1):
+            began = time.monotonic()
+            post_all(iter([reading]))
+            assert time.monotonic() - began < 2
+            posted += 1
+            time.sleep(0.05)
+            if long_read.done():
+                break
+        long_read.result()
+    assert json.loads(call("/stacks/0/90?from=2025-01-07")[1])["samples"] == 1440 + posted
 
 # A turn that's a whole hour after another fits both clock time and steady time, which is the most work.
 rng = random.Random(int(os.environ.get("SEED", 1)))
