@@ -5,9 +5,6 @@
   then kept as interference (rule 12), and chance makes such rows: README.md has the figures. More
   neighbors would outvote them, but would also erase interference that lasts three to five minutes.
   A reading every 10 seconds avoids the choice.
-- **Will one stack hold years of heavy interference?** Taken as no. The search slows with the square
-  of the number of bumps. With about 75, a term takes under a second, a year takes 15 seconds, and
-  two years get 504 unless `from` and `to` narrow them.
 
 ## Rules that must always hold
 1. Every sample that was accepted lands in exactly one bin of star time and one of clock time. That
@@ -43,6 +40,8 @@
     don't hide a star. They may go up or down, and come regularly or by chance.
     - Where spikes are most of a reading and its neighbors, they may be kept as interference.
 13. A star, or interference that lasts ten minutes at a reading a minute, is never erased as spikes.
+14. A year with a timer's 72 bumps a day is served within 10 seconds, and two years without a 504.
+    A quicker answer is as trustworthy as a slow one, and reflects every sample and change before it.
 
 The real Sun counts as coming back every 24 hours. A timer that's reset days after the clocks change
 doesn't, and nor does interference that starts, stops or moves partway through, so only rule 5

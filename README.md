@@ -18,7 +18,7 @@ timescale. A bump that stays put in star time is `sky`. One that comes back ever
 All four settings are required. `LONGITUDE` is in degrees east, and the tokens are `name:token`
 pairs with commas between them. It listens on `HOST` and `PORT` (127.0.0.1:8080), and keeps its data
 in `DATA` (data/). Six months at one sample a second take about 250 MB of memory, and about two
-seconds to stack. Dozens of bumps take longer, and NOTES.md has the figures.
+seconds to stack. Dozens of bumps take longer, as "How long a read takes" shows.
 
     curl 127.0.0.1:8080/changes -H 'authorization: Bearer [REDACTED]' --json \
       '{"at":"2026-12-01T15:00:00-05:00","note":"Tilted south","moved_to":{"azimuth":180,"elevation":60}}'
@@ -110,6 +110,23 @@ the worst bin of the star curve was after 60 days, with a star 1.0 high and spik
 | Minute | 5% | 0.4 |
 | Minute | 20% | 2.0 |
 
+## How long a read takes
+
+A read gets 504 after 30 seconds, and `from` and `to` can narrow one that's too long. The time grows
+with the days, and with the square of the number of bumps. **With a timer that makes 72 bumps a day,
+the limit is about five years.** These are from a shared four-core machine, at a reading a minute
+with one star:
+
+| Interference | Stack | Seconds |
+|-|-|-|
+| None | A year | 0.1 to 0.2 |
+| On for 6 minutes in every 20 | 120 days | 0.7 to 1.3 |
+| | A year | 2 to 4 |
+| | Two years | 6 to 9 |
+| | Three years | 14 |
+| | Five years | 27 |
+| On for 4 minutes in every 12 | A year | 6 to 7 |
+
 ## What's proved
 
 **Samples are kept.** A batch that gets 200 is all in the archive, to the nearest thousandth, and it
@@ -170,5 +187,9 @@ JSON and time zones. That each sample is stacked just once also rests on two thi
 - Tested on random changes of timetable: clear interference that's rescheduled once isn't sky.
 - Tested in random seasons, through beams from 3° to 90° wide: the real Sun's changes make no `sky`,
   and a faint star that was watched clear of it is still `sky`. NOTES.md gives the rare exceptions.
+- Tested on random skies: the curves that the search keeps are just those that it would get afresh.
+  What's served is always measured afresh.
+- Tested through the built server: years with cycling timers get their verdicts in time, and don't
+  hold up the receiver.
 - Checked on every write: the ranges and sizes of inputs, the log's quota, and that no instant has
   two moves.
