@@ -36,12 +36,13 @@
 10. A real star that has been watched for long enough, clear of stronger sources, is called sky,
     however faint it is beside them. README.md says what "clear" means, which also limits rule 8.
 11. Readers of the stacks never hold up the receiver. They may crowd each other out.
-12. Spikes in up to a fifth of a day's readings, with ordinary readings around them, are replaced and
-    don't hide a star. They may go up or down, and come regularly or by chance.
+12. Spikes in up to a fifth of a day's readings, with ordinary readings around them, are replaced
+    and don't hide a star. They may go up or down, and come regularly or by chance.
     - Where spikes are most of a reading and its neighbors, they may be kept as interference.
 13. A star, or interference that lasts ten minutes at a reading a minute, is never erased as spikes.
 14. A year with a timer's 72 bumps a day is served within 10 seconds, and two years without a 504.
-    A quicker answer is as trustworthy as a slow one, and reflects every sample and change before it.
+    A quicker answer is as trustworthy as a slow one, and reflects every sample and change before
+    it.
 
 The real Sun counts as coming back every 24 hours. A timer that's reset days after the clocks change
 doesn't, and nor does interference that starts, stops or moves partway through, so only rule 5
@@ -49,8 +50,8 @@ covers those.
 
 Rules 2, 5 and 8 take it that the club listens all day. A star that fills much of a day's listening,
 or of the time between two changes, is partly leveled away. The owner accepts the rates measured: of
-1,000 lone stars heard for 2 to 12 hours a day, 2 also made a `local` bump, and 2 were decided before
-the drift passed their true width.
+1,000 lone stars heard for 2 to 12 hours a day, 2 also made a `local` bump, and 2 were decided
+before the drift passed their true width.
 
 The verdicts are statistical. Of 11,000 hard skies from `random_sky` in src/bumps.tests, 5 get a
 wrong one (seeds 5465, 5819, 7172, 10379 and 10847). What's left of a star can be listed as a

@@ -99,8 +99,8 @@ limits:
 - **Where spikes are most of a reading and its neighbors, they may be kept,** since they look like a
   short spell of interference. At a reading a minute, that's three of five.
 
-Spikes that come by chance meet the second limit sooner when readings are sparse. This is how far off
-the worst bin of the star curve was after 60 days, with a star 1.0 high and spikes from 10 to 30:
+Spikes that come by chance meet the second limit sooner when readings are sparse. This is how far
+off the worst bin of the star curve was after 60 days, with a star 1.0 high and spikes from 10 to 30:
 
 | A reading every | Chance of a spike | Worst bin |
 |-|-|-|
