@@ -1,14 +1,12 @@
 # Notes
 
 ## Open questions
-- **Will spikes come often and by chance, at a reading a minute?** Taken as no. Three in a row are
-  then kept as interference (rule 12), and chance makes such rows: README.md has the figures. More
-  neighbors would outvote them, but would also erase interference that lasts three to five minutes.
-  A reading every 10 seconds avoids the choice.
+None.
 
 ## Rules that must always hold
 1. Every sample that was accepted lands in exactly one bin of star time and one of clock time. That
-   includes a spike, though its strength is replaced by that of its neighbors.
+   includes a spike, though its strength is replaced by that of its neighbors, and a flagged sample,
+   which counts once however many flags cover it.
 2. A bump stays undecided until the data spans enough days for the two timescales to drift apart by
    more than its width.
    - That's its measured width at half height. A source that overlaps another, or is only partly
@@ -23,8 +21,8 @@
    - Interference that keeps moving earlier at the stars' pace may be called sky: 30 minutes earlier
      every 8 days, for example. If it's rescheduled just once it isn't, unless it's about as faint
      as one sample's noise (2 of 1,000 drawn).
-6. Only the receiver adds samples, and only members read or change the equipment log, which names
-   students. Anyone may read the stacks.
+6. Only the receiver adds samples, and only members read or change the equipment log and the flags,
+   which name students. Anyone may read the stacks, with or without the flags applied.
 7. Something that comes back every 24 hours, such as the Sun, is never called sky, whatever the
    clocks do. Nor is any part or smear of it.
 8. A real star is called sky once it has been watched for long enough, even across a change of the
@@ -38,20 +36,25 @@
 11. Readers of the stacks never hold up the receiver. They may crowd each other out.
 12. Spikes in up to a fifth of a day's readings, with ordinary readings around them, are replaced
     and don't hide a star. They may go up or down, and come regularly or by chance.
-    - Where spikes are most of a reading and its neighbors, they may be kept as interference.
+    - Where spikes are most of a reading and its neighbors, they may be kept as interference. The
+      owner accepts that at a reading a minute, that includes spikes that chance puts in a row.
 13. A star, or interference that lasts ten minutes at a reading a minute, is never erased as spikes.
 14. A year with a timer's 72 bumps a day is served within 10 seconds, and two years without a 504.
-    A quicker answer is as trustworthy as a slow one, and reflects every sample and change before
-    it.
+    That holds with 1,000 flags. A quicker answer is as trustworthy as a slow one, and reflects
+    every sample, change and flag before it.
+15. A flagged sample has no effect on any level, bump or verdict, unless the reader asks to ignore
+    flags. Apart from the counts of `samples` and `flagged`, a stack is just what it would be had
+    that sample never been posted.
+16. Withdrawing a flag undoes it exactly.
 
 The real Sun counts as coming back every 24 hours. A timer that's reset days after the clocks change
 doesn't, and nor does interference that starts, stops or moves partway through, so only rule 5
 covers those.
 
-Rules 2, 5 and 8 take it that the club listens all day. A star that fills much of a day's listening,
-or of the time between two changes, is partly leveled away. The owner accepts the rates measured: of
-1,000 lone stars heard for 2 to 12 hours a day, 2 also made a `local` bump, and 2 were decided
-before the drift passed their true width.
+Rules 2, 5 and 8 take it that the club listens all day, and flagged hours aren't listening. A star
+that fills much of a day's listening, or of the time between two changes, is partly leveled away.
+The owner accepts the rates measured: of 1,000 lone stars heard for 2 to 12 hours a day, 2 also made
+a `local` bump, and 2 were decided before the drift passed their true width.
 
 The verdicts are statistical. Of 11,000 hard skies from `random_sky` in src/bumps.tests, 5 get a
 wrong one (seeds 5465, 5819, 7172, 10379 and 10847). What's left of a star can be listed as a
@@ -67,14 +70,18 @@ verdict in a stack that also has them passing under it.
 - A minute holds up to 1,000 samples, and the log 10,000 changes, with notes of up to 2,000 bytes.
   One address may read the stacks 120 times a minute.
 - A move applies from its own instant on, and two can't share an instant. Any member may withdraw
-  any change.
+  any change or flag.
+- A flag covers the samples from its `start` up to its `end`, at any pointing, whenever they're
+  posted. Its `weekly` hours go by what the local clock read, and belong to the day they begin on.
+- A flag starts no new baseline. It may be in the future, but can't start before 2000. There may be
+  1,000, with notes as long as a change's.
 - Pointings are the same only if they match to 0.01°. Azimuth 360 is 0, and straight up has no
   azimuth. Going back to a pointing continues its stack.
 - A day runs from local midnight, and its baseline is its median, in which each sample counts for
   the time until the next, up to 12 minutes. An equipment change of any kind starts a new baseline.
   Leveling assumes that bumps fill less than half of that time.
 - Where the clocks go back across midnight, as Newfoundland's did until 2010, the repeated hour
-  counts with the new day if that already has a sample.
+  counts with the new day if that already has a sample that isn't flagged.
 - Up to 30 readings that are each within four seconds of the last are a burst, which is also a spike
   if its median is far from those of the bursts around it.
 - The noise that a spike has to stand out from is that of the quieter part of the day. So in hours
