@@ -13,6 +13,7 @@ import server/http
 import server/saved_state
 import ./callers
 import ./change_routes
+import ./flag_routes
 import ./sample_routes
 import ./stack_routes
 import ./state { database }
@@ -24,6 +25,7 @@ fn add_routes(edit router: http.Router<Text>) {
 
   sample_routes.add_routes(edit router)
   change_routes.add_routes(edit router)
+  flag_routes.add_routes(edit router)
   stack_routes.add_routes(edit router)
   router.health("/healthz", () => true)
 }

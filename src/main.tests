@@ -393,3 +393,107 @@ test "a read that races a batch and a move sees all or none of each" {
     expect anonymous().get("/stacks/180/45").int_at("samples") == 2
   })
 }
+
+// `fields` are those of a JSON object, apart from the note.
+fn post_flag(fields: Str, name: Str = "ann") -> Reply {
+  signed_in(name).post("/flags", "\{\"note\":\"bad\",{fields}}")
+}
+
+fn flag_between(start: Moment, end: Moment, name: Str = "ann") -> Reply {
+  post_flag("\"start\":\"{start}\",\"end\":\"{end}\"", name)
+}
+
+fn flag_weekly(start: Moment, weekly: Str) -> Reply {
+  post_flag("\"start\":\"{start}\",\"weekly\":{weekly}")
+}
+
+const school_hours = `{"days":["mon","tue","wed","thu","fri"],"from":"07:30","to":"15:30"}`
+
+test "flags are listed by their start, outlast a power loss, and can be withdrawn" {
+  with_server(() => {
+    next_year = flag_between(new_year + 24h * 365, new_year + 24h * 366, "bo")
+    expect next_year.status() == 201 and next_year.text_at("by") == "bo"
+    expect next_year.text_at("start") == "2028-01-01T05:00:00.000Z"
+    expect next_year.text_at("end") == "2028-01-02T05:00:00.000Z"
+    school = flag_weekly(moment("2000-01-01T00:00:00Z"), school_hours)
+    expect school.json_at("weekly") == school_hours and school.text_at("note") == "bad"
+    power_loss()
+    start([])
+
+    bo = signed_in("bo")
+    expect bo.get("/flags").body == "\{\"flags\":[{school.body},{next_year.body}]}"
+    expect bo.delete("/flags/{school.text_at("id")}").status() == 204
+    expect bo.delete("/flags/{school.text_at("id")}").status() == 404
+    expect bo.get("/flags").body == "\{\"flags\":[{next_year.body}]}"
+  })
+}
+
+test "a flag may be as far in the future as can be written" {
+  with_server(() => {
+    far = post_flag(`"start":"9999-12-31T23:59:58-05:00","end":"9999-12-31T23:59:59-05:00"`)
+    power_loss()
+    start([])
+    expect signed_in("ann").get("/flags").json_at("flags.0") == far.body
+  })
+}
+
+test "a flag that makes no sense is refused, and isn't stored" {
+  with_server(() => {
+    ann = signed_in("ann")
+    refusals = [
+      post_flag(`"end":"2027-01-01T00:00:00Z"`),
+      post_flag(`"start":"1999-12-31T23:59:59.999999Z"`),
+      flag_between(new_year, new_year),
+      flag_between(new_year, new_year - 1us),
+      flag_weekly(new_year, `{"days":[],"from":"07:30","to":"15:30"}`),
+      flag_weekly(new_year, `{"days":["monday"],"from":"07:30","to":"15:30"}`),
+      flag_weekly(new_year, `{"from":"07:30","to":"15:30"}`),
+      flag_weekly(new_year, `{"days":["mon"],"from":"07:30","to":"24:00"}`),
+      flag_weekly(new_year, `{"days":["mon"],"from":"07:30:00","to":"15:30"}`),
+      flag_weekly(new_year, `{"days":["mon"],"from":450,"to":"15:30"}`),
+      flag_weekly(new_year, `{"days":["mon"],"from":"07:30"}`),
+      ann.post("/flags", `{"start":"2027-01-01T00:00:00Z","note":""}`),
+      ann.post(
+        "/flags",
+        json.object().put("start", "{new_year}").put("note", "x".repeat(2001)).finish(),
+      ),
+    ]
+
+    for reply in refusals { expect reply.status() == 400 }
+    expect ann.get("/flags").body == `{"flags":[]}`
+  })
+}
+
+test "only members read, post or withdraw flags" {
+  with_server(() => {
+    id = flag_weekly(new_year, school_hours).text_at("id")
+    for outsider in [anonymous(), signed_in("roof"), signed_in("stranger")] {
+      expect outsider.get("/flags").status() == 401
+      expect outsider.post("/flags", `{"note":"bad","start":"2027-01-01T00:00:00Z"}`).status()
+        == 401
+      expect outsider.delete("/flags/{id}").status() == 401
+    }
+
+    expect signed_in("ann").get("/flags").int_at("flags.size") == 1
+  })
+}
+
+test "of two members who race for the thousandth flag, one gets it, and the pages list them all" {
+  set_time_limit(120s)
+  with_server(() => {
+    var ids = List.filled_by(999, _ => flag_weekly(new_year, school_hours).text_at("id"))
+    names = ["ann", "bo"]
+    replies = tasks.map_index(2, i => flag_between(new_year + 1h, new_year + 2h, names[i]))
+    expect replies.map(reply => reply.status()).sorted() == [201, 409]
+    ids += replies.filter(reply => reply.status() == 201).map(reply => reply.text_at("id"))
+
+    var listed = List<Text>(), cursor = ""
+    for number in 1..=5 {
+      page = signed_in("ann").get("/flags?cursor={cursor}")
+      for index in 0..200 { listed.push(page.text_at("flags.{index}.id")) }
+      if number < 5 { cursor = page.text_at("next") }
+    }
+
+    expect listed == ids
+  })
+}

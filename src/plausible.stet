@@ -1,7 +1,7 @@
 // Catches times from a clock that's wrong, which would make the data seem to span years.
 
 // The start of 2000. A computer that has lost its clock usually starts in 1970.
-const earliest = Moment.from_seconds(946_684_800)
+pub const earliest = Moment.from_seconds(946_684_800)
 
 const allowed_skew = 5m
 

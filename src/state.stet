@@ -3,10 +3,12 @@ import server/saved_state { Tx }
 import server/store
 import ./archive { Archive }
 import ./equipment { Change }
+import ./flags { Flag }
 
 pub type State {
   pub archive: Archive = Archive(),
   pub changes: store.Table<Text, Change, store.InMemory, ChangeIndexes> = store.Table(),  // by id
+  pub flags: store.Table<Text, Flag, store.InMemory, FlagIndexes> = store.Table(),        // by id
 }
 
 pub State is store.Tables
@@ -24,15 +26,28 @@ ChangeIndexes is store.Indexes<Text, Change> {
   }
 }
 
+pub data FlagIndexes { start: store.Index<Moment> }
+
+FlagIndexes is store.Indexes<Text, Flag> {
+  fn add_keys(edit self, _id: Text, flag: Flag) { @start.add(flag.start) }
+}
+
 const max_changes = 10_000
+const max_flags = 1000
 
 pub State is saved_state.Stored {
   fn rules(before: State, after: State, edit tx: Tx) {
-    State { changes, archive } = after
+    State { changes, flags, archive } = after
     tx.guard_rule(
       "the log is within its quota",
       changes.size() <= max_changes,
       message: "The equipment log is full.",
+    )
+
+    tx.guard_rule(
+      "the flags are within their quota",
+      flags.size() <= max_flags,
+      message: "The list of flags is full.",
     )
 
     // No route loses or changes a sample, or puts one where a read wouldn't find it.

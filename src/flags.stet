@@ -1,0 +1,32 @@
+// The stretches of time whose readings members know to be bad.
+import json { Json }
+import time
+import ./equipment { Note }
+
+// It covers `start` but not `end`, at any pointing. With no `end`, it goes on for good.
+pub data Flag { start: Moment, end: Moment?, weekly: Weekly?, note: Note, by: Text }
+
+// Hours by the local clock, which begin on each of `days`. If `to` isn't after `from`, they run on
+// into the next day.
+pub data Weekly is Json { days: Weekdays, from: ClockTime, to: ClockTime }
+
+pub type Weekday = mon | tue | wed | thu | fri | sat | sun
+pub type Weekdays = List<Weekday> where not it.is_empty(), "needs at least one day"
+
+const minutes_per_day = 1440
+
+pub data ClockTime { minute: Int } where 0 <= minute < minutes_per_day
+
+pub ClockTime is Shown {
+  fn text(self) -> Text { "{(@minute / 60).zero_pad(2)}:{(@minute % 60).zero_pad(2)}" }
+}
+
+pub ClockTime is FromText {
+  misfit = "must be a time from 00:00 to 23:59"
+
+  fn read(text: Str) -> ClockTime? {
+    if text.size != "HH:MM".size { return none }
+    parsed = try time.TimeOfDay.parse(text)
+    ClockTime { minute: Int(parsed.hour) * 60 + parsed.minute }
+  }
+}
