@@ -2,6 +2,7 @@
 import json { Json }
 import time
 import ./equipment { Note }
+import ./timescale { minutes_per_day, minutes_per_week }
 
 // It covers `start` but not `end`, at any pointing. With no `end`, it goes on for good.
 pub data Flag { start: Moment, end: Moment?, weekly: Weekly?, note: Note, by: Text }
@@ -13,7 +14,28 @@ pub data Weekly is Json { days: Weekdays, from: ClockTime, to: ClockTime }
 pub type Weekday = mon | tue | wed | thu | fri | sat | sun
 pub type Weekdays = List<Weekday> where not it.is_empty(), "needs at least one day"
 
-const minutes_per_day = 1440
+// Minutes of the week. `end` isn't part of it.
+pub data Span { start: Int, end: Int }
+
+// Returns the parts of each week that it covers between its start and its end.
+pub fn Flag.spans(self) -> List<Span> {
+  weekly = @weekly else return [Span { start: 0, end: minutes_per_week }]
+  (from, to) = (weekly.from.minute, weekly.to.minute)
+  var spans = List<Span>()
+  for day in Weekday.all {
+    if not weekly.days.has(day) { continue }
+    midnight = Int(day) * minutes_per_day
+    if from < to {
+      spans.push(Span { start: midnight + from, end: midnight + to })
+    } else {
+      next_midnight = (midnight + minutes_per_day) % minutes_per_week
+      spans.push(Span { start: midnight + from, end: midnight + minutes_per_day })
+      spans.push(Span { start: next_midnight, end: next_midnight + to })
+    }
+  }
+
+  spans
+}
 
 pub data ClockTime { minute: Int } where 0 <= minute < minutes_per_day
 

@@ -1,6 +1,9 @@
+import random
 import time
+import zone
 import ./archive { Archive }
 import ./equipment { Change }
+import ./flags { ClockTime, Flag, Weekday, Weekly }
 import ./pointing { Pointing, straight_up }
 import ./sample { Sample }
 import ./timescale { Longitude, Site, site_at }
@@ -60,4 +63,54 @@ pub fn History.changes(self) -> List<Change> {
   }
 
   changes
+}
+
+// Each site with an instant at which its clocks changed. Newfoundland's went back across midnight,
+// Cuba's skip it, and Samoa's skipped a whole day.
+pub fn clock_changes() -> List<(Site, Moment)> {
+  [
+    (new_york(), moment("2024-03-10T07:00:00Z")),
+    (new_york(), moment("2024-11-03T06:00:00Z")),
+    (sydney(), moment("2024-04-06T16:00:00Z")),
+    (known_site(-52.7, "America/St_Johns"), moment("2010-11-07T02:31:00Z")),
+    (known_site(-82.4, "America/Havana"), moment("2024-03-10T05:00:00Z")),
+    (known_site(-171.8, "Pacific/Apia"), moment("2011-12-30T10:00:00Z")),
+  ]
+}
+
+pub fn weekly_flag(days: [Weekday], from: Str, to: Str) -> Flag {
+  weekly = Weekly { days, from: clock_time(from), to: clock_time(to) }
+  Flag { start: moment("2000-01-01T00:00:00Z"), end: none, weekly, note: "school", by: "ann" }
+}
+
+fn clock_time(text: Str) -> ClockTime { ClockTime.read(text) else panic("that's a time of day") }
+
+// It starts within four days of `near`. Its times are on the half hour, so that they often meet
+// those of other flags and of samples.
+pub fn random_flag(edit rng: random.Rng, near: Moment) -> Flag {
+  start = near + 30m * rng.between(-192, 192)
+  end = start + 30m * rng.between(1, [4, 200][rng.below(2)])
+  times = List.filled_by(2, _ => ClockTime { minute: 30 * rng.below([4, 48][rng.below(2)]) })
+  days = List.filled_by(rng.between(1, 8), _ => Weekday.all[rng.below(7)])
+  Flag {
+    start,
+    end: if rng.chance(0.7) { end } else { none },
+    weekly: if rng.chance(0.7) { Weekly { days, from: times[0], to: times[1] } } else { none },
+    note: "bad",
+    by: "ann",
+  }
+}
+
+// A plain model, which reads the date and the time off the local clock.
+pub fn plainly_flagged(flags: [Flag], site: Site, at: Moment) -> Bool {
+  flags.any(flag => {
+    if at < flag.start or (flag.end is some(end) and at >= end) { return false }
+    weekly = flag.weekly else return true
+    shown = at + 1s * site.utc_offset(at)
+    (today, yesterday) = (zone.format("%a", shown), zone.format("%a", shown - 24h))
+    (now, from, to) = (zone.format("%H:%M", shown), "{weekly.from}", "{weekly.to}")
+    began_today = weekly.days.any(day => day.name == today.lower_ascii()) and from <= now
+    if from < to { return began_today and now < to }
+    began_today or (weekly.days.any(day => day.name == yesterday.lower_ascii()) and now < to)
+  })
 }

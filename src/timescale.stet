@@ -15,6 +15,8 @@ pub table Rhythm | timescale: Timescale {
 }
 
 pub const seconds_per_day = 86_400
+pub const minutes_per_day = 1440
+pub const minutes_per_week = 7 * minutes_per_day
 
 // A bin is four minutes, which is about how far the timescales drift apart in a day.
 pub const bin_seconds = 240
@@ -22,6 +24,7 @@ pub const bin_count = 360
 pub type BinIndex = Int where 0 <= it < bin_count
 
 type SecondOfDay = Int where 0 <= it < seconds_per_day
+pub type MinuteOfWeek = Int where 0 <= it < minutes_per_week
 
 // Degrees east of Greenwich.
 pub type Longitude = F64 where -180.0 <= it <= 180.0
@@ -65,6 +68,11 @@ pub fn Site.bin(self, timescale: Timescale, at: Moment) -> BinIndex {
   claim result * 240 <= @time_of_day(timescale, at) < (result + 1) * 240
 
   @time_of_day(timescale, at) / bin_seconds
+}
+
+// By the local clock, from the start of Monday. 1970 began on a Thursday.
+pub fn Site.minute_of_week(self, at: Moment) -> MinuteOfWeek {
+  ((at.seconds() + @utc_offset(at)).floor_div(60) + 3 * minutes_per_day).floor_mod(minutes_per_week)
 }
 
 // The bin of a clock that's left at one offset all year.
