@@ -130,7 +130,7 @@ pub fn Sky.stack_with(self, extra: fn(Int) -> F64) -> Stack {
     by: "ann",
   })
 
-  stack_of(archive, changes, @site, Selection { pointing: straight_up })
+  stack_of(archive, changes, [], @site, Selection { pointing: straight_up })
 }
 
 pub fn Sky.stack(self) -> Stack { @stack_with(_ => 0.0) }

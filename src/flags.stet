@@ -2,10 +2,28 @@
 import json { Json }
 import time
 import ./equipment { Note }
-import ./timescale { minutes_per_day, minutes_per_week }
+import ./timescale { Site, minutes_per_day, minutes_per_week }
 
 // It covers `start` but not `end`, at any pointing. With no `end`, it goes on for good.
 pub data Flag { start: Moment, end: Moment?, weekly: Weekly?, note: Note, by: Text }
+
+pub spec fn Flag.covers(self, site: Site, at: Moment) -> Bool {
+  has_ended = @end is some(end) and end <= at
+  @start <= at and not has_ended and @has_minute(site.minute_of_week(at))
+}
+
+pub spec fn Flag.has_minute(self, minute_of_week: Int) -> Bool {
+  weekly = @weekly else return true
+  (today, now) = (minute_of_week / 1440, minute_of_week % 1440)
+  (from, to) = (weekly.from.minute, weekly.to.minute)
+  began_today = from <= now and any day in weekly.days { Int(day) == today }
+  began_yesterday = any day in weekly.days { (Int(day) + 1) % 7 == today }
+  if from < to { began_today and now < to } else { began_today or (began_yesterday and now < to) }
+}
+
+pub spec fn is_flagged(flags: [Flag], site: Site, at: Moment) -> Bool {
+  any flag in flags { flag.covers(site, at) }
+}
 
 // Hours by the local clock, which begin on each of `days`. If `to` isn't after `from`, they run on
 // into the next day.

@@ -177,8 +177,10 @@ test "a stack has the leveled average of the chosen days, without their spikes" 
 
     both = anonymous().get("/stacks/0/90")
     expect both.int_at("samples") == 2880 and both.int_at("star.size") == 360
-    expect both.json_at("clock.0") == `{"time":"00:00","level":0,"samples":8,"spikes":1}`
-    expect both.json_at("clock.181") == `{"time":"12:04","level":1.5,"samples":8,"spikes":0}`
+    expect both.json_at("clock.0")
+      == `{"time":"00:00","level":0,"samples":8,"flagged":0,"spikes":1}`
+    expect both.json_at("clock.181")
+      == `{"time":"12:04","level":1.5,"samples":8,"flagged":0,"spikes":0}`
     expect anonymous().get("/stacks/0/90?to=2027-01-01").json_at("clock.181.level") == "1"
     expect anonymous().get("/stacks/0/90?from=2027-01-02").json_at("clock.181.level") == "2"
   })
@@ -495,5 +497,72 @@ test "of two members who race for the thousandth flag, one gets it, and the page
     }
 
     expect listed == ids
+  })
+}
+
+const may_day = moment("2024-05-01T00:00:00-04:00")
+
+fn steady_readings(start: Moment, minutes: Int) -> List<(Moment, F64)> {
+  List.filled_by(minutes, minute => (start + 1m * minute, -70.0))
+}
+
+test "a flagged stretch has no level, and starts no new baseline" {
+  readings = List.filled_by(1440, minute => {
+    (may_day + 1m * minute, if minute < 360 { -70.0 } else if minute < 1200 { 0.0 } else { -69.0 })
+  })
+
+  with_server(() => {
+    post_all(readings)
+    _ = flag_between(may_day + 6h, may_day + 20h)
+    stack = anonymous().get("/stacks/0/90")
+    expect stack.int_at("samples") == 1440 and stack.int_at("flagged") == 840
+    for bin in 0..360 {
+      level = if bin < 90 { "0" } else if bin < 300 { "null" } else { "1" }
+      expect stack.json_at("clock.{bin}.level") == level and stack.int_at("clock.{bin}.spikes") == 0
+    }
+  })
+}
+
+test "weekly hours follow the clocks when they change" {
+  with_server(() => {
+    saturday_night = `{"days":["sat"],"from":"22:00","to":"02:30"}`
+    _ = flag_weekly(moment("2024-01-01T00:00:00-05:00"), saturday_night)
+    post_all(steady_readings(moment("2024-11-02T00:00:00-04:00"), 4380))
+    post_all(steady_readings(moment("2024-03-09T00:00:00-05:00"), 4260))
+
+    back = anonymous().get("/stacks/0/90?from=2024-11-02&to=2024-11-04")
+    expect back.int_at("samples") == 4380 and back.int_at("flagged") == 330
+    expect back.int_at("clock.15.samples") == 16 and back.int_at("clock.15.flagged") == 8
+    forward = anonymous().get("/stacks/0/90?from=2024-03-09&to=2024-03-11")
+    expect forward.int_at("samples") == 4260 and forward.int_at("flagged") == 240
+  })
+}
+
+test "a stack with only flagged samples has no days, bumps or levels" {
+  with_server(() => {
+    post_all(steady_readings(may_day, 2880))
+    _ = post_flag(`"start":"2024-05-01T00:00:00-04:00"`)
+    stack = anonymous().get("/stacks/0/90")
+    expect stack.int_at("samples") == 2880 and stack.int_at("flagged") == 2880
+    expect stack.int_at("days") == 0 and stack.json_at("bumps") == "[]"
+    expect stack.body.count(`"level":null`) == 720
+  })
+}
+
+test "a read that races a batch, a flag and a withdrawal sees all or none of each" {
+  with_server(() => {
+    _ = post_samples([(new_year, 1.0), (new_year + 1h, 1.0), (new_year + 61m, 1.0)])
+    id = flag_between(new_year, new_year + 1m).text_at("id")
+    replies = simulate(only: [], () => tasks.map_index(4, caller => match caller {
+      0 => post_samples([62m, 63m, 64m, 65m].map(delay => (new_year + delay, 1.0)))
+      1 => flag_between(new_year + 1h, new_year + 2h)
+      2 => signed_in("bo").delete("/flags/{id}")
+      else => anonymous().get("/stacks/0/90")
+    }))
+
+    expect replies.map(reply => reply.status()) == [200, 201, 204, 200]
+    seen = (replies[3].int_at("samples"), replies[3].int_at("flagged"))
+    expect seen is (3, 0 | 1 | 2 | 3) | (7, 0 | 1 | 6 | 7)
+    expect anonymous().get("/stacks/0/90").int_at("flagged") == 6
   })
 }

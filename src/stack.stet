@@ -4,13 +4,16 @@ import ./archive { Archive, are_in_order }
 import ./cleaning { Cleaned, clean }
 import ./days { Day }
 import ./equipment { Change, has_no_tied_moves, is_pointing_at }
+import ./flags { Flag, is_flagged }
 import ./pointing { Pointing }
 import ./runs { all_runs, cover }
 import ./sample { Sample }
+import ./sweep { Sweep }
 import ./timescale { BinIndex, Site, Timescale, bin_count }
 
-// `total` is the sum of the samples' levels, and `spikes` says how many of them were replaced.
-pub data Bin { samples: Int = 0, spikes: Int = 0, total: Int = 0 }
+// `samples` includes those that are `flagged`. `total` is the sum of the others' levels, and
+// `spikes` says how many of those were replaced.
+pub data Bin { samples: Int = 0, flagged: Int = 0, spikes: Int = 0, total: Int = 0 }
 
 fn Bin.add(edit self, sample: Cleaned) {
   @samples += 1
@@ -18,27 +21,40 @@ fn Bin.add(edit self, sample: Cleaned) {
   if sample.was_spike { @spikes += 1 }
 }
 
-// Returns the mean level in the receiver's unit, or none for an empty bin.
+fn Bin.add_flagged(edit self) {
+  @samples += 1
+  @flagged += 1
+}
+
+// Returns the mean level in the receiver's unit, or none for a bin with no unflagged samples.
 pub fn Bin.mean(self) -> F64? {
-  if @samples == 0 { none } else { F64(@total) / F64(@samples) / 1000.0 }
+  count = @samples - @flagged
+  if count == 0 { none } else { F64(@total) / F64(count) / 1000.0 }
 }
 
 pub type Stack {
   pub readonly pointing: Pointing,
   pub readonly site: Site,
   pub readonly samples: Int = 0,
+  pub readonly flagged: Int = 0,
   pub readonly star: List<Bin> = List.filled(bin_count, Bin {}),
   pub readonly clock: List<Bin> = List.filled(bin_count, Bin {}),
   pub readonly days: List<Day> = [],
-  pub readonly folded: ProofOnly<List<Sample>> = proof_only([]),  // what went into it
+  pub readonly folded: ProofOnly<List<Sample>> = proof_only([]),    // what went into it
+  pub readonly left_out: ProofOnly<List<Sample>> = proof_only([]),  // what's only counted
 }
   claim @star.size == bin_count and @clock.size == bin_count
   claim @star.sum(bin => bin.samples) == @samples and @clock.sum(bin => bin.samples) == @samples
+  claim @star.sum(bin => bin.flagged) == @flagged and @clock.sum(bin => bin.flagged) == @flagged
   // On each timescale, a sample is counted in the bin for its time, and in no other.
-  claim @samples == @folded.size
+  claim @samples == @folded.size + @left_out.size and @flagged == @left_out.size
   claim every index: BinIndex {
-    @star[index].samples == count_in(@folded, @site, :star, index)
-      and @clock[index].samples == count_in(@folded, @site, :clock, index)
+    @star[index].samples == count_in(@folded, @site, :star, index) + @star[index].flagged
+      and @clock[index].samples == count_in(@folded, @site, :clock, index) + @clock[index].flagged
+  }
+  claim every index: BinIndex {
+    @star[index].flagged == count_in(@left_out, @site, :star, index)
+      and @clock[index].flagged == count_in(@left_out, @site, :clock, index)
   }
   claim are_timed_by(@days, @folded)
 
@@ -69,6 +85,7 @@ fn Stack.add_run(edit self, date: time.Date, run: [Sample]) {
       and @clock[index].samples == (old @clock)[index].samples + count_in(run, @site, :clock, index)
   }
 
+  if run.is_empty() { return }
   steady_offset = @days.first()?.steady_offset else @site.utc_offset(@site.start_of_day(date))
   if @days.last()?.date != date { @days.push(Day { date, steady_offset }) }
   for done, sample in clean(run) {
@@ -90,6 +107,17 @@ fn Stack.add_run(edit self, date: time.Date, run: [Sample]) {
   }
 
   @folded = proof_only(@folded + run)
+}
+
+fn Stack.count_flagged(edit self, samples: [Sample]) {
+  for sample in samples {
+    @samples += 1
+    @flagged += 1
+    @star[@site.bin(:star, sample.at)].add_flagged()
+    @clock[@site.bin(:clock, sample.at)].add_flagged()
+  }
+
+  @left_out = proof_only(@left_out + samples)
 }
 
 pub spec fn count_in(samples: [Sample], site: Site, timescale: Timescale, index: Int) -> Int {
@@ -132,7 +160,13 @@ pub spec fn Stack.is_of(self, archive: Archive, changes: [Change], selection: Se
     and (if archive.is_valid() and has_no_tied_moves(changes) and dates_apply { misses_none })
 }
 
-pub fn stack_of(archive: Archive, changes: [Change], site: Site, selection: Selection) -> Stack {
+pub fn stack_of(
+  archive: Archive,
+  changes: [Change],
+  flags: [Flag],
+  site: Site,
+  selection: Selection,
+) -> Stack {
   claim identical(result.site, site) and result.is_of(archive, changes, selection)
 
   // Whatever is stacked was received while the antenna had the selected pointing.
@@ -142,7 +176,7 @@ pub fn stack_of(archive: Archive, changes: [Change], site: Site, selection: Sele
 
   spec dates_apply = site.has_dates_in_order() or (selection.from is none and selection.to is none)
   runs = all_runs(archive, changes, site)
-  var stack = Stack { pointing: selection.pointing, site }
+  var stack = Stack { pointing: selection.pointing, site }, sweep = Sweep(flags, site)
   for done, run in runs {
     invariant every sample in stack.folded {
       every later in done..runs.size { sample.at < runs[later].start }
@@ -169,7 +203,9 @@ pub fn stack_of(archive: Archive, changes: [Change], site: Site, selection: Sele
 
     date = site.date(run.start)
     if run.pointing == selection.pointing and selection.has_date(date) {
-      stack.add_run(date, archive.between(run.start, run.end))
+      parted = sweep.part(archive.between(run.start, run.end))
+      stack.add_run(date, parted.unflagged)
+      stack.count_flagged(parted.flagged)
     }
   }
 

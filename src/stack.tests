@@ -14,7 +14,7 @@ fn replayed_pointing(changes: [Change], at: Moment) -> Pointing {
 test "each sample is in one bin on each timescale, in its own pointing's stack" (history: History) {
   (changes, site) = (history.changes(), new_york())
   for pointing in [straight_up, south] {
-    stack = stack_of(history.archive(), changes, site, Selection { pointing })
+    stack = stack_of(history.archive(), changes, [], site, Selection { pointing })
     own = history.samples().filter(sample => replayed_pointing(changes, sample.at) == pointing)
     for index in 0..360 {
       expect stack.star[index].samples == own.count(sample => site.bin(:star, sample.at) == index)
@@ -33,7 +33,7 @@ test "neither a new day's baseline nor a new amplifier leaves a step in the curv
     _ = archive.add(Sample { at, strength: minute / 1440 * 700 + gain })
   }
 
-  stack = stack_of(archive, [amplifier], new_york(), Selection { pointing: straight_up })
+  stack = stack_of(archive, [amplifier], [], new_york(), Selection { pointing: straight_up })
   expect (stack.star + stack.clock).all(bin => bin.mean() == 0.0)
 }
 
@@ -48,5 +48,5 @@ test "where the clocks go back across midnight, the repeated hour is in the new 
   (day, count) = each((6, 1), (7, 2))
   date = time.Date.of(2010, 11, day)
   selection = Selection { pointing: straight_up, from: date, to: date }
-  expect stack_of(archive, [], st_johns, selection).samples == count
+  expect stack_of(archive, [], [], st_johns, selection).samples == count
 }

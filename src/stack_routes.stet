@@ -83,7 +83,8 @@ fn view_of(state: State, site: Site, selection: Selection) -> StackView {
   // Anyone may ask for this, so no data may keep it running forever.
   claim terminates
 
-  stack = stack_of(state.archive, state.changes.all().values(), site, selection)
+  flags = state.flags.all().values()
+  stack = stack_of(state.archive, state.changes.all().values(), flags, site, selection)
   if stack.samples == 0 {
     fail error.new(404, "there are no samples for that pointing and those days", code: "no_samples")
   }

@@ -10,6 +10,7 @@ import ./verdict { Doubt, days_needed, drift_seconds }
 pub data StackView is Json {
   pointing: Pointing,
   samples: Int,
+  flagged: Int,
   days: Int,
   bumps: List<BumpView>,
   star: List<BinView>,
@@ -20,6 +21,7 @@ pub data StackView is Json {
 pub spec fn StackView.shows(self, stack: Stack) -> Bool {
   @pointing == stack.pointing
     and @samples == stack.samples
+    and @flagged == stack.flagged
     and @days == stack.days.size
     and shows_curve(@star, stack.star)
     and shows_curve(@clock, stack.clock)
@@ -57,6 +59,7 @@ spec fn shows_curve(served: [BinView], bins: [Bin]) -> Bool {
   served.size == 360 and bins.size == 360 and every index in 0..360 {
     served[index].time == hours_and_minutes(index * 240)
       and served[index].samples == bins[index].samples
+      and served[index].flagged == bins[index].flagged
       and served[index].spikes == bins[index].spikes
       and identical(served[index].level, bins[index].mean().map(rounded))
   }
@@ -78,6 +81,7 @@ pub fn StackView.new(stack: Stack) -> StackView {
   StackView {
     pointing: stack.pointing,
     samples: stack.samples,
+    flagged: stack.flagged,
     days: stack.days.size,
     bumps: served,
     star: curve_view(stack.star),
@@ -124,7 +128,7 @@ fn bump_view(bump: Bump) -> BumpView {
   }
 }
 
-data BinView { time: Text, level: F64?, samples: Int, spikes: Int }
+data BinView { time: Text, level: F64?, samples: Int, flagged: Int, spikes: Int }
 BinView is Json { writes_null = true }
 
 fn curve_view(bins: [Bin]) -> List<BinView> {
@@ -132,6 +136,7 @@ fn curve_view(bins: [Bin]) -> List<BinView> {
     time: hours_and_minutes(index * bin_seconds),
     level: bins[index].mean().map(rounded),
     samples: bins[index].samples,
+    flagged: bins[index].flagged,
     spikes: bins[index].spikes,
   })
 }

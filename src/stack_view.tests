@@ -44,7 +44,7 @@ fn wild_archive(seed: u64) -> Archive {
 
 // Samples can't be removed, so any that made a read panic would do so for good.
 test "whatever was received, its stack can be served" (seed: u64) {
-  stack = stack_of(wild_archive(seed), [], new_york(), Selection { pointing: straight_up })
+  stack = stack_of(wild_archive(seed), [], [], new_york(), Selection { pointing: straight_up })
   view = StackView(stack)
   expect json.encode(view).size > 0
   expect view.bumps.all(bump => 0.0 < bump.height < F64.infinity())
