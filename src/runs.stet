@@ -2,8 +2,10 @@
 // one pointing and one baseline.
 import ./archive { Archive }
 import ./equipment { Change, is_pointing_at, pointing_at, unchanged_until }
+import ./flags { Flag }
 import ./pointing { Pointing }
 import ./sample { Sample }
+import ./sweep { Sweep }
 import ./timescale { Site }
 
 // `start` is the time of its first sample, and `end` isn't part of it.
@@ -32,7 +34,7 @@ pub spec fn cover(runs: [Run], at: Moment) -> Bool {
 }
 
 // Returns the runs in order of time.
-pub fn all_runs(archive: Archive, changes: [Change], site: Site) -> List<Run> {
+pub fn all_runs(archive: Archive, changes: [Change], flags: [Flag], site: Site) -> List<Run> {
   claim every run in result { run.keeps_its_pointing(changes) }
   claim if site.has_dates_in_order() {
     every run in result { run.keeps_its_date(site) }
@@ -46,7 +48,7 @@ pub fn all_runs(archive: Archive, changes: [Change], site: Site) -> List<Run> {
     }
   }
 
-  var runs = List<Run>(), done = Moment.epoch()
+  var runs = List<Run>(), done = Moment.epoch(), sweep = Sweep(flags, site)
   while archive.first_from(done) is some(start) {
     invariant are_apart(runs) and every run in runs { run.end <= done }
     invariant if archive.is_valid() {
@@ -58,7 +60,16 @@ pub fn all_runs(archive: Archive, changes: [Change], site: Site) -> List<Run> {
     // Each run ends later than the last, and no Moment is later than this.
     decreases (1 << 59) - done.micros()
 
-    run = run_from(start, changes, site)
+    var run = run_from(start, changes, site)
+
+    // If the clocks go back across midnight, a run's date and its end depend on which sample is its
+    // first. A flagged one mustn't decide that, so those at the start get a run to themselves.
+    if site.utc_offset(run.end) < site.utc_offset(start)
+        and sweep.first_unflagged(archive.between(start, run.end)) is some(first)
+        and first > start {
+      run.end = first
+    }
+
     done = run.end
     runs.push(run)
   }

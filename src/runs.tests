@@ -5,7 +5,7 @@ test "the runs hold each sample once, and are cut only at midnights and changes"
   history: History,
 ) {
   (archive, changes, site) = (history.archive(), history.changes(), new_york())
-  found = all_runs(archive, changes, site).map(run => archive.between(run.start, run.end))
+  found = all_runs(archive, changes, [], site).map(run => archive.between(run.start, run.end))
 
   samples = history.samples()
   expected = samples.chunks_by(sample => {
@@ -23,6 +23,6 @@ test "cutting the runs doesn't copy the log for each of them" {
   var archive = Archive()
   for change in changes { _ = archive.add(Sample { at: change.at, strength: 0 }) }
 
-  copied = sim.bytes_allocated(() => { expect all_runs(archive, changes, site).size == 200 })
+  copied = sim.bytes_allocated(() => { expect all_runs(archive, changes, [], site).size == 200 })
   expect copied < 200 * 2000
 }

@@ -175,7 +175,7 @@ pub fn stack_of(
   }
 
   spec dates_apply = site.has_dates_in_order() or (selection.from is none and selection.to is none)
-  runs = all_runs(archive, changes, site)
+  runs = all_runs(archive, changes, flags, site)
   var stack = Stack { pointing: selection.pointing, site }, sweep = Sweep(flags, site)
   for done, run in runs {
     invariant every sample in stack.folded {

@@ -32,7 +32,7 @@ fn list(_: Anyone<Readers>, request: Request) -> Summaries {
   database.read(request, state => {
     claim terminates
 
-    runs = all_runs(state.archive, state.changes.all().values(), site)
+    runs = all_runs(state.archive, state.changes.all().values(), [], site)
     stacks = runs.group_by(run => run.pointing).map((pointing, its_runs) => Summary {
       pointing,
       samples: its_runs.sum(run => state.archive.between(run.start, run.end).size),

@@ -34,6 +34,15 @@ pub fn Sweep.part(edit self, take samples: List<Sample>) -> Parted {
   parted
 }
 
+// Returns its time. The sweep goes no further than that.
+pub fn Sweep.first_unflagged(edit self, samples: [Sample]) -> Moment? {
+  for sample in samples {
+    if not @covers(sample.at) { return sample.at }
+  }
+
+  none
+}
+
 fn Sweep.covers(edit self, at: Moment) -> Bool {
   require at.micros() >= @reached
 
