@@ -566,3 +566,30 @@ test "a read that races a batch, a flag and a withdrawal sees all or none of eac
     expect anonymous().get("/stacks/0/90").int_at("flagged") == 6
   })
 }
+
+test "ignoring a flag or withdrawing it gives the very reply from before it" {
+  sky = Sky { days: 4, gap: 2m, sources: [cygnus, lunch] }
+  with_server(() => {
+    post_all(sky.readings())
+    paths = ["/stacks/0/90?", "/stacks/0/90?from=2026-11-10&to=2026-11-11&"]
+    before = paths.map(path => anonymous().get(path).body)
+    id = flag_weekly(sky.start, school_hours).text_at("id")
+    for index, path in paths {
+      expect anonymous().get(path).int_at("flagged") == [960, 480][index]
+      expect anonymous().get("{path}flags=ignore").body == before[index]
+    }
+
+    _ = signed_in("bo").delete("/flags/{id}")
+    expect paths.map(path => anonymous().get(path).body) == before
+  })
+}
+
+test "`flags` can only be `ignore`" {
+  with_server(() => {
+    _ = post_samples([(new_year, 1.0)])
+    expect anonymous().get("/stacks/0/90?flags=ignore&from=").status() == 200
+    for value in ["no", "", "Ignore", "ignore,no", "ignore&flags=no"] {
+      expect anonymous().get("/stacks/0/90?flags={value}").status() == 400
+    }
+  })
+}

@@ -6,6 +6,7 @@ import time
 import server/http { Anyone, Request }
 import server/rate
 import server/verbs { Verbs }
+import ./flags { Flag }
 import ./pointing { Angles, Azimuth, Elevation, Pointing }
 import ./runs { all_runs }
 import ./stack { Selection, Stack, stack_of }
@@ -46,31 +47,39 @@ fn list(_: Anyone<Readers>, request: Request) -> Summaries {
 
 data Dates is http.Query { from: time.Date?, to: time.Date? }
 
+// It's apart from Dates, where an empty value counts as left out. Here that gets 400.
+data Flagging { flags: FlagChoice? }
+Flagging is http.Query { null_is_none = false }
+type FlagChoice = ignore
+
 fn show(
   _: Anyone<Readers>,
   request: Request,
   azimuth: Azimuth,
   elevation: Elevation,
   dates: Dates,
+  flagging: Flagging,
 ) -> StackView {
-  // The reply is the view of the pointing and the dates that were asked for.
-  claim before view_of(_, _, asked) {
+  // The reply is the view of the pointing and the dates that were asked for, and the flags apply
+  // unless the reader said to ignore them.
+  claim before view_of(_, _, asked, ignores_flags) {
     asked.pointing == Angles { azimuth, elevation }.pointing()
       and asked.from == dates.from
       and asked.to == dates.to
+      and ignores_flags == (flagging.flags is some(:ignore))
   }
 
   claim if succeeds {
-    any view_of(_, _, _) returned view { identical(view, result) }
+    any view_of(_, _, _, _) returned view { identical(view, result) }
   }
 
   site = settings.Given<Site>.get()
   pointing = Angles { azimuth, elevation }.pointing()
   selection = Selection { pointing, from: dates.from, to: dates.to }
-  database.read(request, state => view_of(state, site, selection))
+  database.read(request, state => view_of(state, site, selection, flagging.flags == :ignore))
 }
 
-fn view_of(state: State, site: Site, selection: Selection) -> StackView {
+fn view_of(state: State, site: Site, selection: Selection, ignores_flags: Bool) -> StackView {
   spec log = state.changes.entries().map(((_, change)) => change)
 
   // It serves the selection's stack, by the whole of the stored log, and refuses only an empty one.
@@ -83,7 +92,7 @@ fn view_of(state: State, site: Site, selection: Selection) -> StackView {
   // Anyone may ask for this, so no data may keep it running forever.
   claim terminates
 
-  flags = state.flags.all().values()
+  flags = if ignores_flags { List<Flag>() } else { state.flags.all().values() }
   stack = stack_of(state.archive, state.changes.all().values(), flags, site, selection)
   if stack.samples == 0 {
     fail error.new(404, "there are no samples for that pointing and those days", code: "no_samples")
