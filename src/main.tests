@@ -263,13 +263,21 @@ fn Slot.clock_bin(self) -> Int { [359, 0, 0, 22, 22, 359, 0, 0][@number] }
 // Mean sidereal time at 74° west is 01:45:51 as that day begins.
 fn Slot.star_bin(self) -> Int { [26, 26, 26, 49, 64, 42, 42, 42][@number] }
 
-type Step = send(Slot, Slot, Bool) | move(Slot, Bool) | withdraw_oldest | lose_power
+type Step =
+  | send(Slot, Slot, Bool)
+  | move(Slot, Bool)
+  | withdraw_oldest
+  | flag(Slot, Slot)
+  | unflag_oldest
+  | lose_power
+
 type Steps = List<Step> where it.size <= 10
 
 data Move { id: Text, slot: Slot, elevation: Int }
+data Flagged { id: Text, start: Slot, end: Slot }
 
 // What the server should hold, with each sample's strength.
-data Model { samples: Map<Int, F64> = Map(), moves: List<Move> = [] }
+data Model { samples: Map<Int, F64> = Map(), moves: List<Move> = [], flags: List<Flagged> = [] }
 
 fn Model.take_step(edit self, step: Step) {
   match step {
@@ -296,6 +304,14 @@ fn Model.take_step(edit self, step: Step) {
     :withdraw_oldest => if not @moves.is_empty() {
       expect signed_in("bo").delete("/changes/{@moves.remove(0).id}").status() == 204
     }
+    :flag(start, end) => {
+      reply = flag_between(start.at(), end.at())
+      expect reply.status() == if start.number < end.number { 201 } else { 400 }
+      if reply.status() == 201 { @flags.push(Flagged { id: reply.text_at("id"), start, end }) }
+    }
+    :unflag_oldest => if not @flags.is_empty() {
+      expect signed_in("bo").delete("/flags/{@flags.remove(0).id}").status() == 204
+    }
     :lose_power => {
       power_loss()
       start([])
@@ -310,18 +326,28 @@ fn Model.slots_at(self, elevation: Int) -> List<Slot> {
   })
 }
 
-fn expect_stack(elevation: Int, query: Str, slots: [Slot]) {
+fn Model.is_flagged(self, slot: Slot) -> Bool {
+  @flags.any(flag => flag.start.number <= slot.number < flag.end.number)
+}
+
+fn Model.expect_stack(self, elevation: Int, query: Str, slots: [Slot]) {
   reply = anonymous().get("/stacks/0/{elevation}{query}")
   expect reply.status() == if slots.is_empty() { 404 } else { 200 }
   if slots.is_empty() { return }
 
   expect reply.json_at("pointing") == "\{\"azimuth\":0.00,\"elevation\":{elevation}.00}"
   expect reply.int_at("samples") == slots.size
-  expect reply.int_at("days") == slots.chunks_by(slot => slot.date()).size
+  flagged = slots.filter(slot => @is_flagged(slot))
+  unflagged = slots.filter(slot => not @is_flagged(slot))
+  expect reply.int_at("flagged") == flagged.size
+  expect reply.int_at("days") == unflagged.chunks_by(slot => slot.date()).size
   for slot in slots {
     (star, clock) = (slot.star_bin(), slot.clock_bin())
     expect reply.int_at("star.{star}.samples") == slots.count(other => other.star_bin() == star)
     expect reply.int_at("clock.{clock}.samples") == slots.count(other => other.clock_bin() == clock)
+    expect reply.int_at("star.{star}.flagged") == flagged.count(other => other.star_bin() == star)
+    expect reply.int_at("clock.{clock}.flagged")
+      == flagged.count(other => other.clock_bin() == clock)
   }
 }
 
@@ -330,9 +356,9 @@ fn Model.expect_served(self) {
   var stacks = List<(Int, List<Slot>)>()
   for elevation in [90, 45] {
     slots = @slots_at(elevation)
-    expect_stack(elevation, "", slots)
+    @expect_stack(elevation, "", slots)
     one_day = slots.filter(slot => slot.date() == "2026-11-01")
-    expect_stack(elevation, "?from=2026-11-01&to=2026-11-01", one_day)
+    @expect_stack(elevation, "?from=2026-11-01&to=2026-11-01", one_day)
     if not slots.is_empty() { stacks.push((elevation, slots)) }
   }
 
@@ -340,6 +366,7 @@ fn Model.expect_served(self) {
   for index, (elevation, slots) in stacks.sorted_by(stack => stack.1[0].number) {
     expect listed.json_at("stacks.{index}.pointing.elevation") == "{elevation}.00"
     expect listed.int_at("stacks.{index}.samples") == slots.size
+    expect listed.int_at("stacks.{index}.flagged") == slots.count(slot => @is_flagged(slot))
     expect listed.text_at("stacks.{index}.first_day") == slots[0].date()
     expect listed.text_at("stacks.{index}.last_day") == slots[slots.size - 1].date()
   }
@@ -355,7 +382,7 @@ fn expect_agreement(steps: [Step]) {
   })
 }
 
-test "the server agrees with a plain list of samples and moves" (steps: Steps) {
+test "the server agrees with a plain list of samples, moves and flags" (steps: Steps) {
   set_time_limit(120s)
   expect_agreement(steps)
 }
@@ -376,6 +403,21 @@ test "it agrees with the plain list when moves and samples share instants" {
     :send(slots[6], slots[5], true),
     :withdraw_oldest,
     :withdraw_oldest,
+  ])
+}
+
+test "it agrees with the plain list when flags overlap, and come before their samples" {
+  slots = List.filled_by(8, number => Slot { number })
+  expect_agreement([
+    :flag(slots[0], slots[4]),
+    :send(slots[0], slots[3], false),
+    :send(slots[4], slots[6], false),
+    :flag(slots[3], slots[6]),
+    :move(slots[4], false),
+    :lose_power,
+    :send(slots[1], slots[5], true),
+    :unflag_oldest,
+    :unflag_oldest,
   ])
 }
 
@@ -590,6 +632,22 @@ test "`flags` can only be `ignore`" {
     expect anonymous().get("/stacks/0/90?flags=ignore&from=").status() == 200
     for value in ["no", "", "Ignore", "ignore,no", "ignore&flags=no"] {
       expect anonymous().get("/stacks/0/90?flags={value}").status() == 400
+    }
+  })
+}
+
+test "a flag covers every pointing, and the list counts it for each" {
+  with_server(() => {
+    post_all(steady_readings(may_day, 2880))
+    _ = log_move(may_day + 24h, 180, 60)
+    _ = flag_between(may_day + 23h, may_day + 24h + 30m)
+    listed = anonymous().get("/stacks")
+    for index, (path, flagged, day) in [("0/90", 60, "2024-05-01"), ("180/60", 30, "2024-05-02")] {
+      expect listed.int_at("stacks.{index}.samples") == 1440
+      expect listed.int_at("stacks.{index}.flagged") == flagged
+      expect listed.text_at("stacks.{index}.first_day") == day
+      expect listed.text_at("stacks.{index}.last_day") == day
+      expect anonymous().get("/stacks/{path}").int_at("flagged") == flagged
     }
   })
 }

@@ -12,6 +12,7 @@ import ./runs { all_runs }
 import ./stack { Selection, Stack, stack_of }
 import ./stack_view { StackView }
 import ./state { State, database }
+import ./sweep { Sweep }
 import ./timescale { Site }
 
 pub fn add_routes(edit router: http.Router<Text>) {
@@ -25,7 +26,14 @@ pub fn add_routes(edit router: http.Router<Text>) {
 type Readers {}
 Readers is http.Limit { rate = rate.Rate { name: "stacks", n: 120, per: 1m } }
 
-data Summary { pointing: Pointing, samples: Int, first_day: time.Date, last_day: time.Date }
+data Summary {
+  pointing: Pointing,
+  samples: Int = 0,
+  flagged: Int = 0,
+  first_day: time.Date,
+  last_day: time.Date,
+}
+
 data Summaries is Json { stacks: List<Summary> }
 
 fn list(_: Anyone<Readers>, request: Request) -> Summaries {
@@ -33,16 +41,25 @@ fn list(_: Anyone<Readers>, request: Request) -> Summaries {
   database.read(request, state => {
     claim terminates
 
-    runs = all_runs(state.archive, state.changes.all().values(), [], site)
-    stacks = runs.group_by(run => run.pointing).map((pointing, its_runs) => Summary {
-      pointing,
-      samples: its_runs.sum(run => state.archive.between(run.start, run.end).size),
-      first_day: site.date(its_runs[0].start),
-      last_day: site.date(its_runs[its_runs.size - 1].start),
-    })
-
-    Summaries { stacks }
+    Summaries { stacks: summaries_of(state, site) }
   })
+}
+
+// The runs are cut without the flags, which change no figure here but `flagged`.
+fn summaries_of(state: State, site: Site) -> List<Summary> {
+  flags = state.flags.all().values()
+  var summaries = Map<Pointing, Summary>(), sweep = Sweep(flags, site)
+  for run in all_runs(state.archive, state.changes.all().values(), [], site) {
+    (pointing, date) = (run.pointing, site.date(run.start))
+    parted = sweep.part(state.archive.between(run.start, run.end))
+    edit summary =
+      summaries.get_or_insert(pointing, Summary { pointing, first_day: date, last_day: date })
+    summary.samples += parted.unflagged.size + parted.flagged.size
+    summary.flagged += parted.flagged.size
+    summary.last_day = date
+  }
+
+  summaries.values()
 }
 
 data Dates is http.Query { from: time.Date?, to: time.Date? }
