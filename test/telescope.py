@@ -16,6 +16,7 @@ LONGITUDE = -74
 MAX_BATCH = 10_000
 TOKEN = "roof-0123456789abcdef"
 MEMBER_TOKEN = "ann-0123456789abcdef"
+OTHER_MEMBER_TOKEN = "bo-0123456789abcdef"
 
 J2000 = datetime(2000, 1, 1, 12, tzinfo=timezone.utc)
 SUMMER = timezone(timedelta(hours=-4))
@@ -38,11 +39,13 @@ def local_time(at):
     return at.astimezone(SUMMER if start <= at < end else WINTER)
 
 
-def call(path, body=None, token=TOKEN):
-    request = urllib.request.Request(os.environ["URL"] + path)
+def call(path, body=None, token=TOKEN, method=None):
+    """A plain GET is sent without the token."""
+    request = urllib.request.Request(os.environ["URL"] + path, method=method)
     if body is not None:
         request.data = json.dumps(body).encode()
         request.add_header("content-type", "application/json")
+    if body is not None or method is not None:
         request.add_header("authorization", f"Bearer {token}")
     try:
         with urllib.request.urlopen(request, timeout=60) as reply:
@@ -58,12 +61,16 @@ def post_all(readings):
 
 
 class Server:
+    def __init__(self, data="data"):
+        self.data = data
+
     def __enter__(self):
         settings = {
+            "DATA": self.data,
             "LONGITUDE": str(LONGITUDE),
             "TIME_ZONE": "America/New_York",
             "RECEIVER_TOKENS": f"roof:{TOKEN}",
-            "MEMBER_TOKENS": f"ann:{MEMBER_TOKEN}",
+            "MEMBER_TOKENS": f"ann:{MEMBER_TOKEN},bo:{OTHER_MEMBER_TOKEN}",
         }
         self.process = subprocess.Popen([os.environ["PROGRAM"]], env=os.environ | settings)
         for _ in range(600):

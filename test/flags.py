@@ -1,0 +1,177 @@
+#!/usr/bin/env python3
+"""Flags the school's hours, a storm, a broken receiver and a thousand single minutes, on the built
+server. Each stack is compared with its twin, from a server that only had the unflagged samples.
+"""
+import json
+import random
+import tempfile
+import time
+from datetime import datetime, timedelta, timezone
+
+from telescope import MEMBER_TOKEN, OTHER_MEMBER_TOKEN, Server, call, local_time, post_all, star_hour
+
+WEEKDAYS = ["mon", "tue", "wed", "thu", "fri", "sat", "sun"]
+
+
+def star(hour):
+    """It's an hour wide, at 05:00 star time."""
+    return 0.5 ** (4 * (hour - 5) ** 2)
+
+
+def readings(start, days, extra=lambda _: 0):
+    """Returns each minute's local time and strength."""
+    rng, first = random.Random(1), datetime.fromisoformat(start).astimezone(timezone.utc)
+    times = (local_time(first + timedelta(minutes=minutes)) for minutes in range(days * 1440))
+    return [(at, -70 + rng.gauss(0, 0.1) + star(star_hour(at)) + extra(at)) for at in times]
+
+
+def post(samples):
+    post_all({"at": at.isoformat(), "strength": strength} for at, strength in samples)
+
+
+def flag(expected=201, note="bad", **fields):
+    status, body = call("/flags", {"note": note, **fields}, MEMBER_TOKEN)
+    assert status == expected, body
+    return json.loads(body)
+
+
+def withdraw(posted):
+    return call(f"/flags/{posted['id']}", token=OTHER_MEMBER_TOKEN, method="DELETE")[0]
+
+
+def stack(query=""):
+    status, body = call("/stacks/0/90" + query)
+    assert status == 200, body
+    served = json.loads(body)
+    for timescale in ["star", "clock"]:
+        for count in ["samples", "flagged"]:
+            assert sum(each[count] for each in served[timescale]) == served[count]
+    return served
+
+
+def counts(served):
+    return served["samples"], served["flagged"]
+
+
+def worst_bin(served):
+    return max(abs(each["level"] - star((index + 0.5) / 15)) for index, each in enumerate(served["star"]))
+
+
+def expect_clean_star(served):
+    [bump] = served["bumps"]
+    assert bump["verdict"] == "sky" and "04:52" <= bump["time"] <= "05:08", bump
+    assert 0.9 <= bump["height"] <= 1.1 and worst_bin(served) <= 0.1, bump
+
+
+def without_flagged(counted):
+    return counted | {"samples": counted["samples"] - counted["flagged"], "flagged": 0}
+
+
+def expect_twin(served, samples, is_flagged):
+    with Server(tempfile.mkdtemp(dir=".")):
+        post((at, strength) for at, strength in samples if not is_flagged(at))
+        curves = {timescale: list(map(without_flagged, served[timescale])) for timescale in ["star", "clock"]}
+        assert without_flagged(served) | curves == stack()
+
+
+def school():
+    def in_school(at):
+        return at.weekday() < 5 and 450 <= at.hour * 60 + at.minute < 930
+
+    samples = readings("2024-09-02T00:00-04:00", 60, lambda at: 2 * in_school(at))
+    with Server("school"):
+        post(samples)
+        before = call("/stacks/0/90")
+        assert round(worst_bin(stack()), 1) == 1.4
+
+        hours = {"days": WEEKDAYS[:5], "from": "07:30", "to": "15:30"}
+        posted = flag(start="2024-09-01T00:00:00-04:00", weekly=hours)
+        served = stack()
+        assert counts(served) == (86_400, 21_120)
+        edges = [counts(each) for each in served["clock"] if each["time"] in ["07:28", "07:32", "15:28"]]
+        assert edges == [(240, 88), (240, 176), (240, 88)]
+        expect_clean_star(served)
+        assert call("/stacks/0/90?flags=ignore") == before
+
+    with Server("school"):
+        assert json.loads(call("/flags", token=MEMBER_TOKEN, method="GET")[1]) == {"flags": [posted]}
+        assert stack() == served
+        assert withdraw(posted) == 204
+        assert call("/stacks/0/90") == before
+        assert withdraw(posted) == 404
+
+    expect_twin(served, samples, in_school)
+
+
+def storm():
+    def in_storm(at):
+        return (at.month, at.day) == (5, 21) and 12 <= at.hour < 16
+
+    samples = readings("2024-05-01T00:00-04:00", 60, lambda at: 30 * in_storm(at))
+    with Server("storm"):
+        flag(start="2024-05-21T12:00:00-04:00", end="2024-05-21T15:00:00-04:00")
+        flag(start="2024-05-21T14:00:00-04:00", end="2024-05-21T16:00:00-04:00")
+        post(samples)
+        served = stack()
+        assert (served["flagged"], served["days"]) == (240, 60)
+        expect_clean_star(served)
+        bumps = stack("?flags=ignore")["bumps"]
+        stars = [bump for bump in bumps if bump["timescale"] == "star" and "04:52" <= bump["time"] <= "05:08"]
+        assert [bump["verdict"] for bump in stars] == ["undecided"], bumps
+
+    expect_twin(served, samples, in_storm)
+
+
+def broken_for_good():
+    samples = readings("2024-05-01T00:00-04:00", 60)
+    with Server("broken"):
+        post(samples)
+        flag(start="2024-05-11T00:00:00-04:00")
+        served = stack()
+        assert counts(served) == (86_400, 72_000) and served["days"] == 10
+        assert [(bump["verdict"], bump["reason"]) for bump in served["bumps"]] == [("undecided", "too_little_drift")]
+
+        rest = stack("?from=2024-05-11")
+        assert counts(rest) == (72_000, 72_000) and (rest["days"], rest["bumps"]) == (0, [])
+        assert all(each["level"] is None for each in rest["star"] + rest["clock"])
+        ignoring = stack("?from=2024-05-11&flags=ignore")
+        assert counts(ignoring) == (72_000, 0)
+        expect_clean_star(ignoring)
+
+    expect_twin(served, samples, lambda at: (at.month, at.day) >= (5, 11))
+
+
+def thousand_flags():
+    def is_flagged(at):
+        minute = at.hour * 60 + at.minute
+        return minute < 1000 and minute % 7 == at.weekday()
+
+    def clock(minute):
+        return f"{minute // 60:02}:{minute % 60:02}"
+
+    samples, start = readings("2024-01-08T00:00-05:00", 365), "2024-01-01T00:00:00-05:00"
+    with Server("thousand"):
+        post(samples)
+        for k in range(1000):
+            hours = {"days": [WEEKDAYS[k % 7]], "from": clock(k), "to": clock(k + 1)}
+            last = flag(start=start, weekly=hours, note="x" * 2000)
+
+        began = time.monotonic()
+        served = stack()
+        seconds = time.monotonic() - began
+        print(f"stacked a year with 1,000 flags in {seconds:.1f} s")
+        assert seconds <= 3 and counts(served) == (525_600, 52_144)
+        assert counts(json.loads(call("/stacks")[1])["stacks"][0]) == counts(served)
+        expect_clean_star(served)
+
+        flag(start=start, expected=409)
+        assert withdraw(last) == 204
+        flag(start=start)
+
+    expect_twin(served, samples, is_flagged)
+
+
+school()
+storm()
+broken_for_good()
+thousand_flags()
