@@ -8,9 +8,8 @@ import tempfile
 import time
 from datetime import datetime, timedelta, timezone
 
-from telescope import MEMBER_TOKEN, OTHER_MEMBER_TOKEN, Server, call, local_time, post_all, star_hour
-
-WEEKDAYS = ["mon", "tue", "wed", "thu", "fri", "sat", "sun"]
+from telescope import MEMBER_TOKEN, OTHER_MEMBER_TOKEN, WEEKDAYS, Server
+from telescope import call, local_time, one_minute, post_all, star_hour
 
 
 def star(hour):
@@ -146,15 +145,11 @@ def thousand_flags():
         minute = at.hour * 60 + at.minute
         return minute < 1000 and minute % 7 == at.weekday()
 
-    def clock(minute):
-        return f"{minute // 60:02}:{minute % 60:02}"
-
     samples, start = readings("2024-01-08T00:00-05:00", 365), "2024-01-01T00:00:00-05:00"
     with Server("thousand"):
         post(samples)
-        for k in range(1000):
-            hours = {"days": [WEEKDAYS[k % 7]], "from": clock(k), "to": clock(k + 1)}
-            last = flag(start=start, weekly=hours, note="x" * 2000)
+        for number in range(1000):
+            last = flag(start=start, weekly=one_minute(number), note="x" * 2000)
 
         began = time.monotonic()
         served = stack()

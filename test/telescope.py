@@ -18,6 +18,7 @@ TOKEN = "roof-0123456789abcdef"
 MEMBER_TOKEN = "ann-0123456789abcdef"
 OTHER_MEMBER_TOKEN = "bo-0123456789abcdef"
 
+WEEKDAYS = ["mon", "tue", "wed", "thu", "fri", "sat", "sun"]
 J2000 = datetime(2000, 1, 1, 12, tzinfo=timezone.utc)
 SUMMER = timezone(timedelta(hours=-4))
 WINTER = timezone(timedelta(hours=-5))
@@ -37,6 +38,12 @@ def summer_of(year):
 def local_time(at):
     start, end = summer_of(at.year)
     return at.astimezone(SUMMER if start <= at < end else WINTER)
+
+
+def one_minute(number):
+    """A flag's weekly hours: that many days after Monday, and that many minutes after midnight."""
+    start, end = (f"{minute // 60:02}:{minute % 60:02}" for minute in [number, number + 1])
+    return {"days": [WEEKDAYS[number % 7]], "from": start, "to": end}
 
 
 def call(path, body=None, token=TOKEN, method=None):

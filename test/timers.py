@@ -11,7 +11,7 @@ from concurrent.futures import ThreadPoolExecutor
 from dataclasses import dataclass
 from datetime import date, datetime, timedelta, timezone
 
-from telescope import WINTER, Server, call, local_time, post_all, star_hour
+from telescope import MEMBER_TOKEN, WINTER, Server, call, local_time, one_minute, post_all, star_hour
 
 
 def minutes_apart(a, b):
@@ -87,6 +87,12 @@ with Server():
                 break
         long_read.result()
     assert json.loads(call("/stacks/0/90?from=2025-01-07")[1])["samples"] == 1440 + posted
+
+    # The limit still holds with as many flags as there may be, each for one minute of the week.
+    for number in range(1000):
+        flag = {"note": "bad", "start": "2023-01-01T00:00:00Z", "weekly": one_minute(number)}
+        assert call("/flags", flag, MEMBER_TOKEN)[0] == 201
+    compressor.expect_verdicts(date(2024, 1, 8), 365, within_seconds=10)
 
 # A turn that's a whole hour after another fits both clock time and steady time, which is the most work.
 rng = random.Random(int(os.environ.get("SEED", 1)))
