@@ -2,7 +2,7 @@
 import json { Json }
 import time
 import ./equipment { Note }
-import ./timescale { Site, minutes_per_day, minutes_per_week }
+import ./timescale { MinuteOfWeek, Site, minutes_per_day, minutes_per_week }
 
 // It covers `start` but not `end`, at any pointing. With no `end`, it goes on for good.
 pub data Flag { start: Moment, end: Moment?, weekly: Weekly?, note: Note, by: Text }
@@ -14,10 +14,15 @@ pub spec fn Flag.covers(self, site: Site, at: Moment) -> Bool {
 
 pub spec fn Flag.has_minute(self, minute_of_week: Int) -> Bool {
   weekly = @weekly else return true
+  any day in weekly.days { weekly.runs_from(day, minute_of_week) }
+}
+
+// The minute is among the hours that begin on that day.
+spec fn Weekly.runs_from(self, day: Weekday, minute_of_week: Int) -> Bool {
   (today, now) = (minute_of_week / 1440, minute_of_week % 1440)
-  (from, to) = (weekly.from.minute, weekly.to.minute)
-  began_today = from <= now and any day in weekly.days { Int(day) == today }
-  began_yesterday = any day in weekly.days { (Int(day) + 1) % 7 == today }
+  (from, to) = (@from.minute, @to.minute)
+  began_today = Int(day) == today and from <= now
+  began_yesterday = (Int(day) + 1) % 7 == today
   if from < to { began_today and now < to } else { began_today or (began_yesterday and now < to) }
 }
 
@@ -35,12 +40,23 @@ pub type Weekdays = List<Weekday> where not it.is_empty(), "needs at least one d
 // Minutes of the week. `end` isn't part of it.
 pub data Span { start: Int, end: Int }
 
+pub spec fn include(spans: [Span], minute: Int) -> Bool {
+  any span in spans { span.start <= minute < span.end }
+}
+
 // Returns the parts of each week that it covers between its start and its end.
 pub fn Flag.spans(self) -> List<Span> {
+  claim every minute: MinuteOfWeek { include(result, minute) == @has_minute(minute) }
+
   weekly = @weekly else return [Span { start: 0, end: minutes_per_week }]
   (from, to) = (weekly.from.minute, weekly.to.minute)
   var spans = List<Span>()
-  for day in Weekday.all {
+  for done, day in Weekday.all {
+    invariant every minute: MinuteOfWeek {
+      include(spans, minute)
+        == any earlier in weekly.days { Int(earlier) < done and weekly.runs_from(earlier, minute) }
+    }
+
     if not weekly.days.has(day) { continue }
     midnight = Int(day) * minutes_per_day
     if from < to {

@@ -6,7 +6,7 @@ import ./days { Day }
 import ./equipment { Change, has_no_tied_moves, is_pointing_at }
 import ./flags { Flag, is_flagged }
 import ./pointing { Pointing }
-import ./runs { all_runs, cover }
+import ./runs { Run, all_runs, cover }
 import ./sample { Sample }
 import ./sweep { Sweep }
 import ./timescale { BinIndex, Site, Timescale, bin_count }
@@ -30,6 +30,12 @@ fn Bin.add_flagged(edit self) {
 pub fn Bin.mean(self) -> F64? {
   count = @samples - @flagged
   if count == 0 { none } else { F64(@total) / F64(count) / 1000.0 }
+}
+
+spec fn Bin.has_levels_of(self, other: Bin) -> Bool {
+  @samples - @flagged == other.samples - other.flagged
+    and @spikes == other.spikes
+    and @total == other.total
 }
 
 pub type Stack {
@@ -58,7 +64,7 @@ pub type Stack {
   }
   claim are_timed_by(@days, @folded)
 
-// The time of each cell is that of a sample.
+// The time of each cell is that of an unflagged sample.
 spec fn are_timed_by(days: [Day], samples: [Sample]) -> Bool {
   every day in days {
     every cell in day.cells {
@@ -67,7 +73,7 @@ spec fn are_timed_by(days: [Day], samples: [Sample]) -> Bool {
   }
 }
 
-// Between two of its samples, the stars gain more than this on a steady clock.
+// Between two of its unflagged samples, the stars gain more than this on a steady clock.
 pub spec fn Stack.drifts_more_than(self, seconds: Int) -> Bool {
   any first in @folded {
     any last in @folded {
@@ -77,7 +83,7 @@ pub spec fn Stack.drifts_more_than(self, seconds: Int) -> Bool {
 }
 
 fn Stack.add_run(edit self, date: time.Date, run: [Sample]) {
-  claim @folded == old @folded + run
+  claim @folded == old @folded + run and @left_out == old @left_out
   claim @pointing == old @pointing and identical(@site, old @site)
   claim @samples == old @samples + run.size
   claim every index: BinIndex {
@@ -110,7 +116,29 @@ fn Stack.add_run(edit self, date: time.Date, run: [Sample]) {
 }
 
 fn Stack.count_flagged(edit self, samples: [Sample]) {
-  for sample in samples {
+  claim @left_out == old @left_out + samples and @folded == old @folded
+  claim @pointing == old @pointing and identical(@site, old @site)
+
+  // They change no level and no count of spikes, nor the days, which are all that bumps come from.
+  claim identical(@days, old @days)
+  claim every index: BinIndex {
+    @star[index].has_levels_of((old @star)[index])
+      and @clock[index].has_levels_of((old @clock)[index])
+  }
+
+  for done, sample in samples {
+    invariant every index: BinIndex {
+      @star[index].has_levels_of((old @star)[index])
+        and @clock[index].has_levels_of((old @clock)[index])
+    }
+
+    invariant every index: BinIndex {
+      @star[index].flagged
+          == (old @star)[index].flagged + count_in(samples[..done], @site, :star, index)
+        and @clock[index].flagged
+          == (old @clock)[index].flagged + count_in(samples[..done], @site, :clock, index)
+    }
+
     @samples += 1
     @flagged += 1
     @star[@site.bin(:star, sample.at)].add_flagged()
@@ -136,28 +164,49 @@ fn Selection.has_date(self, date: time.Date) -> Bool {
   (@from else date) <= date <= (@to else date)
 }
 
-// The stack has each stored sample of that pointing and those dates once, and no others.
-pub spec fn Stack.is_of(self, archive: Archive, changes: [Change], selection: Selection) -> Bool {
-  has_one_pointing = @pointing == selection.pointing
-    and every sample in @folded { is_pointing_at(changes, sample.at, @pointing) }
-
-  has_each_once = are_in_order(@folded) and every sample in @folded { archive.holds(sample) }
-
+// The stack has each stored sample of that pointing and those dates once, and no others. Those that
+// are flagged are left out, and the rest are folded.
+pub spec fn Stack.is_of(
+  self,
+  archive: Archive,
+  changes: [Change],
+  flags: [Flag],
+  selection: Selection,
+) -> Bool {
   // A run is selected by the date on which it starts.
   dates_apply = @site.has_dates_in_order() or (selection.from is none and selection.to is none)
-  has_no_other_date = every sample in @folded { selection.has_date(@site.date(sample.at)) }
   misses_none = every sample: Sample {
     if archive.holds(sample)
         and is_pointing_at(changes, sample.at, @pointing)
         and selection.has_date(@site.date(sample.at)) {
-      @folded.has(sample)
+      @folded.has(sample) or @left_out.has(sample)
     }
   }
+
+  @pointing == selection.pointing
+    and selection.admits(@folded, archive, changes, @site)
+    and selection.admits(@left_out, archive, changes, @site)
+    and (every sample in @folded { not is_flagged(flags, @site, sample.at) })
+    and (every sample in @left_out { is_flagged(flags, @site, sample.at) })
+    and (if archive.is_valid() and has_no_tied_moves(changes) and dates_apply { misses_none })
+}
+
+// Each is a stored sample of that pointing and those dates, and none is there twice.
+spec fn Selection.admits(
+  self,
+  samples: [Sample],
+  archive: Archive,
+  changes: [Change],
+  site: Site,
+) -> Bool {
+  has_one_pointing = every sample in samples { is_pointing_at(changes, sample.at, @pointing) }
+  has_each_once = are_in_order(samples) and every sample in samples { archive.holds(sample) }
+  dates_apply = site.has_dates_in_order() or (@from is none and @to is none)
+  has_no_other_date = every sample in samples { @has_date(site.date(sample.at)) }
 
   has_one_pointing
     and (if archive.is_valid() { has_each_once })
     and (if dates_apply { has_no_other_date })
-    and (if archive.is_valid() and has_no_tied_moves(changes) and dates_apply { misses_none })
 }
 
 pub fn stack_of(
@@ -167,36 +216,33 @@ pub fn stack_of(
   site: Site,
   selection: Selection,
 ) -> Stack {
-  claim identical(result.site, site) and result.is_of(archive, changes, selection)
+  claim identical(result.site, site) and result.is_of(archive, changes, flags, selection)
 
   // Whatever is stacked was received while the antenna had the selected pointing.
   claim before Stack.add_run(run: stacked) {
     every sample in stacked { is_pointing_at(changes, sample.at, selection.pointing) }
   }
 
+  // No flagged sample is among those that a run's spikes, baseline and levels come from.
+  claim before Stack.add_run(run: stacked) {
+    every sample in stacked { not is_flagged(flags, site, sample.at) }
+  }
+
   spec dates_apply = site.has_dates_in_order() or (selection.from is none and selection.to is none)
   runs = all_runs(archive, changes, flags, site)
   var stack = Stack { pointing: selection.pointing, site }, sweep = Sweep(flags, site)
   for done, run in runs {
-    invariant every sample in stack.folded {
-      every later in done..runs.size { sample.at < runs[later].start }
-    }
-
-    invariant if archive.is_valid() { are_in_order(stack.folded) }
-    invariant if archive.is_valid() {
-      every sample in stack.folded { archive.holds(sample) }
-    }
-
-    invariant if dates_apply {
-      every sample in stack.folded { selection.has_date(site.date(sample.at)) }
-    }
-
+    invariant precede(stack.folded, runs[done..]) and precede(stack.left_out, runs[done..])
+    invariant selection.admits(stack.folded, archive, changes, site)
+    invariant selection.admits(stack.left_out, archive, changes, site)
+    invariant every sample in stack.folded { not is_flagged(flags, site, sample.at) }
+    invariant every sample in stack.left_out { is_flagged(flags, site, sample.at) }
     invariant if archive.is_valid() and has_no_tied_moves(changes) and dates_apply {
       every sample: Sample {
         if archive.holds(sample)
             and is_pointing_at(changes, sample.at, selection.pointing)
             and selection.has_date(site.date(sample.at)) {
-          stack.folded.has(sample) or cover(runs[done..], sample.at)
+          stack.folded.has(sample) or stack.left_out.has(sample) or cover(runs[done..], sample.at)
         }
       }
     }
@@ -210,4 +256,10 @@ pub fn stack_of(
   }
 
   stack
+}
+
+spec fn precede(samples: [Sample], runs: [Run]) -> Bool {
+  every sample in samples {
+    every run in runs { sample.at < run.start }
+  }
 }

@@ -98,11 +98,13 @@ fn show(
 
 fn view_of(state: State, site: Site, selection: Selection, ignores_flags: Bool) -> StackView {
   spec log = state.changes.entries().map(((_, change)) => change)
+  spec stored_flags = state.flags.entries().map(((_, flag)) => flag)
 
-  // It serves the selection's stack, by the whole of the stored log, and refuses only an empty one.
+  // It serves the selection's stack, by the whole of the stored log and every stored flag, and
+  // refuses only an empty one.
   claim any stack: Stack {
     identical(stack.site, site)
-      and stack.is_of(state.archive, log, selection)
+      and stack.is_of(state.archive, log, if ignores_flags { [] } else { stored_flags }, selection)
       and if succeeds { result.shows(stack) } else { stack.samples == 0 }
   }
 

@@ -71,6 +71,8 @@ pub fn StackView.new(stack: Stack) -> StackView {
   // The bins of each curve account for all of the samples.
   claim result.star.sum(bin => bin.samples) == result.samples
   claim result.clock.sum(bin => bin.samples) == result.samples
+  claim result.star.sum(bin => bin.flagged) == result.flagged
+  claim result.clock.sum(bin => bin.flagged) == result.flagged
 
   bumps = find_bumps(stack.days, stack.site)
   served = bumps.map(bump_view)
