@@ -74,7 +74,8 @@ verdict in a stack that also has them passing under it.
 - A flag covers the samples from its `start` up to its `end`, at any pointing, whenever they're
   posted. Its `weekly` hours go by what the local clock read, and belong to the day they begin on.
 - A flag starts no new baseline. It may be in the future, but can't start before 2000. There may be
-  1,000, with notes as long as a change's.
+  1,000, with notes as long as a change's. A weekday that's named twice counts once.
+- An empty `?flags=` gets 400, though an empty `?from=` or `?to=` counts as left out.
 - Pointings are the same only if they match to 0.01°. Azimuth 360 is 0, and straight up has no
   azimuth. Going back to a pointing continues its stack.
 - A day runs from local midnight, and its baseline is its median, in which each sample counts for

@@ -35,17 +35,20 @@ seconds to stack. Dozens of bumps take longer, as "How long a read takes" shows.
 | `POST /changes` | Members | Logs an equipment change. `at` defaults to now. Leave out `moved_to` if the antenna didn't move |
 | `GET /changes` | Members | Lists the log by time. Pass its `next` as `?cursor=` for the next page |
 | `DELETE /changes/:id` | Members | Withdraws a mistaken change |
-| `GET /stacks` | Anyone | Lists the pointings that have samples. Straight up is `0/90` |
-| `GET /stacks/:azimuth/:elevation` | Anyone | Serves one pointing's curves and bumps. `?from=` and `?to=` are its first and last local dates |
+| `POST /flags` | Members | Flags a bad stretch, with a `note`, a `start`, and optionally an `end` and `weekly` hours |
+| `GET /flags` | Members | Lists the flags by `start`, in pages as the log is |
+| `DELETE /flags/:id` | Members | Withdraws a flag |
+| `GET /stacks` | Anyone | Lists the pointings that have samples, with how many are `flagged`. Straight up is `0/90` |
+| `GET /stacks/:azimuth/:elevation` | Anyone | Serves one pointing's curves and bumps. `?from=` and `?to=` are its first and last local dates. `?flags=ignore` serves it as if there were no flags |
 
 The antenna points straight up until a move is logged. If it didn't, log a backdated move, and the
 samples follow it. Each read stacks afresh, so many at once can crowd each other out: 70 on six
 months of samples left others with 429 or 504. They don't hold up the receiver.
 
 A stack has two curves, `star` (local sidereal time) and `clock`, which follows daylight saving.
-Each bin has its starting `time`, its mean `level` above the baseline (null if it's empty), and its
-counts of `samples` and `spikes`. A replaced spike counts in both. The stack's `bumps` are listed
-tallest first, like this:
+Each bin has its starting `time`, its mean `level` above the baseline (null if it has no unflagged
+samples), and its counts of `samples`, `flagged` and `spikes`. Flagged samples and replaced spikes
+count in `samples` too. The stack's `bumps` are listed tallest first, like this:
 
     {"verdict":"sky","timescale":"star","time":"20:00","height":0.39204,"width_seconds":4080,
      "drift_seconds":23529,"days_needed":18,"days_seen":102,"days_watched":120}
@@ -87,6 +90,32 @@ The verdicts have three more limits:
 - The receiver should listen all day. Of 1,000 lone stars heard for 2 to 12 hours a day, 2 also made
   a `local` bump, and 2 were decided early.
 
+## Flags
+
+When the club knows that its readings are bad, a member can flag them. These flag the school's hours
+from September on, and one storm:
+
+    curl 127.0.0.1:8080/flags -H 'authorization: Bearer [REDACTED]' --json \
+      '{"note":"School day","start":"2026-09-01T00:00:00-04:00",
+        "weekly":{"days":["mon","tue","wed","thu","fri"],"from":"07:30","to":"15:30"}}'
+    curl 127.0.0.1:8080/flags -H 'authorization: Bearer [REDACTED]' --json \
+      '{"note":"Storm","start":"2026-12-05T12:00:00-05:00","end":"2026-12-05T16:00:00-05:00"}'
+
+A flag covers every sample from `start` up to but not including `end`, at any pointing, even one
+that's posted later. With no `end` it goes on for good. `weekly` narrows it to the hours from `from`
+up to `to` by the local clock, so it follows daylight saving. The other days are `sat` and `sun`. If
+`to` isn't after `from`, the hours run on into the next day, and equal times are a whole turn of the
+clock. There may be 1,000 flags, and one more gets 409.
+
+A flagged sample counts in `samples` and in `flagged`, once however many flags cover it. In all
+else, the stack is what it would be had that sample never been posted. So a day that's all flagged
+isn't among its `days`, and a stack that's all flagged has no days, levels or bumps. A flag starts
+no new baseline, and withdrawing it undoes it exactly. `GET /stacks` always counts the flags, and
+its `first_day` and `last_day` include flagged days.
+
+**Hours that are flagged on every day amount to listening for only part of the day,** which makes
+the verdicts less sure, as the last of their limits above says.
+
 ## Spikes
 
 A spike is a reading that's far from the median of its neighbors, and is replaced by that. Its
@@ -120,6 +149,7 @@ with one star:
 | Interference | Stack | Seconds |
 |-|-|-|
 | None | A year | 0.1 to 0.2 |
+| None, with 1,000 flags | A year | 0.2 |
 | On for 6 minutes in every 20 | 120 days | 0.7 to 1.3 |
 | | A year | 2 to 4 |
 | | Two years | 6 to 9 |
@@ -137,17 +167,24 @@ refused one leaves nothing behind, are only tested.
 
 **Each sample is stacked once, with its own pointing.** A reply to `GET /stacks/:azimuth/:elevation`
 names the pointing that was asked for. Its stack has every stored sample that the log puts at that
-pointing, once, and no others. Each is counted in exactly one bin on each timescale, the one for its
-time, and each bin is served in its own place on its own curve. `from` and `to` select by each
-sample's local date, in any time zone whose clocks never go back across midnight. (Where they do, the
-repeated hour counts with the new day if that already has a sample.) These proofs are about counts,
-so the levels, the labels and the working out of star time and clock time are only tested. So is the
-list at `GET /stacks`.
+pointing, once, and no others. Flagged or not, each is counted in exactly one bin on each timescale,
+the one for its time, and each bin is served in its own place on its own curve. `from` and `to`
+select by each sample's local date, in any time zone whose clocks never go back across midnight.
+(Where they do, the repeated hour counts with the new day if that already has an unflagged sample.)
+These proofs are about counts, so the levels, the labels and the working out of star time and clock
+time are only tested. So is the list at `GET /stacks`.
+
+**Flagged samples are counted, and left out.** A sample counts as `flagged`, once and in its own
+bins, just when a stored flag covers it and the reader didn't ask to ignore flags. Such a sample is
+never among those that are cleaned and folded. Counting it changes no level, no count of spikes, and
+none of the days that the bumps are found in. Working out the day of the week and the time from the
+local clock is only tested. So is that the whole reply matches that of a server that never had the
+flagged samples, and that withdrawing a flag restores it.
 
 **A verdict waits for the drift.** A served bump is `undecided` unless two of its stack's own
-samples are far enough apart for the stars to have drifted by more than its served width.
+unflagged samples are far enough apart for the stars to have drifted by more than its served width.
 
-- Its sightings are times of that stack's samples, taken under the bump, on the days that it was
+- Its sightings are times of those samples, taken under the bump, on the days that it was
   measured on. Those are the stack's days or, if it was measured again, some of them.
 - Its width is measured on those days' curve, after the other bumps are subtracted. It runs between
   two bins that are under half of its height, one on each side of its top.
@@ -174,8 +211,11 @@ JSON and time zones. That each sample is stacked just once also rests on two thi
 
 - Tested: star time against published values, daylight saving, spike removal, leveling, the
   averages, who may call each route, and batches under crashes, disk faults and races.
-- Tested against a plain list: the counts served after random batches, moves, withdrawals and power
-  cuts.
+- Tested against a plain list: the counts served after random batches, moves, flags, withdrawals and
+  power cuts.
+- Tested on random flags, around changes of the clocks in five time zones: they cover the samples
+  that a plain reading of the clock says, and a stack's days and levels are those that it would have
+  without those samples.
 - Tested on random readings: wild ones can still be served, and a lone source is undecided until the
   drift passes its true width, if the receiver listens all day. Cleaning keeps a star however the
   samples are spaced, and when they're as coarse as whole decibels. It replaces spikes in up to a
@@ -190,6 +230,7 @@ JSON and time zones. That each sample is stacked just once also rests on two thi
 - Tested on random skies: the curves that the search keeps are just those that it would get afresh.
   What's served is always measured afresh.
 - Tested through the built server: years with cycling timers get their verdicts in time, and don't
-  hold up the receiver.
-- Checked on every write: the ranges and sizes of inputs, the log's quota, and that no instant has
-  two moves.
+  hold up the receiver. Flagging the school's hours or a storm leaves a clean star, and a year with
+  1,000 flags is served in time.
+- Checked on every write: the ranges and sizes of inputs, the quotas of the log and the flags, and
+  that no instant has two moves.

@@ -1,9 +1,10 @@
 // Folds a radio telescope's readings by star time and by clock time. NOTES.md has the rules.
 //
-// Only the raw samples (archive) and the members' log (equipment) are stored. A read cuts them into
-// runs of one day and one pointing (runs), cleans each run (cleaning), and folds it on both
-// timescales (timescale, stack). The search (bumps) then measures the peaks of the stack's curves
-// (curves, peaks), compares each with the separate days (days, candidate), and judges it (verdict).
+// Only the raw samples (archive), the members' log (equipment) and their flags (flags) are stored.
+// A read cuts the samples into runs of one day and one pointing (runs), sets aside those that are
+// flagged (sweep), cleans the rest of each run (cleaning), and folds it on both timescales
+// (timescale, stack). The search (bumps) then measures the peaks of the stack's curves (curves,
+// peaks), compares each with the separate days (days, candidate), and judges it (verdict).
 
 import cores
 import settings
