@@ -1,7 +1,10 @@
 # Notes
 
 ## Open questions
-None.
+- **May readers who aren't members see anything of a stack's `flags`?** The ticket puts the whole of
+  each flag in a reply that anyone may read, but rule 6 keeps the flags for members, since they name
+  students. The rule wins, so others get no entries. Showing them part of each, such as its times
+  without `note` and `by`, would need the owner to change rule 6.
 
 ## Rules that must always hold
 1. Every sample that was accepted lands in exactly one bin of star time and one of clock time. That
@@ -23,6 +26,8 @@ None.
      as one sample's noise (2 of 1,000 drawn).
 6. Only the receiver adds samples, and only members read or change the equipment log and the flags,
    which name students. Anyone may read the stacks, with or without the flags applied.
+   - So only a member's stack lists any flags. Anyone else's has no `flags` if a sample is flagged,
+     and the empty list if none is. A wrong token, or the receiver's, reads as no token does.
 7. Something that comes back every 24 hours, such as the Sun, is never called sky, whatever the
    clocks do. Nor is any part or smear of it.
 8. A real star is called sky once it has been watched for long enough, even across a change of the
@@ -43,9 +48,12 @@ None.
     That holds with 1,000 flags. A quicker answer is as trustworthy as a slow one, and reflects
     every sample, change and flag before it.
 15. A flagged sample has no effect on any level, bump or verdict, unless the reader asks to ignore
-    flags. Apart from the counts of `samples` and `flagged`, a stack is just what it would be had
-    that sample never been posted.
+    flags. Apart from the counts of `samples` and `flagged`, and the list of `flags`, a stack is
+    just what it would be had that sample never been posted.
 16. Withdrawing a flag undoes it exactly.
+17. A stack lists a flag at most once, and the flag covers exactly as many of the stack's samples as
+    it says.
+18. Listing the flags changes no other count, and no level, bump or verdict.
 
 The real Sun counts as coming back every 24 hours. A timer that's reset days after the clocks change
 doesn't, and nor does interference that starts, stops or moves partway through, so only rule 5
