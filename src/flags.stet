@@ -7,6 +7,9 @@ import ./timescale { MinuteOfWeek, Site, minutes_per_day, minutes_per_week }
 // It covers `start` but not `end`, at any pointing. With no `end`, it goes on for good.
 pub data Flag { start: Moment, end: Moment?, weekly: Weekly?, note: Note, by: Text }
 
+// In microseconds, since a flag may go on for longer than any Moment.
+pub fn end_of(flag: Flag) -> Int { flag.end?.micros() else Int.max_value() }
+
 pub spec fn Flag.covers(self, site: Site, at: Moment) -> Bool {
   has_ended = @end is some(end) and end <= at
   @start <= at and not has_ended and @has_minute(site.minute_of_week(at))

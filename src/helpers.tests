@@ -19,6 +19,10 @@ pub fn sydney() -> Site { known_site(151.2, "Australia/Sydney") }
 
 pub const south = Pointing { azimuth: 180, elevation: 45 }
 
+pub fn samples_from(start: Moment, count: Int, gap: Duration = 1m) -> List<Sample> {
+  List.filled_by(count, number => Sample { at: start + gap * number, strength: 0 })
+}
+
 // A few instants around a clock change. There are so few that samples and changes often share one,
 // or share a minute.
 pub data Instant { hour: Int, is_half_minute: Bool } where 0 <= hour < 60

@@ -1,6 +1,6 @@
 // Tells which samples are flagged. It goes through them in order of time, and notes how long each
 // minute of the week stays flagged, so that a sample costs the same however many flags there are.
-import ./flags { Flag, include, is_flagged }
+import ./flags { Flag, end_of, include, is_flagged }
 import ./sample { Sample }
 import ./timescale { MinuteOfWeek, Site, minutes_per_week }
 
@@ -146,5 +146,3 @@ fn extend(edit ends: List<Int>, flag: Flag) {
     for edit latest in ends[span.start..span.end] { latest = max(latest, end) }
   }
 }
-
-fn end_of(flag: Flag) -> Int { flag.end?.micros() else Int.max_value() }

@@ -1,9 +1,7 @@
 import random
 import ./flags { ClockTime, Weekday, Weekly }
-import ./helpers { clock_changes, moment, new_york, plainly_flagged, random_flag, weekly_flag }
-
-fn samples_from(start: Moment, count: Int, gap: Duration = 1m) -> List<Sample> {
-  List.filled_by(count, number => Sample { at: start + gap * number, strength: 0 })
+import ./helpers {
+  clock_changes, moment, new_york, plainly_flagged, random_flag, samples_from, weekly_flag,
 }
 
 fn flagged_times(flags: [Flag], samples: [Sample]) -> List<Moment> {
