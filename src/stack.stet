@@ -9,6 +9,7 @@ import ./pointing { Pointing }
 import ./runs { Run, all_runs, cover }
 import ./sample { Sample }
 import ./sweep { Sweep }
+import ./tally { Tally }
 import ./timescale { BinIndex, Site, Timescale, bin_count }
 
 // `samples` includes those that are `flagged`. `total` is the sum of the others' levels, and
@@ -43,6 +44,7 @@ pub type Stack {
   pub readonly site: Site,
   pub readonly samples: Int = 0,
   pub readonly flagged: Int = 0,
+  pub readonly by_flag: List<Int> = [],  // how many each flag covers, in the order they were given
   pub readonly star: List<Bin> = List.filled(bin_count, Bin {}),
   pub readonly clock: List<Bin> = List.filled(bin_count, Bin {}),
   pub readonly days: List<Day> = [],
@@ -231,6 +233,7 @@ pub fn stack_of(
   spec dates_apply = site.has_dates_in_order() or (selection.from is none and selection.to is none)
   runs = all_runs(archive, changes, flags, site)
   var stack = Stack { pointing: selection.pointing, site }, sweep = Sweep(flags, site)
+  var tally = Tally(flags, site)
   for done, run in runs {
     invariant precede(stack.folded, runs[done..]) and precede(stack.left_out, runs[done..])
     invariant selection.admits(stack.folded, archive, changes, site)
@@ -252,9 +255,11 @@ pub fn stack_of(
       parted = sweep.part(archive.between(run.start, run.end))
       stack.add_run(date, parted.unflagged)
       stack.count_flagged(parted.flagged)
+      tally.add(parted.flagged)
     }
   }
 
+  stack.by_flag = tally.counts()
   stack
 }
 

@@ -124,3 +124,21 @@ test "a flagged sample doesn't take the repeated hour into the new day" {
   selection = Selection { pointing: straight_up, from: date, to: date }
   expect_twin(samples, [], [flag], known_site(-52.7, "America/St_Johns"), selection)
 }
+
+test "each flag's figure counts just the samples of the stack's own pointing and days" (
+  history: History,
+  seed: u64,
+) {
+  var rng = random.new(seed)
+  (changes, site, date) = (history.changes(), new_york(), time.Date.of(2026, 11, 1))
+  flags = List.filled_by(4, _ => random_flag(edit rng, moment("2026-11-01T00:00:00-04:00")))
+  for pointing in [straight_up, south] {
+    own = history.samples().filter(sample => replayed_pointing(changes, sample.at) == pointing)
+    for day in [none, date] {
+      samples = own.filter(sample => day is none or site.date(sample.at) == day)
+      selection = Selection { pointing, from: day, to: day }
+      expect stack_of(history.archive(), changes, flags, site, selection).by_flag
+        == flags.map(flag => samples.count(sample => plainly_flagged([flag], site, sample.at)))
+    }
+  }
+}
