@@ -9,4 +9,4 @@ limits src/main.stet
   // State.rules proves that no route removes a sample, and this keeps all but one from adding any.
   only src/sample_routes may use src/archive.Archive.add
   nobody may use saved_state.Tx.skip_proof
-  only src/stack_routes may use http.Anyone.admit
+  only src/stack_routes may use http.Anyone.admit, http.IfSignedIn.admit

@@ -17,6 +17,8 @@ pub fn from_settings() -> Callers {
 
 pub fn Callers.sign_in(self, request: http.SignInRequest) -> auth.SignIn<Text> {
   if auth.verify_token(request.bearer(), @receivers) is some(proof) {
+    // Anyone may read a stack, but its route would refuse a known caller who isn't a member.
+    if request.without_body().path.starts_with("/stacks/") { return :unknown }
     return auth.restrict_to_routes_of_kind(receiver, auth.by_proof(proof, 0))
   }
 

@@ -4,6 +4,7 @@ import json { Json }
 import server/http { Created, Reply, Request, Response, SignedIn }
 import server/verbs { Verbs }
 import ./equipment { Note }
+import ./flag_view { FlagView }
 import ./flags { Flag, Weekly }
 import ./plausible { earliest }
 import ./state { database }
@@ -12,26 +13,6 @@ pub fn add_routes(edit router: http.Router<Text>) {
   router.read("GET /flags", list)
   router.write("POST /flags", add)
   router.write("DELETE /flags/:id", withdraw)
-}
-
-data FlagView is Json {
-  id: Text,
-  start: Moment,
-  end: Moment?,
-  weekly: Weekly?,
-  note: Text,
-  by: Text,
-}
-
-fn FlagView.new(id: Str, flag: Flag) -> FlagView {
-  FlagView {
-    id,
-    start: flag.start,
-    end: flag.end,
-    weekly: flag.weekly,
-    note: flag.note,
-    by: flag.by,
-  }
 }
 
 data Wanted is http.Query { cursor: Text = "" }

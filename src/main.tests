@@ -651,3 +651,91 @@ test "a flag covers every pointing, and the list counts it for each" {
     }
   })
 }
+
+// `posted` has each flag's reply to `POST /flags`, with the figure that it should have.
+fn expect_listed(stack: Reply, posted: [(Reply, Int)]) {
+  entries = posted.map(((flag, samples)) => "{flag.body.trim_suffix("}")},\"samples\":{samples}}")
+  expect stack.json_at("flags") == "[{entries.join(",")}]"
+}
+
+test "each pointing lists just the flags that cover its own samples" {
+  with_server(() => {
+    post_all(steady_readings(may_day, 2880))
+    _ = log_move(may_day + 24h, 180, 60)
+    midnight = flag_between(may_day + 23h, may_day + 24h + 30m)
+    noon = flag_between(may_day + 36h, may_day + 36h + 45m)
+    expect_listed(signed_in("bo").get("/stacks/0/90"), [(midnight, 60)])
+    expect_listed(signed_in("bo").get("/stacks/180/60"), [(noon, 45), (midnight, 30)])
+  })
+}
+
+test "a flag between two samples is only listed once one is posted inside it" {
+  with_server(() => {
+    post_all(steady_readings(may_day, 1440))
+    afternoon = flag_between(may_day + 15h, may_day + 16h)
+    morning = flag_between(may_day + 9h, may_day + 10h)
+    brief = flag_between(may_day + 570m + 10s, may_day + 570m + 50s)
+    expect_listed(signed_in("bo").get("/stacks/0/90"), [(morning, 60), (afternoon, 60)])
+
+    post_all([(may_day + 570m + 30s, -70.0)])
+    stack = signed_in("bo").get("/stacks/0/90")
+    expect stack.int_at("flagged") == 121
+    expect_listed(stack, [(morning, 61), (afternoon, 60), (brief, 1)])
+  })
+}
+
+test "a sample counts for each flag that covers it, on the night that the clocks go back" {
+  with_server(() => {
+    post_all(steady_readings(moment("2024-11-02T00:00:00-04:00"), 4380))
+    saturday_night = `{"days":["sat"],"from":"22:00","to":"02:30"}`
+    weekly = flag_weekly(moment("2024-01-01T00:00:00-05:00"), saturday_night)
+    endless = post_flag(`"start":"2024-11-03T00:00:00-04:00"`)
+    stack = signed_in("bo").get("/stacks/0/90")
+    expect stack.int_at("flagged") == 3060
+    expect_listed(stack, [(endless, 2940), (weekly, 330)])
+  })
+}
+
+test "flags with equal figures are in the order of `GET /flags`, even with one start" {
+  with_server(() => {
+    _ = post_samples([(new_year, 1.0)])
+    for number in 0..30 {
+      _ = flag_between(new_year - 1us * (number % 3), new_year + 1h)
+    }
+
+    (flags, stack) = (signed_in("bo").get("/flags"), signed_in("bo").get("/stacks/0/90"))
+    expect stack.int_at("flags.size") == 30
+    for index in 0..30 {
+      expect stack.text_at("flags.{index}.id") == flags.text_at("flags.{index}.id")
+    }
+  })
+}
+
+test "anyone reads the same stack as a member, but only a member sees its flags" {
+  sky = Sky { days: 4, gap: 2m, sources: [cygnus, lunch] }
+  with_server(() => {
+    post_all(sky.readings())
+    school = flag_weekly(sky.start, school_hours)
+    stack = signed_in("bo").get("/stacks/0/90")
+    expect_listed(stack, [(school, 960)])
+
+    without_list = stack.body.replace("\"flags\":{stack.json_at("flags")},", "")
+    for outsider in [anonymous(), signed_in("roof"), signed_in("stranger")] {
+      reply = outsider.get("/stacks/0/90")
+      expect reply.status() == 200 and reply.body == without_list
+      expect not reply.contains(`"flags"`) and not reply.contains(school.text_at("id"))
+      expect_listed(outsider.get("/stacks/0/90?flags=ignore"), [])
+    }
+  })
+}
+
+test "a member's reads count toward their address's limit, as anyone's do" {
+  with_server(() => {
+    for _ in 0..60 {
+      expect signed_in("ann").get("/stacks/0/90").status() == 404
+      expect anonymous().get("/stacks/0/90").status() == 404
+    }
+
+    expect signed_in("bo").get("/stacks/0/90").status() == 429
+  })
+}

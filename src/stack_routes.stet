@@ -3,9 +3,10 @@ import error
 import json { Json }
 import settings
 import time
-import server/http { Anyone, Request }
+import server/http { Anyone, IfSignedIn, Request }
 import server/rate
 import server/verbs { Verbs }
+import ./flag_view { list_flags }
 import ./flags { Flag }
 import ./pointing { Angles, Azimuth, Elevation, Pointing }
 import ./runs { all_runs }
@@ -69,8 +70,9 @@ data Flagging { flags: FlagChoice? }
 Flagging is http.Query { null_is_none = false }
 type FlagChoice = ignore
 
+// Only a member counts as signed in here. See `Callers.sign_in`.
 fn show(
-  _: Anyone<Readers>,
+  reader: IfSignedIn<Text, Readers>,
   request: Request,
   azimuth: Azimuth,
   elevation: Elevation,
@@ -79,7 +81,7 @@ fn show(
 ) -> StackView {
   // The reply is the view of the pointing and the dates that were asked for, and the flags apply
   // unless the reader said to ignore them.
-  claim before view_of(_, _, asked, ignores_flags) {
+  claim before view_of(_, _, asked, ignores_flags, _) {
     asked.pointing == Angles { azimuth, elevation }.pointing()
       and asked.from == dates.from
       and asked.to == dates.to
@@ -87,16 +89,23 @@ fn show(
   }
 
   claim if succeeds {
-    any view_of(_, _, _, _) returned view { identical(view, result) }
+    any view_of(_, _, _, _, _) returned view { identical(view, result) }
   }
 
   site = settings.Given<Site>.get()
   pointing = Angles { azimuth, elevation }.pointing()
   selection = Selection { pointing, from: dates.from, to: dates.to }
-  database.read(request, state => view_of(state, site, selection, flagging.flags == :ignore))
+  (ignores_flags, is_member) = (flagging.flags == :ignore, reader.caller is not none)
+  database.read(request, state => view_of(state, site, selection, ignores_flags, is_member))
 }
 
-fn view_of(state: State, site: Site, selection: Selection, ignores_flags: Bool) -> StackView {
+fn view_of(
+  state: State,
+  site: Site,
+  selection: Selection,
+  ignores_flags: Bool,
+  is_member: Bool,
+) -> StackView {
   spec log = state.changes.entries().map(((_, change)) => change)
   spec stored_flags = state.flags.entries().map(((_, flag)) => flag)
 
@@ -111,11 +120,21 @@ fn view_of(state: State, site: Site, selection: Selection, ignores_flags: Bool) 
   // Anyone may ask for this, so no data may keep it running forever.
   claim terminates
 
-  flags = if ignores_flags { List<Flag>() } else { state.flags.all().values() }
+  // They're in the order of `GET /flags`, which settles ties in the list.
+  rows = if ignores_flags {
+    List<(Text, Flag)>()
+  } else {
+    state.flags.all_by(it => it.start).to_list()
+  }
+
+  flags = rows.map(((_, flag)) => flag)
   stack = stack_of(state.archive, state.changes.all().values(), flags, site, selection)
   if stack.samples == 0 {
     fail error.new(404, "there are no samples for that pointing and those days", code: "no_samples")
   }
 
-  StackView(stack)
+  // Only members may read flags, but an empty list gives none away.
+  var view = StackView(stack)
+  if is_member or stack.flagged == 0 { view.flags = list_flags(rows, stack.by_flag) }
+  view
 }

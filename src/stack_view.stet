@@ -2,6 +2,7 @@
 import json { Json }
 import ./bumps { Bump, find_bumps }
 import ./days { are_among }
+import ./flag_view { ListedFlag }
 import ./pointing { Pointing }
 import ./stack { Bin, Stack }
 import ./timescale { Timescale, bin_seconds }
@@ -11,6 +12,7 @@ pub data StackView is Json {
   pointing: Pointing,
   samples: Int,
   flagged: Int,
+  flags: List<ListedFlag>? = none,  // left out for a reader who may not see it
   days: Int,
   bumps: List<BumpView>,
   star: List<BinView>,

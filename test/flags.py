@@ -70,7 +70,7 @@ def expect_twin(served, samples, is_flagged):
     with Server(tempfile.mkdtemp(dir=".")):
         post((at, strength) for at, strength in samples if not is_flagged(at))
         curves = {timescale: list(map(without_flagged, served[timescale])) for timescale in ["star", "clock"]}
-        assert without_flagged(served) | curves == stack()
+        assert without_flagged(served) | curves | {"flags": []} == stack()
 
 
 def school():
