@@ -276,6 +276,10 @@ type Steps = List<Step> where it.size <= 10
 data Move { id: Text, slot: Slot, elevation: Int }
 data Flagged { id: Text, start: Slot, end: Slot }
 
+fn Flagged.count_among(self, slots: [Slot]) -> Int {
+  slots.count(slot => @start.number <= slot.number < @end.number)
+}
+
 // What the server should hold, with each sample's strength.
 data Model { samples: Map<Int, F64> = Map(), moves: List<Move> = [], flags: List<Flagged> = [] }
 
@@ -348,6 +352,17 @@ fn Model.expect_stack(self, elevation: Int, query: Str, slots: [Slot]) {
     expect reply.int_at("star.{star}.flagged") == flagged.count(other => other.star_bin() == star)
     expect reply.int_at("clock.{clock}.flagged")
       == flagged.count(other => other.clock_bin() == clock)
+  }
+
+  @expect_flags(signed_in("ann").get("/stacks/0/{elevation}{query}"), slots)
+}
+
+fn Model.expect_flags(self, stack: Reply, slots: [Slot]) {
+  covering = @flags.filter(flag => flag.count_among(slots) > 0)
+  expect stack.int_at("flags.size") == covering.size
+  for index, flag in covering.sorted_by(flag => (-flag.count_among(slots), flag.start.number)) {
+    expect stack.text_at("flags.{index}.id") == flag.id
+    expect stack.int_at("flags.{index}.samples") == flag.count_among(slots)
   }
 }
 
@@ -595,17 +610,23 @@ test "a read that races a batch, a flag and a withdrawal sees all or none of eac
   with_server(() => {
     _ = post_samples([(new_year, 1.0), (new_year + 1h, 1.0), (new_year + 61m, 1.0)])
     id = flag_between(new_year, new_year + 1m).text_at("id")
-    replies = simulate(only: [], () => tasks.map_index(4, caller => match caller {
+    replies = simulate(only: [], () => tasks.map_index(5, caller => match caller {
       0 => post_samples([62m, 63m, 64m, 65m].map(delay => (new_year + delay, 1.0)))
       1 => flag_between(new_year + 1h, new_year + 2h)
       2 => signed_in("bo").delete("/flags/{id}")
-      else => anonymous().get("/stacks/0/90")
+      3 => anonymous().get("/stacks/0/90")
+      else => signed_in("ann").get("/stacks/0/90")
     }))
 
-    expect replies.map(reply => reply.status()) == [200, 201, 204, 200]
+    expect replies.map(reply => reply.status()) == [200, 201, 204, 200, 200]
     seen = (replies[3].int_at("samples"), replies[3].int_at("flagged"))
     expect seen is (3, 0 | 1 | 2 | 3) | (7, 0 | 1 | 6 | 7)
     expect anonymous().get("/stacks/0/90").int_at("flagged") == 6
+
+    // The two flags don't overlap, so a list from the same moment adds up to `flagged`.
+    stack = replies[4]
+    figures = List.filled_by(stack.int_at("flags.size"), i => stack.int_at("flags.{i}.samples"))
+    expect figures.sum() == stack.int_at("flagged")
   })
 }
 

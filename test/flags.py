@@ -1,15 +1,19 @@
 #!/usr/bin/env python3
 """Flags the school's hours, a storm, a broken receiver and a thousand single minutes, on the built
-server. Each stack is compared with its twin, from a server that only had the unflagged samples.
+server. Each stack is read by a member, and compared with its twin, from a server that only had the
+unflagged samples.
 """
 import json
 import random
 import tempfile
 import time
+from collections import Counter
 from datetime import datetime, timedelta, timezone
 
 from telescope import MEMBER_TOKEN, OTHER_MEMBER_TOKEN, WEEKDAYS, Server
 from telescope import call, local_time, one_minute, post_all, star_hour
+
+SCHOOL_HOURS = {"days": WEEKDAYS[:5], "from": "07:30", "to": "15:30"}
 
 
 def star(hour):
@@ -39,7 +43,7 @@ def withdraw(posted):
 
 
 def stack(query=""):
-    status, body = call("/stacks/0/90" + query)
+    status, body = call("/stacks/0/90" + query, token=MEMBER_TOKEN, method="GET")
     assert status == 200, body
     served = json.loads(body)
     for timescale in ["star", "clock"]:
@@ -50,6 +54,11 @@ def stack(query=""):
 
 def counts(served):
     return served["samples"], served["flagged"]
+
+
+def listed(*figures):
+    """Each is a flag and its count of samples."""
+    return [posted | {"samples": samples} for posted, samples in figures]
 
 
 def worst_bin(served):
@@ -83,8 +92,7 @@ def school():
         before = call("/stacks/0/90")
         assert round(worst_bin(stack()), 1) == 1.4
 
-        hours = {"days": WEEKDAYS[:5], "from": "07:30", "to": "15:30"}
-        posted = flag(start="2024-09-01T00:00:00-04:00", weekly=hours)
+        posted = flag(start="2024-09-01T00:00:00-04:00", weekly=SCHOOL_HOURS)
         served = stack()
         assert counts(served) == (86_400, 21_120)
         edges = [counts(each) for each in served["clock"] if each["time"] in ["07:28", "07:32", "15:28"]]
@@ -121,6 +129,30 @@ def storm():
     expect_twin(served, samples, in_storm)
 
 
+def school_and_storm():
+    with Server("both"):
+        post(readings("2024-09-02T00:00-04:00", 60))
+        rain = flag(note="Storm", start="2024-09-20T14:00:00-04:00", end="2024-09-20T18:00:00-04:00")
+        days = flag(note="School day", start="2024-09-01T00:00:00-04:00", weekly=SCHOOL_HOURS)
+        assert json.loads(call("/flags", token=MEMBER_TOKEN, method="GET")[1]) == {"flags": [days, rain]}
+        served = stack()
+        assert (served["flagged"], served["flags"]) == (21_270, listed((days, 21_120), (rain, 240)))
+        del served["flags"]
+        assert json.loads(call("/stacks/0/90")[1]) == served
+
+        friday = stack("?from=2024-09-20&to=2024-09-20")
+        assert (friday["flagged"], friday["flags"]) == (630, listed((days, 480), (rain, 240)))
+        assert stack("?from=2024-09-21&to=2024-09-22")["flags"] == []
+        assert stack("?flags=ignore")["flags"] == []
+
+        assert withdraw(days) == 204
+        served = stack()
+        assert (served["flagged"], served["flags"]) == (240, listed((rain, 240)))
+
+    with Server("both"):
+        assert stack() == served
+
+
 def broken_for_good():
     samples = readings("2024-05-01T00:00-04:00", 60)
     with Server("broken"):
@@ -148,8 +180,7 @@ def thousand_flags():
     samples, start = readings("2024-01-08T00:00-05:00", 365), "2024-01-01T00:00:00-05:00"
     with Server("thousand"):
         post(samples)
-        for number in range(1000):
-            last = flag(start=start, weekly=one_minute(number), note="x" * 2000)
+        posted = [flag(start=start, weekly=one_minute(number), note="x" * 2000) for number in range(1000)]
 
         began = time.monotonic()
         served = stack()
@@ -159,8 +190,13 @@ def thousand_flags():
         assert counts(json.loads(call("/stacks")[1])["stacks"][0]) == counts(served)
         expect_clean_star(served)
 
+        assert [each["samples"] for each in served["flags"]] == [53] * 152 + [52] * 840 + [51] * 8
+        by_minute = Counter(at.hour * 60 + at.minute for at, _ in samples if is_flagged(at))
+        entries = listed(*((each, by_minute[number]) for number, each in enumerate(posted)))
+        assert served["flags"] == sorted(entries, key=lambda entry: -entry["samples"])
+
         flag(start=start, expected=409)
-        assert withdraw(last) == 204
+        assert withdraw(posted[-1]) == 204
         flag(start=start)
 
     expect_twin(served, samples, is_flagged)
@@ -168,5 +204,6 @@ def thousand_flags():
 
 school()
 storm()
+school_and_storm()
 broken_for_good()
 thousand_flags()

@@ -36,9 +36,10 @@ class Sky:
                 strength += 1
             yield {"at": at.isoformat(), "strength": strength}
 
-    def expect_verdicts(self, first_day, days, within_seconds):
+    def expect_verdicts(self, first_day, days, within_seconds, token=None):
         began = time.monotonic()
-        status, body = call(f"/stacks/0/90?from={first_day}&to={first_day + timedelta(days - 1)}")
+        path = f"/stacks/0/90?from={first_day}&to={first_day + timedelta(days - 1)}"
+        status, body = call(path, token=token, method="GET" if token else None)
         seconds = time.monotonic() - began
         print(f"{days} days of {self}: {status} in {seconds:.1f} s", flush=True)
         assert status == 200 and seconds <= within_seconds
@@ -59,3 +60,4 @@ class Sky:
             assert any(0.9 <= bump["height"] <= 1.1 for bump in near("sky", hour * 60, 8)), hour
         for start in range(self.offset, 1440, self.period):
             assert near("local", start + self.on / 2, 4), start
+        return stack

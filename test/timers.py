@@ -30,7 +30,9 @@ with Server():
     assert json.loads(call("/stacks/0/90?from=2025-01-07")[1])["samples"] == 1440 + posted
 
     # The limit still holds with as many flags as there may be, each for one minute of the week.
+    # A member's read is the most work, since it also lists them.
     for number in range(1000):
         flag = {"note": "bad", "start": "2023-01-01T00:00:00Z", "weekly": one_minute(number)}
         assert call("/flags", flag, MEMBER_TOKEN)[0] == 201
-    compressor.expect_verdicts(date(2024, 1, 8), 365, within_seconds=10)
+    stack = compressor.expect_verdicts(date(2024, 1, 8), 365, within_seconds=10, token=MEMBER_TOKEN)
+    assert len(stack["flags"]) == 1000
