@@ -2,6 +2,7 @@
 import json { Json }
 import time
 import ./equipment { Note }
+import ./sample { Sample }
 import ./timescale { MinuteOfWeek, Site, minutes_per_day, minutes_per_week }
 
 // It covers `start` but not `end`, at any pointing. With no `end`, it goes on for good.
@@ -33,6 +34,10 @@ pub spec fn is_flagged(flags: [Flag], site: Site, at: Moment) -> Bool {
   any flag in flags { flag.covers(site, at) }
 }
 
+pub spec fn Flag.count_among(self, samples: [Sample], site: Site) -> Int {
+  samples.count(sample => @covers(site, sample.at))
+}
+
 // Hours by the local clock, which begin on each of `days`. If `to` isn't after `from`, they run on
 // into the next day.
 pub data Weekly is Json { days: Weekdays, from: ClockTime, to: ClockTime }
@@ -47,9 +52,18 @@ pub spec fn include(spans: [Span], minute: Int) -> Bool {
   any span in spans { span.start <= minute < span.end }
 }
 
+pub spec fn are_disjoint(spans: [Span]) -> Bool {
+  every later in 0..spans.size {
+    every earlier in 0..later {
+      spans[earlier].end <= spans[later].start or spans[later].end <= spans[earlier].start
+    }
+  }
+}
+
 // Returns the parts of each week that it covers between its start and its end.
 pub fn Flag.spans(self) -> List<Span> {
   claim every minute: MinuteOfWeek { include(result, minute) == @has_minute(minute) }
+  claim are_disjoint(result)
 
   weekly = @weekly else return [Span { start: 0, end: minutes_per_week }]
   (from, to) = (weekly.from.minute, weekly.to.minute)
@@ -59,6 +73,8 @@ pub fn Flag.spans(self) -> List<Span> {
       include(spans, minute)
         == any earlier in weekly.days { Int(earlier) < done and weekly.runs_from(earlier, minute) }
     }
+
+    invariant are_disjoint(spans)
 
     if not weekly.days.has(day) { continue }
     midnight = Int(day) * minutes_per_day

@@ -193,6 +193,11 @@ pub spec fn Stack.is_of(
     and (if archive.is_valid() and has_no_tied_moves(changes) and dates_apply { misses_none })
 }
 
+// How many of its samples the flag covers, whether they were folded or left out.
+pub spec fn Stack.covered_by(self, flag: Flag) -> Int {
+  flag.count_among(@folded, @site) + flag.count_among(@left_out, @site)
+}
+
 // Each is a stored sample of that pointing and those dates, and none is there twice.
 spec fn Selection.admits(
   self,
@@ -219,6 +224,8 @@ pub fn stack_of(
   selection: Selection,
 ) -> Stack {
   claim identical(result.site, site) and result.is_of(archive, changes, flags, selection)
+  claim result.by_flag.size == flags.size
+    and every index in 0..flags.size { result.by_flag[index] == result.covered_by(flags[index]) }
 
   // Whatever is stacked was received while the antenna had the selected pointing.
   claim before Stack.add_run(run: stacked) {
@@ -235,6 +242,7 @@ pub fn stack_of(
   var stack = Stack { pointing: selection.pointing, site }, sweep = Sweep(flags, site)
   var tally = Tally(flags, site)
   for done, run in runs {
+    invariant tally.week.samples == stack.left_out
     invariant precede(stack.folded, runs[done..]) and precede(stack.left_out, runs[done..])
     invariant selection.admits(stack.folded, archive, changes, site)
     invariant selection.admits(stack.left_out, archive, changes, site)

@@ -6,7 +6,7 @@ import time
 import server/http { Anyone, IfSignedIn, Request }
 import server/rate
 import server/verbs { Verbs }
-import ./flag_view { list_flags }
+import ./flag_view { ListedFlag, has_each_once, has_most_first, list_flags }
 import ./flags { Flag }
 import ./pointing { Angles, Azimuth, Elevation, Pointing }
 import ./runs { all_runs }
@@ -88,6 +88,9 @@ fn show(
       and ignores_flags == (flagging.flags is some(:ignore))
   }
 
+  // A reader who isn't signed in is never taken for a member.
+  claim before view_of(_, _, _, _, as_member) { as_member == (reader.caller is not none) }
+
   claim if succeeds {
     any view_of(_, _, _, _, _) returned view { identical(view, result) }
   }
@@ -110,25 +113,34 @@ fn view_of(
   spec stored_flags = state.flags.entries().map(((_, flag)) => flag)
 
   // It serves the selection's stack, by the whole of the stored log and every stored flag, and
-  // refuses only an empty one.
+  // refuses only an empty one. Its list of flags is for that same stack.
   claim any stack: Stack {
     identical(stack.site, site)
       and stack.is_of(state.archive, log, if ignores_flags { [] } else { stored_flags }, selection)
       and if succeeds { result.shows(stack) } else { stack.samples == 0 }
+      and if succeeds and not ignores_flags and result.flags is some(listed) {
+        lists_flags_of(listed, stack, state)
+      }
+  }
+
+  // A member always gets the list. Nobody else is shown a flag, and nor is a reader who ignores
+  // them.
+  claim if succeeds and is_member { result.flags is not none }
+  claim if succeeds and (ignores_flags or not is_member) and result.flags is some(listed) {
+    listed.is_empty()
   }
 
   // Anyone may ask for this, so no data may keep it running forever.
   claim terminates
 
-  // They're in the order of `GET /flags`, which settles ties in the list.
-  rows = if ignores_flags {
-    List<(Text, Flag)>()
-  } else {
-    state.flags.all_by(it => it.start).to_list()
-  }
-
+  rows = if ignores_flags { List<(Text, Flag)>() } else { state.flags.all().to_list() }
   flags = rows.map(((_, flag)) => flag)
   stack = stack_of(state.archive, state.changes.all().values(), flags, site, selection)
+  prove rows.all_distinct(row => row.0)
+  prove if stack.flagged == 0 {
+    every index in 0..flags.size { stack.by_flag[index] == 0 }
+  }
+
   if stack.samples == 0 {
     fail error.new(404, "there are no samples for that pointing and those days", code: "no_samples")
   }
@@ -136,5 +148,25 @@ fn view_of(
   // Only members may read flags, but an empty list gives none away.
   var view = StackView(stack)
   if is_member or stack.flagged == 0 { view.flags = list_flags(rows, stack.by_flag) }
+  prove view.shows(stack)
+  prove if not ignores_flags and view.flags is some(listed) { lists_flags_of(listed, stack, state) }
   view
+}
+
+// It has each stored flag that covers any of the stack's samples, once, with how many it covers.
+spec fn lists_flags_of(listed: [ListedFlag], stack: Stack, state: State) -> Bool {
+  are_right = every entry in listed {
+    state.flags.row(entry.flag.value.id) is some(flag)
+      and entry.flag.value.shows(entry.flag.value.id, flag)
+      and entry.samples == stack.covered_by(flag)
+      and entry.samples > 0
+  }
+
+  misses_none = every id: Text {
+    if state.flags.row(id) is some(flag) and stack.covered_by(flag) > 0 {
+      any entry in listed { entry.flag.value.id == id }
+    }
+  }
+
+  are_right and misses_none and has_each_once(listed) and has_most_first(listed)
 }
