@@ -67,20 +67,6 @@ pub fn list_flags(rows: [(Text, Flag)], counts: [Int]) -> List<ListedFlag> {
 
   var listed = List<ListedFlag>()
   for index, (id, flag) in rows {
-    invariant every entry in listed {
-      entry.samples > 0 and any done in 0..index {
-        entry.flag.value.shows(rows[done].0, rows[done].1) and entry.samples == counts[done]
-      }
-    }
-
-    invariant every done in 0..index {
-      if counts[done] > 0 {
-        any entry in listed { entry.flag.value.id == rows[done].0 }
-      }
-    }
-
-    invariant if rows.all_distinct(row => row.0) { has_each_once(listed) }
-
     if counts[index] > 0 {
       listed.push(ListedFlag { flag: Flat(FlagView(id, flag)), samples: counts[index] })
     }

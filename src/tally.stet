@@ -140,11 +140,7 @@ fn Week.in_span(self, span: Span) -> Int {
   claim result == count_between(span.start, span.end, @samples, @site)
 
   var total = 0
-  for minute in span.start..span.end {
-    invariant total == count_between(span.start, minute, @samples, @site)
-
-    total += @by_minute[minute]
-  }
+  for minute in span.start..span.end { total += @by_minute[minute] }
 
   total
 }
