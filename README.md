@@ -39,7 +39,7 @@ seconds to stack. Dozens of bumps take longer, as "How long a read takes" shows.
 | `GET /flags` | Members | Lists the flags by `start`, in pages as the log is |
 | `DELETE /flags/:id` | Members | Withdraws a flag |
 | `GET /stacks` | Anyone | Lists the pointings that have samples, with how many are `flagged`. Straight up is `0/90` |
-| `GET /stacks/:azimuth/:elevation` | Anyone | Serves one pointing's curves and bumps. `?from=` and `?to=` are its first and last local dates. `?flags=ignore` serves it as if there were no flags |
+| `GET /stacks/:azimuth/:elevation` | Anyone | Serves one pointing's curves and bumps. `?from=` and `?to=` are its first and last local dates. `?flags=ignore` serves it as if there were no flags. A member also gets the `flags` that cover its samples |
 
 The antenna points straight up until a move is logged. If it didn't, log a backdated move, and the
 samples follow it. Each read stacks afresh, so many at once can crowd each other out: 70 on six
@@ -107,14 +107,38 @@ up to `to` by the local clock, so it follows daylight saving. The other days are
 `to` isn't after `from`, the hours run on into the next day, and equal times are a whole turn of the
 clock. There may be 1,000 flags, and one more gets 409.
 
-A flagged sample counts in `samples` and in `flagged`, once however many flags cover it. In all
-else, the stack is what it would be had that sample never been posted. So a day that's all flagged
-isn't among its `days`, and a stack that's all flagged has no days, levels or bumps. A flag starts
-no new baseline, and withdrawing it undoes it exactly. `GET /stacks` always counts the flags, and
-its `first_day` and `last_day` include flagged days.
+A flagged sample counts in `samples` and in `flagged`, once however many flags cover it. Apart
+from those and the list below, the stack is what it would be had that sample never been posted. So a
+day that's all flagged isn't among its `days`, and a stack that's all flagged has no days, levels or
+bumps. A flag starts no new baseline, and withdrawing it undoes it exactly. `GET /stacks` always
+counts the flags, and its `first_day` and `last_day` include flagged days.
 
 **Hours that are flagged on every day amount to listening for only part of the day,** which makes
 the verdicts less sure, as the last of their limits above says.
+
+### Which flags took a stack's samples
+
+    curl '127.0.0.1:8080/stacks/180/60?from=2026-12-01&to=2026-12-07' \
+      -H 'authorization: Bearer [REDACTED]'
+
+When a member reads a stack, its `flags` lists those that cover any of its samples. Each is as
+`GET /flags` shows it, with how many of the stack's `samples` it covers. At a reading a minute:
+
+    "flagged":2640,"flags":[
+     {"id":"…","start":"2026-09-01T04:00:00.000Z",
+      "weekly":{"days":["mon","tue","wed","thu","fri"],"from":"07:30","to":"15:30"},
+      "note":"School day","by":"ann","samples":2400},
+     {"id":"…","start":"2026-12-05T17:00:00.000Z","end":"2026-12-05T21:00:00.000Z",
+      "note":"Storm","by":"ann","samples":240}]
+
+Only samples at that pointing, and within `from` and `to`, count. One that several flags cover
+counts for each, so the figures may add up to more than `flagged`. The flag with the most comes
+first, and ties are in the order of `GET /flags`. The list comes whole, and is empty if no sample is
+flagged, as with `?flags=ignore`.
+
+**Flags name students, so only members see them.** Without a member's token the stack is the same,
+but `flags` is left out unless it's empty. A wrong token isn't refused here, so check yours if the
+list is missing.
 
 ## Spikes
 
@@ -181,6 +205,13 @@ none of the days that the bumps are found in. Working out the day of the week an
 local clock is only tested. So is that the whole reply matches that of a server that never had the
 flagged samples, and that withdrawing a flag restores it.
 
+**A stack's list of flags is exact.** Unless the reader ignores flags, it has each stored flag that
+covers any of the stack's samples, once, and no others. Each covers exactly as many as it says, and
+the one with the most comes first. The counts, curves and bumps beside it meet the same claims
+whether or not it's served. A reader who's signed in always gets the list, and anyone else's stack
+shows no flag. That only a member's token signs in there is only tested. So are the order of ties,
+and that the rest of the reply is the same to the byte for members and others.
+
 **A verdict waits for the drift.** A served bump is `undecided` unless two of its stack's own
 unflagged samples are far enough apart for the stars to have drifted by more than its served width.
 
@@ -211,8 +242,8 @@ JSON and time zones. That each sample is stacked just once also rests on two thi
 
 - Tested: star time against published values, daylight saving, spike removal, leveling, the
   averages, who may call each route, and batches under crashes, disk faults and races.
-- Tested against a plain list: the counts served after random batches, moves, flags, withdrawals and
-  power cuts.
+- Tested against a plain list: the counts and the list of flags served after random batches, moves,
+  flags, withdrawals and power cuts.
 - Tested on random flags, around changes of the clocks in five time zones: they cover the samples
   that a plain reading of the clock says, and a stack's days and levels are those that it would have
   without those samples.
@@ -231,6 +262,6 @@ JSON and time zones. That each sample is stacked just once also rests on two thi
   What's served is always measured afresh.
 - Tested through the built server: years with cycling timers get their verdicts in time, and don't
   hold up the receiver. Flagging the school's hours or a storm leaves a clean star, and a year with
-  1,000 flags is served in time.
+  1,000 flags is served in time, with all of them listed.
 - Checked on every write: the ranges and sizes of inputs, the quotas of the log and the flags, and
   that no instant has two moves.
