@@ -183,60 +183,64 @@ with one star:
 
 ## What's proved
 
-**Samples are kept.** A batch that gets 200 is all in the archive, to the nearest thousandth, and it
-stores nothing that wasn't sent. A sample that's sent again is a repeat, and isn't stored twice. No
-route, including any that's added later, loses or changes a stored sample, and only the module of
-`POST /samples` may call the function that adds one. That a valid batch is accepted, and that a
-refused one leaves nothing behind, are only tested.
+**Samples are kept.** A batch that gets 200 is all stored, to the nearest thousandth, and nothing is
+stored that wasn't sent. A sample that's sent again isn't stored twice. No route, including any
+that's added later, loses or changes a stored sample, and only the module of `POST /samples` may add
+one. It's only tested that a valid batch is accepted, that a refused one leaves nothing behind, and
+that `added` and `repeated` are each right.
 
-**Each sample is stacked once, with its own pointing.** A reply to `GET /stacks/:azimuth/:elevation`
-names the pointing that was asked for. Its stack has every stored sample that the log puts at that
-pointing, once, and no others. Flagged or not, each is counted in exactly one bin on each timescale,
-the one for its time, and each bin is served in its own place on its own curve. `from` and `to`
-select by each sample's local date, in any time zone whose clocks never go back across midnight.
-(Where they do, the repeated hour counts with the new day if that already has an unflagged sample.)
-These proofs are about counts, so the levels, the labels and the working out of star time and clock
-time are only tested. So is the list at `GET /stacks`.
+**Each sample is stacked once, with its own pointing.** A stack names the pointing that was asked
+for. It has every stored sample that the log puts at that pointing, within `from` and `to`, once,
+and no others. Flagged or not, each is counted in exactly one bin on each timescale, the one for its
+time, and each bin is served in its own place on its own curve.
 
 **Flagged samples are counted, and left out.** A sample counts as `flagged`, once and in its own
 bins, just when a stored flag covers it and the reader didn't ask to ignore flags. Such a sample is
-never among those that are cleaned and folded. Counting it changes no level, no count of spikes, and
-none of the days that the bumps are found in. Working out the day of the week and the time from the
-local clock is only tested. So is that the whole reply matches that of a server that never had the
-flagged samples, and that withdrawing a flag restores it.
+never among those that spikes, baselines, levels and bumps are worked out from. It's only tested
+that the rest of the reply matches that of a server that never had those samples, and that
+withdrawing a flag undoes it.
 
 **A stack's list of flags is exact.** Unless the reader ignores flags, it has each stored flag that
 covers any of the stack's samples, once, and no others. Each covers exactly as many as it says, and
-the one with the most comes first. The counts, curves and bumps beside it meet the same claims
-whether or not it's served. A reader who's signed in always gets the list, and anyone else's stack
-shows no flag. That only a member's token signs in there is only tested. So are the order of ties,
-and that the rest of the reply is the same to the byte for members and others.
+the one with the most comes first. A reader who's signed in always gets the list, and anyone else's
+stack shows no flag. The order of ties is only tested, and so is that members and others get the
+same reply apart from the list.
 
-**A verdict waits for the drift.** A served bump is `undecided` unless two of its stack's own
-unflagged samples are far enough apart for the stars to have drifted by more than its served width.
-
-- Its sightings are times of those samples, taken under the bump, on the days that it was
-  measured on. Those are the stack's days or, if it was measured again, some of them.
-- Its width is measured on those days' curve, after the other bumps are subtracted. It runs between
-  two bins that are under half of its height, one on each side of its top.
-- A bump that's found to be under a daily source over four times its height is `sky` only from days
-  on which the glare is no taller than it.
-
-Subtracting the bumps, averaging the days into that curve, measuring the glare and whether a day
-really shows a bump are only tested. So are its other figures, and how well a measured width matches
-the true source's. The proofs don't say that any bump is found or decided.
+**A verdict waits for the drift.** A bump is `undecided` unless two of its stack's unflagged
+samples, both taken under the bump, are far enough apart for the stars to have drifted by more than
+its `width_seconds`. That width runs between two bins that are under half of its height, one on each
+side of its top. It's measured after the other bumps are subtracted, so it can be less than the
+served curve shows.
 
 **Reads end.** No stored data can keep either route under `/stacks` computing forever. How long they
 take, and that they don't panic, are only tested.
 
-**No route lets a stranger write.** Which token may call which route is only tested.
+**No route lets a stranger write.**
+
+### Where the proofs stop
+
+**Nothing proves that a bump is real, that a real one is found, or that a verdict is right.**
+REVIEWS.md has cases that go wrong. The rule that a bump under a strong daily source is `sky` only
+by its clear days is proved of the step that judges it. Measuring that source, and passing that
+step's answer on to the reply, are only tested.
+
+The rules above also leave these to the tests:
+
+- The levels, which readings are spikes, the bins' labels, and a bump's figures other than its width.
+- Working out a sample's star time, clock time and day of the week, which decide its bins and which
+  weekly flags cover it.
+- That a change or a flag is stored just as the member sent it.
+- Which token signs in on which route, including that only a member's shows a stack's flags.
+- The figures at `GET /stacks`.
 
 The proofs take the store's word for how it keeps and saves rows, and the libraries' for requests,
-JSON and time zones. That each sample is stacked just once also rests on two things:
+JSON and time zones. That a stack has just the right samples also rests on three things:
 
 - No instant has two moves, which is checked on every write.
-- Each stored sample is in its own minute's row. That's proved of a new store and after every
+- Each stored sample is filed under its own minute. That's proved of a new store and after every
   change, but isn't checked when data is loaded.
+- If `from` or `to` is given, the time zone's clocks have never gone back across midnight. Where they
+  do, the repeated hour counts with the new day if that already has an unflagged sample.
 
 ## What's only tested, or checked at run time
 
@@ -248,9 +252,10 @@ JSON and time zones. That each sample is stacked just once also rests on two thi
   that a plain reading of the clock says, and a stack's days and levels are those that it would have
   without those samples.
 - Tested on random readings: wild ones can still be served, and a lone source is undecided until the
-  drift passes its true width, if the receiver listens all day. Cleaning keeps a star however the
-  samples are spaced, and when they're as coarse as whole decibels. It replaces spikes in up to a
-  fifth of the readings, and keeps a star or ten minutes of interference among them.
+  drift passes its true width, if the receiver listens all day. Cleaning keeps a star an hour wide
+  when samples are up to five minutes apart, and a faint one when they're as coarse as whole
+  decibels. It replaces spikes in up to a fifth of the readings, and keeps a star or ten minutes of
+  interference among them.
 - Tested on made-up skies, and never on a real receiver's data: finding the bumps, and whether their
   verdicts are right. That's statistical, and NOTES.md says how often it goes wrong.
 - Tested on random skies in six time zones, across both changes of the clocks: nothing that comes
