@@ -66,3 +66,73 @@ and its width is at half height.
   accepted sample. With its journal cut short, the server refuses to start.
 - 450 drawn skies of only star-time sources had no `local`, and 450 of only interference no `sky`.
 - 150 sparse or extreme sets of readings all got 200. A year with a timer took under 4 s.
+
+## 2027-01-09, at 8873030
+
+Four more bugs, each seen on the built server. In three, a real star goes without its verdict. The
+bugs above aren't repeated here, and the code hasn't changed since.
+
+The server, the readings and the stars are as above, but each reading also adds the next
+`gauss(0, 0.1)` of Python's `random.Random(1)`. Each bug shows without that noise too. "The star" is
+1.0 high and an hour wide, at 05:00.
+
+### Bugs, worst first
+
+1. **A timer that runs 4 seconds a day slow takes a star's verdict away.**
+   - Input: the star, and a timer that adds 2.0 for the first 360 seconds of every 1,200.06, counted
+     from the Unix epoch. That's README.md's timer of 6 minutes in 20, on an ordinary cheap clock.
+   - Right: `sky` (rule 8), as it is after a year if the period is exactly 1,200 seconds. The timer
+     is only twice the star's height, so the rule of clear days doesn't apply.
+   - Got: `sky` after 60 days, but `undecided` (`no_clear_timescale`) after 120, 365 and 730. After
+     730 it's the only bump, 1.00 high and seen on every day. A year is undecided at periods of
+     1,199.94, 1,200.03 and 1,200.12 seconds too.
+2. **So does a short daily dip, such as a calibration against a dummy load.**
+   - Input: the star, with readings 10 lower from 03:00 up to 03:15 by the clock, every day.
+   - Right: `sky` (rule 8). It's the only bump, and the dip is 1% of the readings.
+   - Got: `sky` after 120 days, but `undecided` (`no_clear_timescale`) after 180, 240, 365 and 730.
+     After a year it's 1.05 high and seen on 356 of 365 days. A dip of 5, or of 3 for half an hour,
+     does the same to a year. Flagging those minutes mends it, but nothing in the reply says to.
+3. **A star two hours from a stronger one isn't listed at all.**
+   - Input: 120 days with two stars, each an hour wide: 10 high at 05:00, and 1.0 high at 07:00.
+   - Right: a bump at 07:00. The served star curve falls to 0.32 at 06:12 and rises to 0.96 at 07:00,
+     which is over 100 times its noise. No daily source is there to keep it unlisted (rules 8, 10).
+   - Got: `sky` at 05:00, and a false `sky` at 05:46 (0.26 high, 176 minutes wide), as in the last
+     review's bug 1. Nothing is at 07:00, even after a year. If the stronger is 5 high, the fainter
+     is listed, but as `not_repeated`, seen on 52 of 120 days. Three hours apart, both are `sky`.
+4. **Ten minutes of interference lose readings as spikes if they cross midnight.**
+   - Input: 60 days with 5.0 added from 23:58 up to 00:08, every night.
+   - Right: no spikes (rule 13), and 2.5 in the clock curve's 23:56 bin. The same source at 11:58
+     gets just that in the 11:56 bin.
+   - Got: 120 readings replaced, and a level of 0.03 in that bin. The bump is 12 minutes wide, against
+     16 at noon. It also happens from 23:52 to 00:02, and to a source that lasts an hour from 23:58.
+
+### Known gaps that could hurt, for the owner to decide
+
+The first two come from NOTES.md's "hold its strength throughout". Each has the reason
+`not_repeated`, which doesn't tell the club what happened.
+
+- **A better amplifier can cost a star its verdict.** The star is 2.0 high from
+  day 120 on, and the change is logged. After 365 days it's `undecided`, though seen on all of them.
+  A height of 1.6 does it too. It's `sky` after 730 days, or with `?from=` the day of the change.
+- **In decibels, the school shrinks a star that passes under it, with the same result.** Each reading
+  adds `10·log10(1 + star + school)`, with a star 1 high and an hour wide at 12:00, and a school of 5
+  from 07:30 up to 15:30, Monday to Friday. From 2024-09-02, the star is `undecided` after 180 and 365
+  days, and `sky` after 730. With a school of 10 it's `sky` after 180.
+- **Frequent changes make `local` bumps out of a star** (each starts a new baseline). A year with only
+  a star 1.0 high and three hours wide at 20:00, and a note logged at 23:00 each day, has two, up to
+  0.04 high.
+
+### Tried, with no bug found
+
+- Stars up to eight hours wide, lopsided or flat-topped, the Moon, daily warming, a drifting gain,
+  school bells, a summer break, and timers in the hours when the clocks change.
+- 1,200 drawn skies in seven time zones, with dips, outages, changes of gain, coarse steps and
+  readings 1 to 10 minutes apart. All got 200, and none of the 600 with only interference had a `sky`.
+  Of about 400 with only stars and no drift in gain, one had a faint `local`, as NOTES.md allows.
+- Two years at a reading a second (6 s a read, under 1 GB, and nothing lost by a kill), three days at
+  1,000 a minute, and 20 years at one every two minutes (10 s). No year with a timer took over 5 s.
+- A full log of 10,000 changes, paged through ties while changes were withdrawn. Idempotency keys from
+  two members and a stranger, flags that run past 9999, and reads that race a move.
+- Data saved by the build from before flags is served the same. That build refuses data with a flag.
+- A write past a limit on file size gets 507, and leaves just the accepted samples. A second server
+  on the same data refuses to start. Data reached through a link is refolded for a new longitude.
