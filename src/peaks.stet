@@ -16,7 +16,8 @@ pub data Peak {
   top: BinIndex,
   height: F64,
   feet: (Int, Int),  // They aren't wrapped either.
-  // For each bin from one foot to the other, how far the peak is above the line between its feet.
+  // For each bin from one foot to the other, what the peak itself adds: not the ground that it
+  // stands on, nor a neighbor's tail.
   shape: List<F64?>,
 } where height > 0.0
 
@@ -55,27 +56,46 @@ pub fn measure(curve: [Point?], top: BinIndex) -> Peak {
 
   summit = curve[top] else panic("a peak's top isn't empty")
 
-  // An edge has to be clearly below half, or a dip in the noise would make a faint peak seem
-  // narrow.
-  edge_height = summit.height / 2.0 - 2.0 * summit.noise
-  (left, right) = (find_edge(curve, top, -1, edge_height), find_edge(curve, top, 1, edge_height))
+  (left, right) = (find_edge(curve, top, summit, -1), find_edge(curve, top, summit, 1))
 
   width = right - left
-  reach = min(width, (bin_count - width) / 2)
-  (start, start_height) = find_foot(curve, left, -1, reach)
-  (end, end_height) = find_foot(curve, right, 1, reach)
+  bell = fit_bell(curve, top, summit.height, width)
+  reach = min(max(width, bell.tail_length(summit.noise)), (bin_count - width) / 2)
+  start = find_foot(curve, bell, left, -1, reach)
+  end = find_foot(curve, bell, right, 1, reach)
 
   var shape: List<F64?> = List.filled(bin_count, none)
-  for position in start..=end {
+  for position in start.position..=end.position {
     point = curve[wrap(position)] else continue
-    ground = start_height + (end_height - start_height) * F64(position - start) / F64(end - start)
-    shape[wrap(position)] = point.height - ground
+    along = F64(position - start.position) / F64(end.position - start.position)
+    rise = point.height - (start.ground + (end.ground - start.ground) * along)
+    shape[wrap(position)] = if start.valley <= position <= end.valley {
+      rise - start.neighbor_at(bell, position) - end.neighbor_at(bell, position)
+    } else {
+      tail = if position < start.valley { start.tail } else { end.tail }
+      rise.clamp(0.0, tail * bell.at(position))
+    }
   }
 
-  Peak { left, right, top, height: summit.height, feet: (start, end), shape }
+  Peak { left, right, top, height: summit.height, feet: (start.position, end.position), shape }
 }
 
-fn find_edge(curve: [Point?], top: Int, direction: Int, height: F64) -> Int {
+// An edge has to be clearly below half, or a dip in the noise would make a faint peak seem narrow.
+// But any valley under half will do, if the curve clearly rises again beyond it.
+fn find_edge(curve: [Point?], top: Int, summit: Point, direction: Int) -> Int {
+  proved require curve.size == bin_count and (direction == 1 or direction == -1)
+
+  claim 0 < (result - top) * direction < bin_count and is_under(curve, result, summit.height / 2.0)
+  claim every position in min(top, result) + 1..max(top, result) {
+    not is_under(curve, position, summit.height / 2.0 - 2.0 * summit.noise)
+  }
+
+  near = first_under(curve, top, direction, summit.height / 2.0)
+  far = first_under(curve, top, direction, summit.height / 2.0 - 2.0 * summit.noise)
+  find_valley(curve, near, direction, (far - near) * direction).0
+}
+
+fn first_under(curve: [Point?], top: Int, direction: Int, height: F64) -> Int {
   proved require curve.size == bin_count and (direction == 1 or direction == -1)
 
   claim 0 < (result - top) * direction < bin_count and is_under(curve, result, height)
@@ -91,16 +111,95 @@ fn find_edge(curve: [Point?], top: Int, direction: Int, height: F64) -> Int {
   panic("a curve comes down to its median somewhere")
 }
 
+// A source crosses the beam as a bell, so this says how a peak goes on where a neighbor hides it.
+// `width` is at half of its height.
+data Bell { center: F64, width: F64, height: F64 }
+
+// It's fitted high up, where a neighbor adds little, but is no wider than a flat-topped peak.
+fn fit_bell(curve: [Point?], top: Int, height: F64, widest: Int) -> Bell {
+  proved require curve.size == bin_count
+
+  part: F64 = 0.75
+  (first, last) = (crossing(curve, top, -1, part * height), crossing(curve, top, 1, part * height))
+  width = min((last - first) / (-part.log2()).sqrt(), F64(widest))
+  Bell { center: (first + last) / 2.0, width, height }
+}
+
+// Where between two bins the curve comes down to that height.
+fn crossing(curve: [Point?], top: Int, direction: Int, height: F64) -> F64 {
+  proved require curve.size == bin_count and (direction == 1 or direction == -1)
+
+  position = first_under(curve, top, direction, height)
+  outer = curve[wrap(position)] else panic("an empty bin isn't under any height")
+  inner = curve[wrap(position - direction)] else return F64(position)
+  F64(position) - F64(direction) * (height - outer.height) / (inner.height - outer.height)
+}
+
+fn Bell.at(self, position: Int) -> F64 {
+  @height * 0.5.pow(4.0 * ((F64(position) - @center) / @width).powi(2))
+}
+
+// How many bins it takes to fall from half of its height into the noise.
+fn Bell.tail_length(self, noise: F64) -> Int {
+  bins = @width * ((@height / noise).log2().sqrt() - 1.0) / 2.0
+  bins.ceil().to_int() else panic("a peak is above its noise")
+}
+
+// Where one side of a peak ends. Past the `valley`, the curve is mostly a neighbor's.
+data Foot {
+  position: Int,
+  valley: Int,
+  ground: F64 = 0.0,  // the height of whatever the peak stands on there
+  // How high its own tail and the neighbor's are in the valley, as multiples of its bell there.
+  tail: F64 = 0.0,
+  neighbor: F64 = 0.0,
+}
+
+// Where two tails meet they're about as steep, so the neighbor's is taken to mirror the peak's.
+fn Foot.neighbor_at(self, bell: Bell, position: Int) -> F64 {
+  @neighbor * bell.at(2 * @valley - position)
+}
+
+// The curve may stop falling because the peak stands on something wider, which isn't part of it. Or
+// its tail may have met a neighbor's, and to take that for ground would leave part of both behind.
+fn find_foot(curve: [Point?], bell: Bell, edge: Int, direction: Int, reach: Int) -> Foot {
+  proved require curve.size == bin_count and (direction == 1 or direction == -1)
+
+  (valley, lowest) = find_valley(curve, edge, direction, reach)
+  if lowest > 3.0 * bell.at(valley) { return Foot { position: valley, valley, ground: lowest } }
+
+  position = edge + direction * reach
+  if valley == position or lowest <= 0.0 { return Foot { position: valley, valley } }
+  tails = lowest / bell.at(valley)
+  Foot { position, valley, tail: min(tails, 1.0), neighbor: max(tails - 1.0, 0.0) }
+}
+
 // Follows a slope outward for `reach` bins, or to the valley before the next peak. Returns where it
-// ends, and the height of whatever the peak stands on there.
-fn find_foot(curve: [Point?], edge: Int, direction: Int, reach: Int) -> (Int, F64) {
-  var valley = edge, lowest = F64.infinity()
-  for distance in 0..=reach {
-    position = edge + direction * distance
+// ends, and the lowest height on the way.
+fn find_valley(curve: [Point?], start: Int, direction: Int, reach: Int) -> (Int, F64) {
+  proved require curve.size == bin_count and (direction == 1 or direction == -1)
+  require reach >= 0
+
+  claim 0 <= (result.0 - start) * direction <= reach
+  claim result.0 == start + direction * reach or every height: F64 {
+    if is_under(curve, start, height) { is_under(curve, result.0, height) }
+  }
+
+  var valley = start, lowest = F64.infinity()
+  for distance in 0..reach + 1 {
+    invariant 0 <= (valley - start) * direction <= reach
+    invariant if distance == 0 { valley == start and lowest == F64.infinity() }
+    invariant every height: F64 {
+      if distance > 0 and is_under(curve, start, height) {
+        lowest < height and is_under(curve, valley, height)
+      }
+    }
+
+    position = start + direction * distance
     point = curve[wrap(position)] else continue
-    if point.height > lowest + significance * point.noise { return (valley, max(lowest, 0.0)) }
+    if point.height > lowest + significance * point.noise { return (valley, lowest) }
     if point.height < lowest { (valley, lowest) = (position, point.height) }
   }
 
-  (edge + direction * reach, max(lowest, 0.0))
+  (start + direction * reach, lowest)
 }
