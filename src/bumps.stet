@@ -4,7 +4,7 @@
 import ./candidate { Candidate }
 import ./curves { Curves }
 import ./days { Cell, Day, Mean, are_among, curve_of, have_same_cells }
-import ./peaks { Point, measure, significance }
+import ./peaks { Peak, Point, measure, significance }
 import ./timescale { Rhythm, Site, bin_count, bin_seconds, seconds_per_day }
 import ./verdict { Evidence, Verdict, judge }
 
@@ -251,7 +251,9 @@ fn Search.bump_of(self, candidate: Candidate, site: Site) -> Bump? {
   claim terminates
   decreases (@days.size, 1)
 
-  var evidence = candidate.evidence(@received, @days, site)
+  // It has to show in the days as received too, where its neighbors would outweigh it at its feet.
+  apart = Candidate { ..candidate, peak: candidate.peak.clear_of(@peaks_in(candidate.rhythm)) }
+  var evidence = apart.evidence(@received, @days, site)
   if candidate.rhythm is :star
       and clear_days_if_outshone(@daily_glare(candidate), candidate.peak.height) is some(clear) {
     if @on_clear_days(candidate, clear, site) is some(bump) and bump.verdict is :sky { return bump }
@@ -259,7 +261,7 @@ fn Search.bump_of(self, candidate: Candidate, site: Site) -> Bump? {
   }
 
   if evidence.sightings.is_empty() { return none }
-  judged(candidate, evidence, @days)
+  judged(apart, evidence, @days)
 }
 
 // The Sun grows, fades and wanders with the seasons, so subtracting one shape from every day leaves
@@ -344,6 +346,12 @@ spec fn are_picked_from(days: [Day], received: [Day], numbers: [Int]) -> Bool {
 
 fn pick<T: Copy>(items: [T], positions: [Int]) -> List<T> {
   positions.map(position => copy items[position])
+}
+
+fn Search.peaks_in(self, rhythm: Rhythm) -> List<Peak> {
+  @removals.filter_map(removal => {
+    if removal.candidate.rhythm == rhythm { copy removal.candidate.peak } else { none }
+  })
 }
 
 // How much has been subtracted from each bin by the bumps of its own rhythm.

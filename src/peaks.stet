@@ -25,6 +25,20 @@ fn wrap(position: Int) -> BinIndex { position.floor_mod(bin_count) }
 
 pub fn Peak.contains(self, index: Int) -> Bool { 0 < wrap(index - @left) < @right - @left }
 
+// Takes out of its shape the bins where those other peaks rise by over half of its height.
+pub fn Peak.clear_of(self, peaks: [Peak]) -> Peak {
+  claim identical(result, Peak { ..self, shape: result.shape })
+
+  others = List.filled_by(bin_count, index => peaks.sum(other => other.shape[index] else 0.0))
+  ground = List.filled_by(@right - @left + 1, offset => others[wrap(@left + offset)]).min()
+    else panic("a peak has bins")
+  shape = List.filled_by(bin_count, index => {
+    if others[index] - ground > @height / 2.0 { none } else { @shape[index] }
+  })
+
+  Peak { ..self, shape }
+}
+
 // Its edges are on either side of its top, where the curve is under half of its height, so it's
 // never narrower than the curve shows. Nor do they pass a bin that's two noises under half.
 pub spec fn Peak.is_measured_on(self, curve: [Point?]) -> Bool {

@@ -46,3 +46,10 @@ test "a valley that's only just under half is an edge, if the curve clearly rise
   expect measure(curve_with(100, [1.0, 0.495, 1.0]), 100).right == 101
   expect measure(curve_with(100, [1.0, 0.495, 0.51]), 100).right == 103
 }
+
+test "a peak that's clear of a neighbor keeps just the bins where that's low" {
+  peak = measure(curve_with(100, [1.0, 3.0, 4.0, 3.0, 1.0]), 102)
+  neighbor = measure(curve_with(105, [1.0, 9.0, 1.0]), 106)
+  shape = peak.clear_of([neighbor]).shape
+  expect shape[102] == 4.0 and shape[105] == 0.0 and shape[106] is none
+}
