@@ -37,6 +37,8 @@ pub fn find_bumps(days: [Day], site: Site) -> List<Bump> {
     proof has_room_for_each_bin(search.taken)
   }
 
+  search.drop_buried()
+
   // Each is judged with all of the others out of the way.
   var bumps = List<Bump>()
   for _ in 0..search.removals.size {
@@ -207,6 +209,15 @@ fn Search.remeasure(edit self, position: Int) {
   curve = @curves.get(@days, earlier.rhythm)
   if @tallest_on(earlier.rhythm, curve, index => earlier.peak.contains(index)) is some(candidate) {
     @remove(candidate)
+  }
+}
+
+// Bumps that overlap can leave some of their height behind as ground, which then passes for a wider
+// bump under them. Putting that back returns it to them.
+fn Search.drop_buried(edit self) {
+  for position in reverse 0..@removals.size {
+    candidate = @removals[position].candidate
+    if candidate.peak.is_buried(@peaks_in(candidate.rhythm)) { _ = @put_back(position) }
   }
 }
 

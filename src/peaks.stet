@@ -39,6 +39,21 @@ pub fn Peak.clear_of(self, peaks: [Peak]) -> Peak {
   Peak { ..self, shape }
 }
 
+// Whether it lies mostly under taller peaks. A wide one may just be the ground that it stands on,
+// so that only counts if it's far taller.
+pub fn Peak.is_buried(self, peaks: [Peak]) -> Bool {
+  above = peaks.filter(other => {
+    other.right - other.left < @right - @left or other.height > 20.0 * @height
+  })
+
+  cover = List.filled_by(@right - @left - 1, offset => {
+    above.sum(other => other.shape[wrap(@left + 1 + offset)] else 0.0)
+  })
+
+  cover.any(height => height > 2.0 * @height)
+    and 3 * cover.count(height => height > @height / 2.0) > 2 * cover.size
+}
+
 // Its edges are on either side of its top, where the curve is under half of its height, so it's
 // never narrower than the curve shows. Nor do they pass a bin that's two noises under half.
 pub spec fn Peak.is_measured_on(self, curve: [Point?]) -> Bool {

@@ -53,3 +53,10 @@ test "a peak that's clear of a neighbor keeps just the bins where that's low" {
   shape = peak.clear_of([neighbor]).shape
   expect shape[102] == 4.0 and shape[105] == 0.0 and shape[106] is none
 }
+
+test "a wide peak is buried by narrow ones that cover most of it, and they aren't by it" {
+  wide = measure(curve_with(100, List.filled(20, 1.0)), 110)
+  narrow = [100, 111].map(start => measure(curve_with(start, List.filled(9, 3.0)), start))
+  expect wide.is_buried(narrow + [wide]) and not wide.is_buried([narrow[0], wide])
+  expect not narrow[0].is_buried(narrow + [wide])
+}
