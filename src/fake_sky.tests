@@ -87,7 +87,13 @@ pub data Sky {
   baseline_scatter: F64 = 3.0,  // from day to day
   is_whole: Bool = false,       // It rounds each reading to a whole decibel.
   changes_after: List<Duration> = [],
+  // From each delay on, the stars are that many times their height. They're in order of time.
+  star_gains: List<(Duration, F64)> = [],
   seed: u64 = 1,
+}
+
+pub fn Sky.star_gain(self, delay: Duration) -> F64 {
+  @star_gains.last_where(((from, _)) => from <= delay)?.1 else 1.0
 }
 
 pub fn Sky.readings(self) -> List<(Moment, F64)> {
@@ -100,7 +106,11 @@ pub fn Sky.readings(self) -> List<(Moment, F64)> {
 
     seconds = (at - @start).seconds()
     if seconds / 3600 % 24 < @hours_a_day {
-      signal = @sources.sum(source => source.strength(@site, at, seconds / 86_400))
+      signal = @sources.sum(source => {
+        gain = if source.timescale is :star { @star_gain(at - @start) } else { 1.0 }
+        gain * source.strength(@site, at, seconds / 86_400)
+      })
+
       sunshine = @sun?.strength(at) else 0.0
       wander = @wander * (tau * F64(seconds) / 33_000.0).sin()
       spike = if rng.below(300) == 0 { @spike } else { 0.0 }

@@ -1,6 +1,7 @@
 // What the club relies on: each star is found, and nothing else is called sky.
 import random
 import ./bumps { Bump, find_bumps }
+import ./days { mean }
 import ./fake_sky { Sky, Source }
 import ./helpers { moment }
 import ./timescale { Timescale }
@@ -19,9 +20,10 @@ fn expect_just_its_stars(sky: Sky) -> List<Bump> {
   bumps = find_bumps(sky.stack().days, sky.site)
   found = bumps.filter(bump => bump.verdict is :sky)
   stars = sky.sources.filter(source => source.timescale is :star)
+  gain = mean(List.filled_by(sky.days, day => sky.star_gain(24h * day + 12h)))
   expect found.size == stars.size
   for star in stars {
-    height = star.height
+    height = star.height * gain
     expect found.any(bump => {
       star.minutes_from(bump.center_seconds) <= 8.0 and (bump.height / height - 1.0).abs() <= 0.15
     })
@@ -39,6 +41,38 @@ test "two neighboring stars make no third" {
 test "a star beside a stronger one is found" {
   sources = [Source { ..the_star, height: each(10.0, 5.0) }, Source { ..the_star, hour: 7.0 }]
   expect expect_just_its_stars(from_may(120, sources)).size == 2
+}
+
+// A change is logged, and from then on the stars are `gain` times as high.
+fn with_amplifier(sky: Sky, delay: Duration, gain: F64) -> Sky {
+  Sky { ..sky, changes_after: [delay], star_gains: [(delay, gain)] }
+}
+
+test "a better amplifier doesn't cost a star its verdict, and nor does a worse one" {
+  sky = with_amplifier(from_may(365, [the_star]), 24h * 120, each(2.0, 1.6, 3.0, 0.5))
+  expect expect_just_its_stars(sky).size == 1
+}
+
+// The source as it is up to that day, and the other from then on.
+fn replaced(source: Source, day: Int, other: Source) -> List<Source> {
+  [
+    Source { ..source, schedule: :between_days(0, day - 1) },
+    Source { ..other, schedule: :between_days(day, 999) },
+  ]
+}
+
+test "interference that moves and grows at a logged change isn't a star" {
+  lunch = Source { timescale: :clock, hour: 12.0, minutes: 45.0, height: 2.0 }
+  sources = replaced(lunch, 12, Source { ..lunch, hour: 11.25, height: 4.0 })
+  start = moment("2024-01-08T00:00:00-05:00")
+  _ = expect_just_its_stars(Sky { ..from_may(24, sources), start, changes_after: [24h * 12] })
+}
+
+test "nor is the Sun, if it grows at a logged change as the clocks go back" {
+  sun = Source { timescale: :clock, is_utc: true, hour: 17.0, minutes: 60.0, height: 4.0 }
+  sky = from_may(each(30, 180), replaced(sun, 14, Source { ..sun, height: 8.0 }))
+  start = moment("2024-10-20T00:00:00-04:00")
+  _ = expect_just_its_stars(Sky { ..sky, start, changes_after: [24h * 14] })
 }
 
 // The tests below draw from fixed seeds, because a verdict is statistical.
