@@ -157,3 +157,63 @@ test "a neighbor doesn't get a star decided before the drift passes its true wid
       or F64(drift_seconds(bump.evidence.sightings)) > narrowest * 60.0
   }
 }
+
+// It's from a third to three, and often at either end.
+fn random_gain(edit rng: random.Rng) -> F64 {
+  3.0.pow([-1.0, 1.0, 2.0 * rng.float() - 1.0][rng.below(3)])
+}
+
+test "a star is found whatever one or two logged changes do to it, among others that do nothing" {
+  set_time_limit(120s)
+  var rng = random.new(u64(each(0..40)))
+  star = Source { ..the_star, hour: 24.0 * rng.float() }
+  var sky = in_any_season(edit rng, rng.between(40, 150), [star])
+  var gain = 1.0
+  for hours in List.filled_by(rng.between(1, 2), _ => rng.below(24 * sky.days)).sorted() {
+    gain *= random_gain(edit rng)
+    sky.star_gains.push((1h * hours, gain))
+    sky.changes_after.push(1h * hours)
+  }
+
+  for day in 0..sky.days by [1, 7, 999][rng.below(3)] { sky.changes_after.push(24h * day) }
+  _ = expect_just_its_stars(sky)
+}
+
+test "a source that triples with nothing in the log isn't sky, whatever is logged on other days" {
+  var rng = random.new(u64(each(0..20)))
+  sudden: List<(Duration, F64)> = [(24h * 40, 3.0)]
+  gradual = List.filled_by(120, day => (24h * day, 1.0 + F64(day) / 60.0))
+  days_logged =
+    List.filled_by(rng.below(4), _ => [rng.below(20), rng.between(60, 119)][rng.below(2)])
+  sky = Sky {
+    ..in_any_season(edit rng, 120, [the_star]),
+    star_gains: each(sudden, gradual),
+    changes_after: days_logged.map(day => 24h * day),
+  }
+
+  verdicts = find_bumps(sky.stack().days, sky.site).map(bump => bump.verdict)
+  expect verdicts == [:undecided(:not_repeated)]
+}
+
+// It's moved about as far as a star would have drifted, since that's when it looks most like one.
+test "interference that's rescheduled at a logged change isn't sky, whatever that does to its height" {
+  set_time_limit(120s)
+  var rng = random.new(u64(each(0..100)))
+  source = Source {
+    timescale: :clock,
+    hour: 2.0 + 22.0 * rng.float(),
+    minutes: 20.0 + 60.0 * rng.float(),
+    height: 1.0 + 9.0 * rng.float(),
+    is_square: rng.chance(0.5),
+  }
+
+  days = (source.minutes / 4.0 * (1.4 + rng.float())).to_int() else panic("a width is finite")
+  day = rng.between(days / 3, days * 2 / 3)
+  hour = source.hour - F64(days) * (1.5 + rng.float()) / 60.0
+  sources =
+    replaced(source, day, Source { ..source, hour, height: source.height * random_gain(edit rng) })
+  _ = expect_just_its_stars(Sky {
+    ..in_any_season(edit rng, days, sources),
+    changes_after: [24h * day],
+  })
+}
