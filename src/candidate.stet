@@ -1,5 +1,6 @@
 // Compares a peak of a stacked curve with the days that went into it, to gather its evidence.
-import ./days { Cell, Day, Mean, Span, curve_of, fold, mean, standard_deviation }
+import ./days { Cell, Day, Mean, Span, confidence, curve_of, fold, mean, repeats }
+import ./gains { Gains, Showing }
 import ./peaks { Peak, Point }
 import ./timescale { Rhythm, Site, bin_seconds }
 import ./verdict { Evidence, Sighting }
@@ -72,9 +73,6 @@ pub fn Candidate.pass_on(self, day: Day) -> Pass? {
   Pass { at: top_cell.at, scale: 1.0 + covariance / variance }
 }
 
-// How many standard errors it takes to rule out chance.
-const confidence = 3.0
-
 // Its rhythm has to beat each of the other timescale's. Beating clock time doesn't make it a star,
 // since the Sun comes an hour earlier when the clocks go back, which is the way that a star moves.
 fn Candidate.lines_up(self, days: [Day]) -> Bool {
@@ -110,8 +108,8 @@ fn scatter_of(cells: [Cell], rhythm: Rhythm) -> Scatter? {
 // Anything that comes back every 24 hours, whatever its shape, adds the same to all of the cells in
 // one daily slot. So this fits a peak of the star curve to just the differences within each slot,
 // and asks whether they show over half of its height.
-fn Candidate.moves_with_the_stars(self, days: [Day]) -> Bool {
-  (in_first, in_last) = (@running_fits(days), @running_fits(days.reversed()))
+fn Candidate.moves_with_the_stars(self, days: [Day], gains: Gains) -> Bool {
+  (in_first, in_last) = (@running_fits(days, gains), @running_fits(days.reversed(), gains))
 
   // It takes at least the variance of two samples that differ by half of the height to tell.
   if in_first[days.size].variance < @peak.height.powi(2) / 8.0 { return false }
@@ -127,11 +125,14 @@ fn Candidate.moves_with_the_stars(self, days: [Day]) -> Bool {
 }
 
 // Returns the fit within the first `n` days, for each `n` from none of them to all.
-fn Candidate.running_fits(self, days: [Day]) -> List<Fit> {
+fn Candidate.running_fits(self, days: [Day], gains: Gains) -> List<Fit> {
   var slots = Map<(Int, Int), Slot>(), fit = Fit {}, fits: List<Fit> = [Fit {}]
-  for day in days {
+  for number, day in days {
+    // A change that alters the stars alters the daily sources too, which mustn't pass for motion.
+    gain = gains.on(day)
+    if number > 0 and gain != gains.on(days[number - 1]) { slots.clear() }
     for (cell, shape) in @cells_under(day) {
-      fit = fit.plus(slots.get_or_insert(cell.daily_slot(), Slot {}).add(cell, shape))
+      fit = fit.plus(slots.get_or_insert(cell.daily_slot(), Slot {}).add(cell, gain * shape))
     }
 
     fits.push(fit)
@@ -174,32 +175,36 @@ pub fn Candidate.evidence(self, received: [Day], isolated: [Day], site: Site) ->
   claim @is_passed_at_each(result.sightings, isolated)
   claim result.sightings.size <= result.days_watched <= isolated.size
 
-  var scales = List<F64>(), sightings = List<Sighting>()
+  gains = @gains_on(isolated)
+  var scales = List<F64>(), evened = List<F64>(), sightings = List<Sighting>()
   for number, day in isolated {
     pass = @pass_on(day) else continue
+    gain = gains.on(day)
     scales.push(pass.scale)
-    if @pass_on(received[number]) is some(raw) and min(pass.scale, raw.scale) >= 0.5 {
+    evened.push(pass.scale / gain)
+    if @pass_on(received[number]) is some(raw) and min(pass.scale, raw.scale) >= 0.5 * gain {
       sightings.push(Sighting { at: pass.at, utc_offset: site.utc_offset(pass.at) })
     }
   }
 
   // A subtraction can leave a hole that keeps star time, so a star has to move in `received` too.
-  lines_up = @lines_up(isolated) and (@rhythm is not :star or @moves_with_the_stars(received))
+  lines_up =
+    @lines_up(isolated) and (@rhythm is not :star or @moves_with_the_stars(received, gains))
   Evidence {
     timescale: @rhythm.timescale,
     width_seconds: (@peak.right - @peak.left) * bin_seconds,
     sightings,
     days_watched: scales.size,
     repeats: repeats(scales),
-    is_steady: is_steady(scales),
+    is_steady: is_steady(evened),
     lines_up,
   }
 }
 
-// A few wild days can make a bump in the average, but they make its standard error as large.
-fn repeats(scales: [F64]) -> Bool {
-  scales.size >= 2
-    and mean(scales) > confidence * standard_deviation(scales) / F64(scales.size).sqrt()
+// Only a star has to hold its strength, so only a star is allowed for the changes in the log.
+fn Candidate.gains_on(self, days: [Day]) -> Gains {
+  if @rhythm is not :star { return Gains.even() }
+  Gains.of(days.filter_map(day => Showing { setup: day.setup, scale: (try @pass_on(day)).scale }))
 }
 
 // A smear is built up only while its source drifts past, so it's faint in some part of the data.

@@ -49,6 +49,7 @@ pub fn Mean.value(self) -> F64 {
 pub data Day {
   date: time.Date,
   steady_offset: zone.OffsetSeconds,
+  setup: Int,  // how many equipment changes came before its first sample
   cells: List<Cell> = [],
   // Where each bin's cells are, in each rhythm, so that a narrow bump needs only its part of the
   // day.
@@ -218,6 +219,15 @@ pub fn standard_deviation(values: [F64]) -> F64 {
 
   middle = mean(values)
   (values.sum(value => (value - middle).powi(2)) / F64(values.size - 1)).sqrt()
+}
+
+// How many standard errors it takes to rule out chance.
+pub const confidence = 3.0
+
+// A few wild days can make a bump in the average, but they make its standard error as large.
+pub fn repeats(scales: [F64]) -> Bool {
+  scales.size >= 2
+    and mean(scales) > confidence * standard_deviation(scales) / F64(scales.size).sqrt()
 }
 
 fn median(values: [F64]) -> F64? { (try sorted.quantiles(values, [0.5]))[0] }

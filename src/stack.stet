@@ -84,7 +84,7 @@ pub spec fn Stack.drifts_more_than(self, seconds: Int) -> Bool {
   }
 }
 
-fn Stack.add_run(edit self, date: time.Date, run: [Sample]) {
+fn Stack.add_run(edit self, date: time.Date, setup: Int, run: [Sample]) {
   claim @folded == old @folded + run and @left_out == old @left_out
   claim @pointing == old @pointing and identical(@site, old @site)
   claim @samples == old @samples + run.size
@@ -95,7 +95,7 @@ fn Stack.add_run(edit self, date: time.Date, run: [Sample]) {
 
   if run.is_empty() { return }
   steady_offset = @days.first()?.steady_offset else @site.utc_offset(@site.start_of_day(date))
-  if @days.last()?.date != date { @days.push(Day { date, steady_offset }) }
+  if @days.last()?.date != date { @days.push(Day { date, steady_offset, setup }) }
   for done, sample in clean(run) {
     invariant every index: BinIndex {
       @star[index].samples
@@ -261,7 +261,7 @@ pub fn stack_of(
     date = site.date(run.start)
     if run.pointing == selection.pointing and selection.has_date(date) {
       parted = sweep.part(archive.between(run.start, run.end))
-      stack.add_run(date, parted.unflagged)
+      stack.add_run(date, changes.count(change => change.at <= run.start), parted.unflagged)
       stack.count_flagged(parted.flagged)
       tally.add(parted.flagged)
     }

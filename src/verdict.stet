@@ -10,7 +10,7 @@ pub data Evidence {
   sightings: List<Sighting>,
   days_watched: Size,  // on which there were samples that could have shown it
   repeats: Bool,       // more steadily than chance would explain
-  is_steady: Bool,     // at about the same strength in each third of the days
+  is_steady: Bool,     // in each third of the days, apart from what logged changes did to it
   lines_up: Bool,      // clearly better on its own timescale than on the other
 }
 
