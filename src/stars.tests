@@ -75,6 +75,20 @@ test "nor is the Sun, if it grows at a logged change as the clocks go back" {
   _ = expect_just_its_stars(Sky { ..sky, start, changes_after: [24h * 14] })
 }
 
+// The readings are lower for that many minutes, from that minute of the clock's day.
+fn dip(from: Int, minutes: Int, depth: F64) -> Source {
+  hour = (F64(from) + F64(minutes - 1) / 2.0) / 60.0 % 24.0
+  Source { timescale: :clock, hour, minutes: F64(minutes), height: -depth, is_square: true }
+}
+
+const calibration = dip(180, 15, 10.0)
+
+test "a daily calibration doesn't cost a star its verdict, and isn't a bump" {
+  (days, source) =
+    each((120, calibration), (180, calibration), (365, calibration), (365, dip(180, 30, 3.0)))
+  expect expect_just_its_stars(from_may(days, [the_star, source])).size == 1
+}
+
 // The tests below draw from fixed seeds, because a verdict is statistical.
 fn in_any_season(edit rng: random.Rng, days: Int, sources: [Source]) -> Sky {
   Sky {
