@@ -231,3 +231,21 @@ test "interference that's rescheduled at a logged change isn't sky, whatever tha
     changes_after: [24h * day],
   })
 }
+
+// It may follow the clocks or not, and may take the weekends off.
+fn random_dip(edit rng: random.Rng) -> Source {
+  minutes = [rng.between(5, 60), 60][rng.below(2)]
+  Source {
+    ..dip(rng.below(1440), minutes, 0.5 * 60.0.pow(rng.float())),
+    is_utc: rng.chance(0.3),
+    schedule: if rng.chance(0.3) { :weekdays } else { :daily },
+  }
+}
+
+test "a star is found in spite of any daily dip of up to an hour, which gets no verdict itself" {
+  set_time_limit(120s)
+  var rng = random.new(u64(each(0..40)))
+  sources = [Source { ..the_star, hour: 24.0 * rng.float() }, random_dip(edit rng)]
+  bumps = expect_just_its_stars(in_any_season(edit rng, rng.between(50, 300), sources))
+  expect bumps.all(bump => bump.verdict is not :local)
+}
