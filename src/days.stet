@@ -104,13 +104,36 @@ pub fn Day.add(edit self, sample: Cleaned, star: BinIndex, clock: BinIndex) {
 
   steady = steady_bin(sample.at, @steady_offset)
   if @cells.last().map(last => (last.star, last.clock, last.steady)) != (star, clock, steady) {
-    cell = Cell { at: sample.at, star, clock, steady }
-    span = Span { start: u16(@cells.size), end: u16(@cells.size + 1) }
-    for rhythm in Rhythm.all { @spans[Int(rhythm)][cell.bin(rhythm)].widen(span) }
-    @cells.push(cell)
+    @push(Cell { at: sample.at, star, clock, steady })
   }
 
   @cells[@cells.size - 1].level.add(F64(sample.level) / 1000.0)
+}
+
+fn Day.push(edit self, cell: Cell) {
+  span = Span { start: u16(@cells.size), end: u16(@cells.size + 1) }
+  for rhythm in Rhythm.all { @spans[Int(rhythm)][cell.bin(rhythm)].widen(span) }
+  @cells.push(cell)
+}
+
+// Each of its cells has the time of one of the other's.
+pub spec fn Day.is_part_of(self, other: Day) -> Bool {
+  every cell in @cells {
+    any original in other.cells { original.at == cell.at }
+  }
+}
+
+pub fn Day.drop_bins(edit self, rhythm: Rhythm, is_dropped: [Bool]) {
+  claim @is_part_of(old self)
+
+  var kept = Day { date: @date, steady_offset: @steady_offset, setup: @setup }
+  for cell in @cells {
+    invariant kept.is_part_of(self)
+
+    if not is_dropped[cell.bin(rhythm)] { kept.push(cell) }
+  }
+
+  self = kept
 }
 
 // The mean level in each bin.
@@ -124,7 +147,7 @@ pub fn fold(cells: [Cell], rhythm: Rhythm) -> List<Mean> {
 }
 
 // Averages the days with equal weight, and estimates the noise of each bin from the days that have
-// samples in it. No day may be empty.
+// samples in it.
 pub fn curve_of(days: [Day], rhythm: Rhythm) -> List<Point?> {
   curve_from(columns_of(days, rhythm, 0, bin_count - 1))
 }

@@ -3,8 +3,9 @@
 // Only the raw samples (archive), the members' log (equipment) and their flags (flags) are stored.
 // A read cuts the samples into runs of one day and one pointing (runs), sets aside those that are
 // flagged (sweep), cleans the rest of each run (cleaning), and folds it on both timescales
-// (timescale, stack). The search (bumps) then measures the peaks of the stack's curves (curves,
-// peaks), compares each with the separate days (days, candidate, gains), and judges it (verdict).
+// (timescale, stack). With any daily dips left out (dips), the search (bumps) then measures the
+// peaks of the stack's curves (curves, peaks), compares each with the separate days (days,
+// candidate, gains), and judges it (verdict).
 // Members also see how many of the stack's samples each flag covers (tally, flag_view).
 
 import cores

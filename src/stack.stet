@@ -3,6 +3,7 @@ import time
 import ./archive { Archive, are_in_order }
 import ./cleaning { Cleaned, clean }
 import ./days { Day }
+import ./dips { drop_dips }
 import ./equipment { Change, has_no_tied_moves, is_pointing_at }
 import ./flags { Flag, is_flagged }
 import ./pointing { Pointing }
@@ -47,8 +48,8 @@ pub type Stack {
   pub readonly by_flag: List<Int> = [],  // how many each flag covers, in the order they were given
   pub readonly star: List<Bin> = List.filled(bin_count, Bin {}),
   pub readonly clock: List<Bin> = List.filled(bin_count, Bin {}),
-  pub readonly days: List<Day> = [],
-  pub readonly folded: ProofOnly<List<Sample>> = proof_only([]),    // what went into it
+  pub readonly days: List<Day> = [],  // for the search, so without their daily dips
+  pub readonly folded: ProofOnly<List<Sample>> = proof_only([]),  // what went into it
   pub readonly left_out: ProofOnly<List<Sample>> = proof_only([]),  // what's only counted
 }
   claim @star.size == bin_count and @clock.size == bin_count
@@ -148,6 +149,12 @@ fn Stack.count_flagged(edit self, samples: [Sample]) {
   }
 
   @left_out = proof_only(@left_out + samples)
+}
+
+fn Stack.drop_dips(edit self) {
+  claim identical(self, Stack { ..old self, days: @days })
+
+  drop_dips(edit @days)
 }
 
 pub spec fn count_in(samples: [Sample], site: Site, timescale: Timescale, index: Int) -> Int {
@@ -267,6 +274,7 @@ pub fn stack_of(
     }
   }
 
+  stack.drop_dips()
   stack.by_flag = tally.counts()
   stack
 }
