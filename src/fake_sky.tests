@@ -72,10 +72,18 @@ fn SunInBeam.strength(self, at: Moment) -> F64 {
   10.0 * (1.0 + @power * 0.5.pow(4.0 * widths * widths)).log10()
 }
 
+// It's on for the first `on` seconds of every `period`, counted from the Unix epoch.
+pub data Timer { period: F64, on: F64, height: F64 }
+
+fn Timer.strength(self, at: Moment) -> F64 {
+  if F64(at.seconds()) % @period < @on { @height } else { 0.0 }
+}
+
 pub data Sky {
   days: Int,
   sources: List<Source> = [],
   sun: SunInBeam? = none,
+  timer: Timer? = none,
   site: Site = new_york(),
   start: Moment = moment("2026-11-09T00:00:00-05:00"),
   gap: Duration = 1m,
@@ -112,10 +120,11 @@ pub fn Sky.readings(self) -> List<(Moment, F64)> {
       })
 
       sunshine = @sun?.strength(at) else 0.0
+      hum = @timer?.strength(at) else 0.0
       wander = @wander * (tau * F64(seconds) / 33_000.0).sin()
       spike = if rng.below(300) == 0 { @spike } else { 0.0 }
       for count in 0..@burst {
-        strength = baseline + signal + sunshine + wander + spike + @noise * rng.normal()
+        strength = baseline + signal + sunshine + hum + wander + spike + @noise * rng.normal()
         readings.push((at + 1s * count, if @is_whole { strength.round() } else { strength }))
       }
     }

@@ -2,7 +2,7 @@
 import random
 import ./bumps { Bump, find_bumps }
 import ./days { mean }
-import ./fake_sky { Sky, Source }
+import ./fake_sky { Sky, Source, Timer }
 import ./helpers { moment }
 import ./timescale { Timescale }
 import ./verdict { drift_seconds }
@@ -87,6 +87,26 @@ test "a daily calibration doesn't cost a star its verdict, and isn't a bump" {
   (days, source) =
     each((120, calibration), (180, calibration), (365, calibration), (365, dip(180, 30, 3.0)))
   expect expect_just_its_stars(from_may(days, [the_star, source])).size == 1
+}
+
+const slow_timer = Timer { period: 1200.06, on: 360.0, height: 2.0 }
+
+test "a timer that loses or gains four seconds a day doesn't cost a star its verdict" {
+  set_time_limit(120s)
+  (days, period) =
+    each((60, 1200.06), (120, 1200.06), (365, 1200.06), (730, 1200.06), (365, 1199.94))
+  _ = expect_just_its_stars(Sky {
+    ..from_may(days, [the_star]),
+    timer: Timer { ..slow_timer, period },
+  })
+}
+
+test "that timer and a calibration make no star" {
+  set_time_limit(120s)
+  _ = expect_just_its_stars(Sky {
+    ..from_may(each(60, 120, 365), [calibration]),
+    timer: slow_timer,
+  })
 }
 
 // The tests below draw from fixed seeds, because a verdict is statistical.
