@@ -269,3 +269,30 @@ test "a star is found in spite of any daily dip of up to an hour, which gets no 
   bumps = expect_just_its_stars(in_any_season(edit rng, rng.between(50, 300), sources))
   expect bumps.all(bump => bump.verdict is not :local)
 }
+
+// It comes on every 12 minutes to an hour, and gains or loses up to ten seconds a day.
+fn random_timer(edit rng: random.Rng) -> Timer {
+  seconds = [720.0, 1200.0, 1800.0, 2400.0, 3600.0][rng.below(5)]
+  drift = [-10.0, 10.0, 20.0 * rng.float() - 10.0][rng.below(3)]
+  Timer {
+    period: seconds * (1.0 + drift / 86_400.0),
+    on: seconds * (0.2 + 0.2 * rng.float()),
+    height: 0.5 + 2.0 * rng.float(),
+  }
+}
+
+test "a star is found in spite of any timer that drifts" {
+  set_time_limit(120s)
+  var rng = random.new(u64(each(0..24)))
+  star = Source { ..the_star, hour: 24.0 * rng.float() }
+  sky = in_any_season(edit rng, rng.between(90, 150), [star])
+  _ = expect_just_its_stars(Sky { ..sky, timer: random_timer(edit rng) })
+}
+
+test "without a star, such a timer makes none, even with a dip and a logged change" {
+  set_time_limit(120s)
+  var rng = random.new(u64(each(0..12)))
+  (days, sources) = (rng.between(30, 150), [random_dip(edit rng)])
+  sky = Sky { ..in_any_season(edit rng, days, sources), changes_after: [24h * rng.below(days)] }
+  _ = expect_just_its_stars(Sky { ..sky, timer: random_timer(edit rng) })
+}
