@@ -124,6 +124,15 @@ fn Candidate.moves_with_the_stars(self, days: [Day], gains: Gains) -> Bool {
   true
 }
 
+// A timer that drifts can't be subtracted. But it hardly moves while a star passes, so the cells
+// around the star can still agree better by the clock. That's no reason to doubt a peak that moves
+// with the stars in each third of the days by itself, which a timer that's so slow can't.
+fn Candidate.keeps_moving(self, days: [Day], gains: Gains) -> Bool {
+  [0, 1, 2].all(third => {
+    @moves_with_the_stars(days[days.size * third / 3..days.size * (third + 1) / 3], gains)
+  })
+}
+
 // Returns the fit within the first `n` days, for each `n` from none of them to all.
 fn Candidate.running_fits(self, days: [Day], gains: Gains) -> List<Fit> {
   var slots = Map<(Int, Int), Slot>(), fit = Fit {}, fits: List<Fit> = [Fit {}]
@@ -188,8 +197,13 @@ pub fn Candidate.evidence(self, received: [Day], isolated: [Day], site: Site) ->
   }
 
   // A subtraction can leave a hole that keeps star time, so a star has to move in `received` too.
-  lines_up =
-    @lines_up(isolated) and (@rhythm is not :star or @moves_with_the_stars(received, gains))
+  lines_up = if @rhythm is :star {
+    @moves_with_the_stars(received, gains)
+      and (@lines_up(isolated) or @keeps_moving(isolated, gains))
+  } else {
+    @lines_up(isolated)
+  }
+
   Evidence {
     timescale: @rhythm.timescale,
     width_seconds: (@peak.right - @peak.left) * bin_seconds,
