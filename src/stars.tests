@@ -296,3 +296,14 @@ test "without a star, such a timer makes none, even with a dip and a logged chan
   sky = Sky { ..in_any_season(edit rng, days, sources), changes_after: [24h * rng.below(days)] }
   _ = expect_just_its_stars(Sky { ..sky, timer: random_timer(edit rng) })
 }
+
+test "neighboring stars are found with a timer, a dip and a new amplifier all at once" {
+  set_time_limit(120s)
+  var rng = random.new(u64(each(0..8)))
+  first = Source { ..the_star, hour: 22.0 * rng.float() }
+  second = Source { ..first, hour: first.hour + 1.5 + 0.5 * rng.float() }
+  sources = [first, second, random_dip(edit rng)]
+  timer = Timer { ..random_timer(edit rng), height: 1.0 }
+  sky = Sky { ..in_any_season(edit rng, 150, sources), timer }
+  _ = expect_just_its_stars(with_amplifier(sky, 1h * rng.below(24 * 150), random_gain(edit rng)))
+}
