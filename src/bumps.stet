@@ -207,9 +207,12 @@ fn Search.put_back(edit self, position: Int) -> Candidate {
 fn Search.remeasure(edit self, position: Int) {
   earlier = @put_back(position)
   curve = @curves.get(@days, earlier.rhythm)
-  if @tallest_on(earlier.rhythm, curve, index => earlier.peak.contains(index)) is some(candidate) {
-    @remove(candidate)
-  }
+  found = @tallest_on(earlier.rhythm, curve, index => earlier.peak.contains(index)) else return
+
+  // If neighbors both measured a bin again, each would take up the other's error, and they'd run
+  // away.
+  peak = found.peak.yielding_to(@removed_from(earlier.rhythm), earlier.peak)
+  @remove(Candidate { ..found, peak })
 }
 
 // Bumps that overlap can leave some of their height behind as ground, which then passes for a wider

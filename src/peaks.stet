@@ -25,6 +25,16 @@ fn wrap(position: Int) -> BinIndex { position.floor_mod(bin_count) }
 
 pub fn Peak.contains(self, index: Int) -> Bool { 0 < wrap(index - @left) < @right - @left }
 
+// Keeps the earlier shape in the bins where `others` was higher than that.
+pub fn Peak.yielding_to(self, others: [F64], earlier: Peak) -> Peak {
+  shape = List.filled_by(bin_count, index => {
+    (now, before) = (try @shape[index], earlier.shape[index] else 0.0)
+    some(if others[index] > max(before, 0.0) { before } else { now })
+  })
+
+  Peak { ..self, shape }
+}
+
 // Takes out of its shape the bins where those other peaks rise by over half of its height.
 pub fn Peak.clear_of(self, peaks: [Peak]) -> Peak {
   claim identical(result, Peak { ..self, shape: result.shape })
