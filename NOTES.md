@@ -1,10 +1,7 @@
 # Notes
 
 ## Open questions
-- **May readers who aren't members see anything of a stack's `flags`?** The ticket puts the whole of
-  each flag in a reply that anyone may read, but rule 6 keeps the flags for members, since they name
-  students. The rule wins, so others get no entries. Showing them part of each, such as its times
-  without `note` and `by`, would need the owner to change rule 6.
+None.
 
 ## Rules that must always hold
 1. Every sample that was accepted lands in exactly one bin of star time and one of clock time. That
@@ -13,7 +10,7 @@
 2. A bump stays undecided until the data spans enough days for the two timescales to drift apart by
    more than its width.
    - That's its measured width at half height. A source that overlaps another, or is only partly
-     covered, can measure narrower than it is. In about 80 of 11,000 hard skies, one was decided
+     covered, can measure narrower than it is. In about 110 of 11,000 hard skies, one was decided
      before the data spanned enough days for its true width.
    - Drift counts once it has come full circle, so five days in one January and five in the next
      decide a bump an hour wide. It still has to be seen to move.
@@ -54,6 +51,12 @@
 17. A stack lists a flag at most once, and the flag covers exactly as many of the stack's samples as
     it says.
 18. Listing the flags changes no other count, and no level, bump or verdict.
+19. Stars that stand apart are each listed once, and make no `sky` bump that isn't there. They stand
+    apart if the star curve falls between them to under half of the fainter one's height.
+20. A star that has been watched for long enough is `sky` in spite of a timer that gains or loses up
+    to ten seconds a day, a daily dip of up to an hour, or a logged change that makes it up to three
+    times as tall or a third as tall. README.md has the limits.
+    - Rules 2, 5, 7 and 9 come first.
 
 The real Sun counts as coming back every 24 hours. A timer that's reset days after the clocks change
 doesn't, and nor does interference that starts, stops or moves partway through, so only rule 5
@@ -64,8 +67,8 @@ that fills much of a day's listening, or of the time between two changes, is par
 The owner accepts the rates measured: of 1,000 lone stars heard for 2 to 12 hours a day, 2 also made
 a `local` bump, and 2 were decided before the drift passed their true width.
 
-The verdicts are statistical. Of 11,000 hard skies from `random_sky` in src/bumps.tests, 5 get a
-wrong one (seeds 5465, 5819, 7172, 10379 and 10847). What's left of a star can be listed as a
+The verdicts are statistical. Of 11,000 hard skies from `random_sky` in src/bumps.tests, 6 get a
+wrong one (seeds 4208, 4294, 6913, 10379, 10847 and 10884). What's left of a star can be listed as a
 separate `local` bump, chiefly if the star fills most of the hours of listening, or the samples are
 ten minutes or more apart. Of 100 faint stars that were watched clear of the Sun, 1 to 3 lose their
 verdict in a stack that also has them passing under it.
@@ -99,11 +102,17 @@ verdict in a stack that also has them passing under it.
 - A flicker of one step of the receiver is never a spike, if its steps are a whole unit or finer.
 - A bump is six times the noise above its curve's median. Dips aren't bumps, and nor is the smear
   that a bump leaves on the other curve, though the served curves still show it.
+- A wide bump that lies mostly under taller, narrower ones isn't listed. It adds to their height.
+- A daily dip of up to about two hours is left out of the search, as if it were flagged, if it comes
+  on over an eighth of the days. So a star isn't watched on a day when it's in the dip.
 - A bump is seen on a day that shows at least half of its average height, which a stronger bump
   passing by can hide. To be `sky`, it has to be seen on most days, and hold its strength
   throughout. Over half of its height also has to show between samples taken at the same time of
   day, and still show if the days are cut in two anywhere and only those in the same part are
   compared.
+- Where a star's strength jumps at a logged change, the days on each side are held to their own
+  average, and aren't compared with each other. To allow for noise, the jump may measure up to four
+  times. A day counts with the equipment that it began with.
 - In the search for bumps, a day whose samples skip a bin gives it the level between the nearest
   ones, if both are within 12 minutes. The served curves have only real samples.
 - Changing `LONGITUDE` or `TIME_ZONE` refolds all of the stored samples.

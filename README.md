@@ -81,10 +81,25 @@ that it needs, and once it's `sky`, its height, width and counts of days are fro
 then it's `undecided`, or unlisted. The school counts as a daily source on the days that it's on,
 and a faint star that's never clear of a strong one is never decided.
 
+A star keeps its verdict in spite of these, with no flag needed:
+
+- **Another star, if they stand apart.** The star curve has to fall between them to under half of
+  the fainter one's height. For two equal stars an hour wide, that takes about 90 minutes. Closer
+  ones may be listed as one bump.
+- **A timer that gains or loses up to ten seconds a day.** It adds to the noise, so a strong one
+  delays the verdict. Past about two and a half times the star's height it can count as outshining
+  the star. One that's stronger than the star and comes on only every two to four hours can hide it
+  on most days, whether or not it drifts.
+- **A logged change that makes the stars up to three times as tall, or a third as tall.** The bump's
+  `height` is its average over the days. A source whose strength changes with nothing in the log at
+  that time can be `not_repeated`.
+- **A daily dip of up to an hour,** such as a calibration, however deep. It isn't a bump, and its
+  minutes are left out of the search, though the curves and their counts still have them.
+
 The verdicts have three more limits:
 
 - A source that overlaps another, or is only partly covered, can measure narrower than it is, and so
-  be decided early. That happened in about 80 of 11,000 hard made-up skies.
+  be decided early. That happened in about 110 of 11,000 hard made-up skies.
 - If the search takes the Sun itself for a star, its seasons can still make a `sky` bump. That
   happened in up to 7 of 2,000 made-up terms with the Sun and the school.
 - The receiver should listen all day. Of 1,000 lone stars heard for 2 to 12 hours a day, 2 also made
@@ -209,8 +224,8 @@ same reply apart from the list.
 **A verdict waits for the drift.** A bump is `undecided` unless two of its stack's unflagged
 samples, both taken under the bump, are far enough apart for the stars to have drifted by more than
 its `width_seconds`. That width runs between two bins that are under half of its height, one on each
-side of its top. It's measured after the other bumps are subtracted, so it can be less than the
-served curve shows.
+side of its top. It's measured without any daily dips, and after the other bumps are subtracted, so
+it can be less than the served curve shows.
 
 **Reads end.** No stored data can keep either route under `/stacks` computing forever. How long they
 take, and that they don't panic, are only tested.
@@ -226,7 +241,8 @@ step's answer on to the reply, are only tested.
 
 The rules above also leave these to the tests:
 
-- The levels, which readings are spikes, the bins' labels, and a bump's figures other than its width.
+- The levels, which readings are spikes or dips, the bins' labels, and a bump's figures other than
+  its width.
 - Working out a sample's star time, clock time and day of the week, which decide its bins and which
   weekly flags cover it.
 - That a change or a flag is stored just as the member sent it.
@@ -260,13 +276,18 @@ JSON and time zones. That a stack has just the right samples also rests on three
   verdicts are right. That's statistical, and NOTES.md says how often it goes wrong.
 - Tested on random skies in six time zones, across both changes of the clocks: nothing that comes
   back every 24 hours is called sky, and a star still is.
-- Tested on random changes of timetable: clear interference that's rescheduled once isn't sky.
+- Tested on random changes of timetable: clear interference that's rescheduled once isn't sky, even
+  if it grows or fades at a logged change.
+- Tested on random skies: stars that stand apart are each `sky` once, at their own time and height,
+  and nothing else is. So are stars with a drifting timer, a daily dip, logged changes, or all of
+  those.
 - Tested in random seasons, through beams from 3° to 90° wide: the real Sun's changes make no `sky`,
   and a faint star that was watched clear of it is still `sky`. NOTES.md gives the rare exceptions.
 - Tested on random skies: the curves that the search keeps are just those that it would get afresh.
   What's served is always measured afresh.
 - Tested through the built server: years with cycling timers get their verdicts in time, and don't
-  hold up the receiver. Flagging the school's hours or a storm leaves a clean star, and a year with
-  1,000 flags is served in time, with all of them listed.
+  hold up the receiver. So does a year with two stars, a drifting timer, a dip and a new amplifier.
+  Flagging the school's hours or a storm leaves a clean star, and a year with 1,000 flags is served
+  in time, with all of them listed.
 - Checked on every write: the ranges and sizes of inputs, the quotas of the log and the flags, and
   that no instant has two moves.

@@ -136,3 +136,8 @@ The first two come from NOTES.md's "hold its strength throughout". Each has the 
 - Data saved by the build from before flags is served the same. That build refuses data with a flag.
 - A write past a limit on file size gets 507, and leaves just the accepted samples. A second server
   on the same data refuses to start. Data reached through a link is refolded for a new longitude.
+
+## Since then
+
+Mended: bug 1 of the first review, bugs 1 to 3 of the second, and its gap about a better amplifier.
+Their cases are in src/stars.tests. The other bugs and gaps above weren't worked on.

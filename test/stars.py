@@ -1,5 +1,9 @@
 #!/usr/bin/env python3
-"""Posts a year with two neighboring stars, a slow timer, a calibration and a new amplifier."""
+"""Posts a year with two neighboring stars, a slow timer, a calibration and a new amplifier.
+
+The limit on time is for the optimized build, which `--thorough` uses. A development build is about
+four times as slow, and comes close to it.
+"""
 import json
 import random
 import time
