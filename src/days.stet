@@ -128,8 +128,6 @@ pub fn Day.drop_bins(edit self, rhythm: Rhythm, is_dropped: [Bool]) {
 
   var kept = Day { date: @date, steady_offset: @steady_offset, setup: @setup }
   for cell in @cells {
-    invariant kept.is_part_of(self)
-
     if not is_dropped[cell.bin(rhythm)] { kept.push(cell) }
   }
 

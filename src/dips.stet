@@ -12,9 +12,6 @@ pub fn drop_dips(edit days: List<Day>) {
 
   // Each dip takes at least one bin of a rhythm.
   for _ in 0..2 * bin_count {
-    invariant days.size == old days.size
-    invariant every number in 0..days.size { days[number].is_part_of((old days)[number]) }
-
     // Across a change of the clocks a dip shows in both rhythms, but on more days in its own.
     dips = [Rhythm.clock, Rhythm.steady].filter_map(rhythm => deepest_dip(days, rhythm))
     dip = dips.min_by(found => found.mean_level) else return

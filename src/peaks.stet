@@ -226,7 +226,6 @@ fn find_valley(curve: [Point?], start: Int, direction: Int, reach: Int) -> (Int,
 
   var valley = start, lowest = F64.infinity()
   for distance in 0..reach + 1 {
-    invariant 0 <= (valley - start) * direction <= reach
     invariant if distance == 0 { valley == start and lowest == F64.infinity() }
     invariant every height: F64 {
       if distance > 0 and is_under(curve, start, height) {
