@@ -65,23 +65,33 @@ An `undecided` bump has a `reason`:
 | `not_repeated` | It comes back too unevenly to rule out chance, or to be a star |
 | `no_clear_timescale` | The days don't line up clearly better on its timescale than on the other, or something that comes back every 24 hours could explain it |
 
-Until the days can tell a star from something that comes back every 24 hours, its bump stays
-`undecided`. That takes at least 15 days for each hour of its width, or 46 for three hours, and can
-take a month more if the clocks go forward. A star also has to be seen to move while the clocks stay
-as they are, between samples taken in the same half minute of different days. So a few days on each
-side of a clock change may not be enough, however far apart they are. Samples that are minutes
-apart, and at different times each day, need more days too. One jump doesn't count as moving, so
-interference that's rescheduled once isn't taken for a star. If it keeps moving earlier, it can be.
+## Limits of the verdicts
 
-The Sun grows, fades and wanders with the seasons, and those changes can look just like a faint
-star. So **if a bump ever lies under a daily source over four times its height, only its clear days
-can make it `sky`.** Those are the days when no daily source adds more than the bump's own height
-anywhere under it, which is up to a width and a half from its center. They have to span the drift
-that it needs, and once it's `sky`, its height, width and counts of days are from them alone. Until
-then it's `undecided`, or unlisted. The school counts as a daily source on the days that it's on,
-and a faint star that's never clear of a strong one is never decided.
+A verdict is statistical, so it can be late, missing or wrong. The figures here are from made-up
+readings.
 
-A star keeps its verdict in spite of these, with no flag needed:
+### When a star has to wait
+
+**A star has to drift.** Until the days can tell it from something that comes back every 24 hours,
+its bump stays `undecided`. That takes at least 15 days for each hour of its width, or 46 for three
+hours, and can take a month more if the clocks go forward.
+
+**It has to be seen to move** while the clocks stay as they are, between samples taken in the same
+half minute of different days. So a few days on each side of a clock change may not be enough,
+however far apart they are. Samples that are minutes apart, and at different times each day, need
+more days too.
+
+**If it ever lies under a daily source over four times its height, only its clear days can make it
+`sky`.** That's because the Sun grows, fades and wanders with the seasons, and those changes can
+look just like a faint star. A day is clear if no daily source adds more than the bump's own height
+anywhere under it, which is up to a width and a half from its center. The clear days have to span
+the drift that it needs, and once it's `sky`, its height, width and counts of days are from them
+alone. Until then it's `undecided`, or unlisted. The school counts as a daily source on the days
+that it's on, and a faint star that's never clear of a strong one is never decided.
+
+### What needs no flag
+
+A star keeps its verdict in spite of each of these:
 
 - **Another star, if they stand apart.** The star curve has to fall between them to under half of
   the fainter one's height. For two equal stars an hour wide, that takes about 90 minutes. Closer
@@ -96,14 +106,57 @@ A star keeps its verdict in spite of these, with no flag needed:
 - **A daily dip of up to an hour,** such as a calibration, however deep. It isn't a bump, and its
   minutes are left out of the search, though the curves and their counts still have them.
 
-The verdicts have three more limits:
+### What can be erased as spikes
 
-- A source that overlaps another, or is only partly covered, can measure narrower than it is, and so
-  be decided early. That happened in about 110 of 11,000 hard made-up skies.
-- If the search takes the Sun itself for a star, its seasons can still make a `sky` bump. That
-  happened in up to 7 of 2,000 made-up terms with the Sun and the school.
-- The receiver should listen all day. Of 1,000 lone stars heard for 2 to 12 hours a day, 2 also made
-  a `local` bump, and 2 were decided early.
+- **A star is erased as spikes when the readings are about as far apart as it's wide.** With hourly
+  readings, a star an hour wide makes no bump. With one every half hour, it can be listed as three.
+  Set the receiver to read at least ten times in the narrowest star's width. Nothing mends readings
+  that were already taken too far apart.
+- **Interference can lose two readings as spikes where it crosses midnight,** since each day is
+  cleaned by itself. The same goes for the instant of a logged change. The bump keeps its verdict,
+  but is a little narrower and off center. No setting prevents that, and the bins' `spikes` show
+  where it happened.
+
+### What can cost a star its verdict
+
+- **Three wild readings in a row can cost a year its verdict,** since that many aren't taken for
+  spikes at a reading a minute. Flag them. The reply doesn't say which day they're on, so look for a
+  stray bin on the `clock` curve, and narrow `from` and `to` until you find its day.
+- **Frequent spikes can hide a star,** past the limits under [Spikes](#spikes). Take readings more
+  often, or flag the bad stretch.
+- **In decibels, the school shrinks a star that passes under it, which can leave it undecided,** as
+  `not_repeated`. Flag the school's hours.
+- **A faint star that passes under the Sun can lose the verdict that its clear days gave it.** That
+  happened to 1 to 3 in 100. Read just the clear days, with `from` and `to`.
+
+### What can make a wrong verdict, or a false bump
+
+- **A machine whose cycle keeps the stars' pace can be called `sky`.** One that came on every 205
+  minutes, and so 5 minutes earlier each day, made seven `sky` bumps in 60 days. They were gone after
+  a year, but the readings can't tell an exact match from a star. Switch the machine off, or move
+  the antenna and see whether the bump stays.
+- **Interference that keeps being moved earlier can be too,** as by 30 minutes every 8 days. Flag its
+  hours. One jump doesn't count as moving, so interference that's rescheduled once isn't `sky`,
+  unless it's about as faint as one sample's noise (2 of 1,000).
+- **The Sun's seasons can make a `sky` bump if the search takes the Sun itself for a star.** That
+  happened in up to 7 of 2,000 terms with the Sun and the school, and in none of 5,000 milder ones.
+  Doubt a faint bump that crosses the beam with the Sun, until it's been seen in another season.
+- **A dip that lasts the school's hours makes false `local` bumps,** since only dips of up to about
+  two hours are left out. Flag those hours.
+- **A change that's logged every day can make faint false `local` bumps,** since each starts a new
+  baseline. Log only what changes the equipment, and withdraw the rest.
+- **Interference that fills over half of the day can be listed in star time,** and can hide a star,
+  since it's taken for the baseline. Flag its hours.
+- **A source that overlaps another, or is only partly covered, can be decided early,** since it
+  measures narrower than it is. That happened in about 110 of 11,000 hard skies. Read it again once
+  `drift_seconds` is well past `width_seconds`.
+- **Listening for only part of the day makes the verdicts less sure,** since a star that fills much
+  of that time, or of the time between two changes, is partly leveled away. Of 1,000 lone stars heard
+  for 2 to 12 hours a day, 2 also made a `local` bump, and 2 were decided early. Keep the receiver
+  on all day, and flag no more hours than you have to.
+- **What's left of a star can be listed as a faint `local` bump,** chiefly if the star fills most of
+  the hours of listening, or the samples are ten minutes or more apart. Of the 11,000 hard skies, 6
+  had such a wrong verdict. Listen for longer each day, and take readings more often.
 
 ## Flags
 
@@ -129,7 +182,7 @@ bumps. A flag starts no new baseline, and withdrawing it undoes it exactly. `GET
 counts the flags, and its `first_day` and `last_day` include flagged days.
 
 **Hours that are flagged on every day amount to listening for only part of the day,** which makes
-the verdicts less sure, as the last of their limits above says.
+the verdicts less sure, as [their limits](#limits-of-the-verdicts) say.
 
 ### Which flags took a stack's samples
 
@@ -235,9 +288,9 @@ take, and that they don't panic, are only tested.
 ### Where the proofs stop
 
 **Nothing proves that a bump is real, that a real one is found, or that a verdict is right.**
-REVIEWS.md has cases that go wrong. The rule that a bump under a strong daily source is `sky` only
-by its clear days is proved of the step that judges it. Measuring that source, and passing that
-step's answer on to the reply, are only tested.
+[Limits of the verdicts](#limits-of-the-verdicts) has the cases that go wrong. The rule that a bump
+under a strong daily source is `sky` only by its clear days is proved of the step that judges it.
+Measuring that source, and passing that step's answer on to the reply, are only tested.
 
 The rules above also leave these to the tests:
 
@@ -273,7 +326,7 @@ JSON and time zones. That a stack has just the right samples also rests on three
   decibels. It replaces spikes in up to a fifth of the readings, and keeps a star or ten minutes of
   interference among them.
 - Tested on made-up skies, and never on a real receiver's data: finding the bumps, and whether their
-  verdicts are right. That's statistical, and NOTES.md says how often it goes wrong.
+  verdicts are right. That's statistical, and the limits say how often it goes wrong.
 - Tested on random skies in six time zones, across both changes of the clocks: nothing that comes
   back every 24 hours is called sky, and a star still is.
 - Tested on random changes of timetable: clear interference that's rescheduled once isn't sky, even
@@ -282,7 +335,7 @@ JSON and time zones. That a stack has just the right samples also rests on three
   and nothing else is. So are stars with a drifting timer, a daily dip, logged changes, or all of
   those.
 - Tested in random seasons, through beams from 3° to 90° wide: the real Sun's changes make no `sky`,
-  and a faint star that was watched clear of it is still `sky`. NOTES.md gives the rare exceptions.
+  and a faint star that was watched clear of it is still `sky`. The limits give the rare exceptions.
 - Tested on random skies: the curves that the search keeps are just those that it would get afresh.
   What's served is always measured afresh.
 - Tested through the built server: years with cycling timers get their verdicts in time, and don't

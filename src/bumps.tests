@@ -395,7 +395,7 @@ fn expect_true_verdicts(sky: Sky) -> Int {
 }
 
 // The seeds are fixed because a verdict is statistical, and about one of these skies in a thousand
-// gets a wrong one. NOTES.md has the known cases.
+// gets a wrong one. Of the first 11,000, those are 4208, 4294, 6913, 10379, 10847 and 10884.
 test "in 200 made-up skies, each verdict has a source of that kind behind it" {
   set_time_limit(120s)
   var decided = 0
@@ -407,7 +407,7 @@ test "what a subtraction leaves behind gets no verdict" {
   _ = expect_true_verdicts(random_sky(each(289, 297, 351, 506, 557, 587, 726, 1476, 2751, 2994)))
 }
 
-// The claims tie a width to the curve, and this ties it to the source. NOTES.md says when the two
+// The claims tie a width to the curve, and this ties it to the source. README.md says when the two
 // can differ.
 test "a lone source is undecided until the drift passes its true width" (seed: u64) {
   var rng = random.new(seed)
