@@ -172,8 +172,8 @@ from September on, and one storm:
 A flag covers every sample from `start` up to but not including `end`, at any pointing, even one
 that's posted later. With no `end` it goes on for good. `weekly` narrows it to the hours from `from`
 up to `to` by the local clock, so it follows daylight saving. The other days are `sat` and `sun`. If
-`to` isn't after `from`, the hours run on into the next day, and equal times are a whole turn of the
-clock. There may be 1,000 flags, and one more gets 409.
+`to` isn't after `from`, the hours begin on each day that's named and run on into the next, and equal
+times are a whole turn of the clock. There may be 1,000 flags, and one more gets 409.
 
 A flagged sample counts in `samples` and in `flagged`, once however many flags cover it. Apart
 from those and the list below, the stack is what it would be had that sample never been posted. So a
