@@ -4,51 +4,40 @@ server. Each stack is read by a member, and compared with its twin, from a serve
 unflagged samples.
 """
 import json
-import random
 import tempfile
-import time
 from collections import Counter
-from datetime import datetime, timedelta, timezone
 
+from made_up import bell, minute_of_day, readings, stars
 from telescope import MEMBER_TOKEN, OTHER_MEMBER_TOKEN, WEEKDAYS, Server
-from telescope import call, local_time, one_minute, post_all, star_hour
+from telescope import call, one_minute, post_all, read, timed_read
 
+STAR_HOUR = 5
 SCHOOL_HOURS = {"days": WEEKDAYS[:5], "from": "07:30", "to": "15:30"}
 
 
-def star(hour):
-    """It's an hour wide, at 05:00 star time."""
-    return 0.5 ** (4 * (hour - 5) ** 2)
-
-
-def readings(start, days, extra=lambda _: 0):
-    """Returns each minute's local time and strength."""
-    rng, first = random.Random(1), datetime.fromisoformat(start).astimezone(timezone.utc)
-    times = (local_time(first + timedelta(minutes=minutes)) for minutes in range(days * 1440))
-    return [(at, -70 + rng.gauss(0, 0.1) + star(star_hour(at)) + extra(at)) for at in times]
-
-
-def post(samples):
-    post_all({"at": at.isoformat(), "strength": strength} for at, strength in samples)
+def star_readings(start, days, extra=lambda _: 0):
+    return list(readings(start, days, lambda at: stars(at, STAR_HOUR) + extra(at)))
 
 
 def flag(expected=201, note="bad", **fields):
-    status, body = call("/flags", {"note": note, **fields}, MEMBER_TOKEN)
+    status, body = call("POST", "/flags", {"note": note, **fields}, MEMBER_TOKEN)
     assert status == expected, body
     return json.loads(body)
 
 
 def withdraw(posted):
-    return call(f"/flags/{posted['id']}", token=OTHER_MEMBER_TOKEN, method="DELETE")[0]
+    return call("DELETE", f"/flags/{posted['id']}", token=OTHER_MEMBER_TOKEN)[0]
 
 
-def stack(query=""):
-    status, body = call("/stacks/0/90" + query, token=MEMBER_TOKEN, method="GET")
-    assert status == 200, body
-    served = json.loads(body)
+def expect_bins_add_up(served):
     for timescale in ["star", "clock"]:
         for count in ["samples", "flagged"]:
             assert sum(each[count] for each in served[timescale]) == served[count]
+
+
+def stack(query=""):
+    served = read("/stacks/0/90" + query, MEMBER_TOKEN)
+    expect_bins_add_up(served)
     return served
 
 
@@ -62,7 +51,7 @@ def listed(*figures):
 
 
 def worst_bin(served):
-    return max(abs(each["level"] - star((index + 0.5) / 15)) for index, each in enumerate(served["star"]))
+    return max(abs(each["level"] - bell((index + 0.5) / 15, STAR_HOUR)) for index, each in enumerate(served["star"]))
 
 
 def expect_clean_star(served):
@@ -77,19 +66,19 @@ def without_flagged(counted):
 
 def expect_twin(served, samples, is_flagged):
     with Server(tempfile.mkdtemp(dir=".")):
-        post((at, strength) for at, strength in samples if not is_flagged(at))
+        post_all((at, strength) for at, strength in samples if not is_flagged(at))
         curves = {timescale: list(map(without_flagged, served[timescale])) for timescale in ["star", "clock"]}
         assert without_flagged(served) | curves | {"flags": []} == stack()
 
 
 def school():
     def in_school(at):
-        return at.weekday() < 5 and 450 <= at.hour * 60 + at.minute < 930
+        return at.weekday() < 5 and 450 <= minute_of_day(at) < 930
 
-    samples = readings("2024-09-02T00:00-04:00", 60, lambda at: 2 * in_school(at))
+    samples = star_readings("2024-09-02T00:00-04:00", 60, lambda at: 2 * in_school(at))
     with Server("school"):
-        post(samples)
-        before = call("/stacks/0/90")
+        post_all(samples)
+        before = call("GET", "/stacks/0/90")
         assert round(worst_bin(stack()), 1) == 1.4
 
         posted = flag(start="2024-09-01T00:00:00-04:00", weekly=SCHOOL_HOURS)
@@ -98,13 +87,13 @@ def school():
         edges = [counts(each) for each in served["clock"] if each["time"] in ["07:28", "07:32", "15:28"]]
         assert edges == [(240, 88), (240, 176), (240, 88)]
         expect_clean_star(served)
-        assert call("/stacks/0/90?flags=ignore") == before
+        assert call("GET", "/stacks/0/90?flags=ignore") == before
 
     with Server("school"):
-        assert json.loads(call("/flags", token=MEMBER_TOKEN, method="GET")[1]) == {"flags": [posted]}
+        assert read("/flags", MEMBER_TOKEN) == {"flags": [posted]}
         assert stack() == served
         assert withdraw(posted) == 204
-        assert call("/stacks/0/90") == before
+        assert call("GET", "/stacks/0/90") == before
         assert withdraw(posted) == 404
 
     expect_twin(served, samples, in_school)
@@ -114,11 +103,11 @@ def storm():
     def in_storm(at):
         return (at.month, at.day) == (5, 21) and 12 <= at.hour < 16
 
-    samples = readings("2024-05-01T00:00-04:00", 60, lambda at: 30 * in_storm(at))
+    samples = star_readings("2024-05-01T00:00-04:00", 60, lambda at: 30 * in_storm(at))
     with Server("storm"):
         flag(start="2024-05-21T12:00:00-04:00", end="2024-05-21T15:00:00-04:00")
         flag(start="2024-05-21T14:00:00-04:00", end="2024-05-21T16:00:00-04:00")
-        post(samples)
+        post_all(samples)
         served = stack()
         assert (served["flagged"], served["days"]) == (240, 60)
         expect_clean_star(served)
@@ -131,14 +120,14 @@ def storm():
 
 def school_and_storm():
     with Server("both"):
-        post(readings("2024-09-02T00:00-04:00", 60))
+        post_all(star_readings("2024-09-02T00:00-04:00", 60))
         rain = flag(note="Storm", start="2024-09-20T14:00:00-04:00", end="2024-09-20T18:00:00-04:00")
         days = flag(note="School day", start="2024-09-01T00:00:00-04:00", weekly=SCHOOL_HOURS)
-        assert json.loads(call("/flags", token=MEMBER_TOKEN, method="GET")[1]) == {"flags": [days, rain]}
+        assert read("/flags", MEMBER_TOKEN) == {"flags": [days, rain]}
         served = stack()
         assert (served["flagged"], served["flags"]) == (21_270, listed((days, 21_120), (rain, 240)))
         del served["flags"]
-        assert json.loads(call("/stacks/0/90")[1]) == served
+        assert read("/stacks/0/90") == served
 
         friday = stack("?from=2024-09-20&to=2024-09-20")
         assert (friday["flagged"], friday["flags"]) == (630, listed((days, 480), (rain, 240)))
@@ -154,9 +143,9 @@ def school_and_storm():
 
 
 def broken_for_good():
-    samples = readings("2024-05-01T00:00-04:00", 60)
+    samples = star_readings("2024-05-01T00:00-04:00", 60)
     with Server("broken"):
-        post(samples)
+        post_all(samples)
         flag(start="2024-05-11T00:00:00-04:00")
         served = stack()
         assert counts(served) == (86_400, 72_000) and served["days"] == 10
@@ -174,24 +163,22 @@ def broken_for_good():
 
 def thousand_flags():
     def is_flagged(at):
-        minute = at.hour * 60 + at.minute
+        minute = minute_of_day(at)
         return minute < 1000 and minute % 7 == at.weekday()
 
-    samples, start = readings("2024-01-08T00:00-05:00", 365), "2024-01-01T00:00:00-05:00"
+    samples, start = star_readings("2024-01-08T00:00-05:00", 365), "2024-01-01T00:00:00-05:00"
     with Server("thousand"):
-        post(samples)
+        post_all(samples)
         posted = [flag(start=start, weekly=one_minute(number), note="x" * 2000) for number in range(1000)]
 
-        began = time.monotonic()
-        served = stack()
-        seconds = time.monotonic() - began
-        print(f"stacked a year with 1,000 flags in {seconds:.1f} s")
-        assert seconds <= 3 and counts(served) == (525_600, 52_144)
-        assert counts(json.loads(call("/stacks")[1])["stacks"][0]) == counts(served)
+        served = timed_read("a year with 1,000 flags", "/stacks/0/90", MEMBER_TOKEN, within_seconds=3)
+        expect_bins_add_up(served)
+        assert counts(served) == (525_600, 52_144)
+        assert counts(read("/stacks")["stacks"][0]) == counts(served)
         expect_clean_star(served)
 
         assert [each["samples"] for each in served["flags"]] == [53] * 152 + [52] * 840 + [51] * 8
-        by_minute = Counter(at.hour * 60 + at.minute for at, _ in samples if is_flagged(at))
+        by_minute = Counter(minute_of_day(at) for at, _ in samples if is_flagged(at))
         entries = listed(*((each, by_minute[number]) for number, each in enumerate(posted)))
         assert served["flags"] == sorted(entries, key=lambda entry: -entry["samples"])
 

@@ -5,6 +5,7 @@ Star time is worked out here, from the Naval Observatory's formula for sidereal 
 import functools
 import itertools
 import json
+import math
 import os
 import subprocess
 import time
@@ -14,9 +15,15 @@ from datetime import datetime, timedelta, timezone
 
 LONGITUDE = -74
 MAX_BATCH = 10_000
-TOKEN = "roof-0123456789abcdef"
+RECEIVER_TOKEN = "roof-0123456789abcdef"
 MEMBER_TOKEN = "ann-0123456789abcdef"
 OTHER_MEMBER_TOKEN = "bo-0123456789abcdef"
+SETTINGS = {
+    "LONGITUDE": str(LONGITUDE),
+    "TIME_ZONE": "America/New_York",
+    "RECEIVER_TOKENS": f"roof:{RECEIVER_TOKEN}",
+    "MEMBER_TOKENS": f"ann:{MEMBER_TOKEN},bo:{OTHER_MEMBER_TOKEN}",
+}
 
 WEEKDAYS = ["mon", "tue", "wed", "thu", "fri", "sat", "sun"]
 J2000 = datetime(2000, 1, 1, 12, tzinfo=timezone.utc)
@@ -46,13 +53,13 @@ def one_minute(number):
     return {"days": [WEEKDAYS[number % 7]], "from": start, "to": end}
 
 
-def call(path, body=None, token=TOKEN, method=None):
-    """A plain GET is sent without the token."""
+def call(method, path, body=None, token=None):
+    """Returns the reply's status and body. It signs in just when it's given a token."""
     request = urllib.request.Request(os.environ["URL"] + path, method=method)
     if body is not None:
         request.data = json.dumps(body).encode()
         request.add_header("content-type", "application/json")
-    if body is not None or method is not None:
+    if token is not None:
         request.add_header("authorization", f"Bearer {token}")
     try:
         with urllib.request.urlopen(request, timeout=60) as reply:
@@ -61,9 +68,31 @@ def call(path, body=None, token=TOKEN, method=None):
         return refusal.code, refusal.read()
 
 
+def read(path, token=None):
+    status, body = call("GET", path, token=token)
+    assert status == 200, (status, body)
+    return json.loads(body)
+
+
+def timed_read(what, path, token=None, within_seconds=math.inf):
+    began = time.monotonic()
+    served = read(path, token)
+    seconds = time.monotonic() - began
+    print(f"read {what} in {seconds:.1f} s", flush=True)
+    assert seconds <= within_seconds, f"the limit is {within_seconds} s"
+    return served
+
+
+def post_batch(readings):
+    """Each reading is a time and a strength."""
+    samples = [{"at": at.isoformat(), "strength": strength} for at, strength in readings]
+    return call("POST", "/samples", {"samples": samples}, RECEIVER_TOKEN)
+
+
 def post_all(readings):
-    while batch := list(itertools.islice(readings, MAX_BATCH)):
-        status, body = call("/samples", {"samples": batch})
+    left = iter(readings)
+    while batch := list(itertools.islice(left, MAX_BATCH)):
+        status, body = post_batch(batch)
         assert (status, json.loads(body)) == (200, {"added": len(batch), "repeated": 0}), body
 
 
@@ -72,17 +101,10 @@ class Server:
         self.data = data
 
     def __enter__(self):
-        settings = {
-            "DATA": self.data,
-            "LONGITUDE": str(LONGITUDE),
-            "TIME_ZONE": "America/New_York",
-            "RECEIVER_TOKENS": f"roof:{TOKEN}",
-            "MEMBER_TOKENS": f"ann:{MEMBER_TOKEN},bo:{OTHER_MEMBER_TOKEN}",
-        }
-        self.process = subprocess.Popen([os.environ["PROGRAM"]], env=os.environ | settings)
+        self.process = subprocess.Popen([os.environ["PROGRAM"]], env=os.environ | SETTINGS | {"DATA": self.data})
         for _ in range(600):
             try:
-                if call("/healthz")[0] == 200:
+                if call("GET", "/healthz")[0] == 200:
                     return
             except OSError:
                 pass

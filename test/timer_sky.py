@@ -1,15 +1,9 @@
 """A sky with a cycling timer in it, and the verdicts that the built server has to give for it."""
-import json
-import random
-import time
 from dataclasses import dataclass
-from datetime import datetime, timedelta, timezone
+from datetime import timedelta
 
-from telescope import WINTER, call, local_time, star_hour
-
-
-def minutes_apart(a, b):
-    return abs((a - b + 720) % 1440 - 720)
+from made_up import minute_of_day, minutes_from, readings, stars
+from telescope import WINTER, timed_read
 
 
 @dataclass
@@ -22,38 +16,23 @@ class Sky:
     offset: int = 0  # the minute at which its first turn starts
     is_reset: bool = True  # when the clocks change
 
+    def signal(self, at):
+        clock = at if self.is_reset else at.astimezone(WINTER)
+        timer_is_on = (minute_of_day(clock) - self.offset) % self.period < self.on
+        return stars(at, *self.star_hours) + timer_is_on
+
     def readings(self, first_day, days):
-        rng = random.Random(1)
-        start = datetime(first_day.year, first_day.month, first_day.day, tzinfo=WINTER).astimezone(timezone.utc)
-        for minutes in range(days * 1440):
-            at = start + timedelta(minutes=minutes)
-            clock = local_time(at) if self.is_reset else at.astimezone(WINTER)
-            star_minute = star_hour(at) * 60
-            strength = -70 + rng.gauss(0, 0.1)
-            for hour in self.star_hours:
-                strength += 0.5 ** (4 * (minutes_apart(star_minute, hour * 60) / 60) ** 2)
-            if (clock.hour * 60 + clock.minute - self.offset) % self.period < self.on:
-                strength += 1
-            yield {"at": at.isoformat(), "strength": strength}
+        """The first day is in winter."""
+        return readings(f"{first_day}T00:00-05:00", days, self.signal)
 
     def expect_verdicts(self, first_day, days, within_seconds, token=None):
-        began = time.monotonic()
         path = f"/stacks/0/90?from={first_day}&to={first_day + timedelta(days - 1)}"
-        status, body = call(path, token=token, method="GET" if token else None)
-        seconds = time.monotonic() - began
-        print(f"{days} days of {self}: {status} in {seconds:.1f} s", flush=True)
-        assert status == 200 and seconds <= within_seconds
-
-        stack = json.loads(body)
+        stack = timed_read(f"{days} days of {self}", path, token, within_seconds)
         assert stack["days"] == days
 
         def near(verdict, minute, within):
-            return [
-                bump
-                for bump in stack["bumps"]
-                if bump["verdict"] == verdict
-                and minutes_apart(int(bump["time"][:2]) * 60 + int(bump["time"][3:]), minute) <= within
-            ]
+            bumps = stack["bumps"]
+            return [bump for bump in bumps if bump["verdict"] == verdict and minutes_from(bump, minute) <= within]
 
         assert sum(bump["verdict"] == "sky" for bump in stack["bumps"]) == len(self.star_hours)
         for hour in self.star_hours:
