@@ -1,9 +1,5 @@
 #!/usr/bin/env python3
-"""Posts a year with two neighboring stars, a slow timer, a calibration and a new amplifier.
-
-The limit on time is for the optimized build, which `--thorough` uses. A development build is about
-four times as slow, and comes close to it.
-"""
+"""Posts a year with two neighboring stars, a slow timer, a calibration and a new amplifier."""
 from datetime import datetime
 
 from made_up import minutes_from, readings, stars

@@ -74,12 +74,21 @@ def read(path, token=None):
     return json.loads(body)
 
 
+def time_limit(optimized_seconds):
+    """A development build, which `stet test --scripts` uses without `--thorough`, is about four times
+    as slow. It's the only kind that Stet writes no .needs file beside.
+    """
+    is_optimized = os.path.exists(os.environ["PROGRAM"] + ".needs")
+    return optimized_seconds if is_optimized else 4 * optimized_seconds
+
+
 def timed_read(what, path, token=None, within_seconds=math.inf):
     began = time.monotonic()
     served = read(path, token)
     seconds = time.monotonic() - began
     print(f"read {what} in {seconds:.1f} s", flush=True)
-    assert seconds <= within_seconds, f"the limit is {within_seconds} s"
+    limit = time_limit(within_seconds)
+    assert seconds <= limit, f"this build's limit is {limit} s"
     return served
 
 
