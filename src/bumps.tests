@@ -1,6 +1,6 @@
 import math { tau }
 import random
-import ./fake_sky { Schedule, Sky, Source, SunInBeam }
+import ./fake_sky { Schedule, Sky, Source, SunInBeam, between, replaced, spell }
 import ./helpers { known_site, moment, new_york, sydney }
 import ./timescale { Timescale }
 
@@ -81,10 +81,7 @@ test "hourly bells aren't taken for the sky, though they overlap in star time ev
 }
 
 test "a timer that fires every 20 minutes isn't taken for noise" {
-  timer = List.filled_by(72, i => {
-    Source { ..microwave, hour: F64(i) / 3.0 + 0.04, minutes: 6.0, schedule: :daily }
-  })
-
+  timer = List.filled_by(72, turn => spell(20 * turn, 6, 3.0))
   verdicts = verdicts_of(Sky { days: 40, sources: timer + [cygnus] })
   expect verdicts == List.filled(72, Verdict.local) + [Verdict.sky]
 }
@@ -99,18 +96,10 @@ test "interference that lasted a few days stays undecided, however long the data
   expect verdicts_of(Sky { days: 90, sources: [builders] }) == [too_soon]
 }
 
-// The source keeps its time until that day, and from then on comes `minutes` earlier.
-fn rescheduled(source: Source, day: Int, minutes: F64) -> List<Source> {
-  hour = (source.hour + 24.0 - minutes / 60.0) % 24.0
-  [
-    Source { ..source, schedule: :between_days(0, day - 1) },
-    Source { ..source, hour, schedule: :between_days(day, 999) },
-  ]
-}
-
 test "a lunch hour that's moved 45 minutes earlier isn't a star" {
   lunch = Source { timescale: :clock, hour: 12.0, minutes: 60.0, height: 3.0 }
-  expect not verdicts_of(Sky { days: 24, sources: rescheduled(lunch, 12, 45.0) }).has(:sky)
+  sources = replaced(lunch, 12, lunch.earlier_by(45.0))
+  expect not verdicts_of(Sky { days: 24, sources }).has(:sky)
 }
 
 const sun = Source { timescale: :clock, is_utc: true, hour: 17.0, minutes: 180.0, height: 4.0 }
@@ -156,9 +145,7 @@ test "nor is a narrower Sun in noise" {
 
 test "nor is a timer that nobody resets" {
   set_time_limit(120s)
-
-  // It's on for the sample at 06:00, and off for the one at 09:00.
-  timer = Source { ..sun, hour: 7.49, is_square: true }
+  timer = Source { ..between("06:00", "09:00", 4.0), is_utc: true }
   _ = expect_never_sky_and_finally_local(autumn_term([timer]))
 }
 
@@ -295,9 +282,7 @@ test "its width and its sightings are then from its clear days" {
 test "a star stays sky when it drifts into school hours" {
   set_time_limit(120s)
   star = Source { timescale: :star, hour: 20.0, minutes: 120.0 }
-
-  // It's on for the sample at 07:30, and off for the one at 15:30.
-  school = Source { ..microwave, hour: 11.49, minutes: 480.0, height: 2.0 }
+  school = Source { ..between("07:30", "15:30", 2.0), schedule: :weekdays }
   term = Sky {
     ..autumn_term([star, school]),
     days: 121,
@@ -426,8 +411,9 @@ test "a lone source is undecided until the drift passes its true width" (seed: u
   expect F64(bumps[0].evidence.width_seconds) >= source.minutes * 60.0
 }
 
-// Each site's changes of the clocks in 2024. Lord Howe's are half an hour, and Troll's are two.
-const clock_changes: List<(F64, Text, List<Text>)> = [
+// Each has its longitude, its zone and its changes of the clocks in 2024. Lord Howe's are half an
+// hour, and Troll's are two.
+const observatories: List<(F64, Text, List<Text>)> = [
   (-74.0, "America/New_York", ["03-10T07:00", "11-03T06:00"]),
   (0.0, "Europe/London", ["03-31T01:00", "10-27T01:00"]),
   (151.2, "Australia/Sydney", ["04-06T16:00", "10-05T16:00"]),
@@ -437,7 +423,7 @@ const clock_changes: List<(F64, Text, List<Text>)> = [
 ]
 
 fn across_a_clock_change(edit rng: random.Rng, days: Int, sources: [Source]) -> Sky {
-  (longitude, zone_name, changes) = clock_changes[rng.below(clock_changes.size)]
+  (longitude, zone_name, changes) = observatories[rng.below(observatories.size)]
   Sky {
     days,
     sources,
@@ -498,7 +484,7 @@ test "nor is one that's rescheduled partway through" (seed: u64) {
 
   days = (source.minutes / 4.0 * (1.4 + rng.float())).to_int() else panic("a width is finite")
   day = rng.between(days / 3, days * 2 / 3)
-  var sources = rescheduled(source, day, F64(days) * (1.5 + rng.float()))
+  var sources = replaced(source, day, source.earlier_by(F64(days) * (1.5 + rng.float())))
   sources[1].height *= 0.8 + 0.4 * rng.float()
   sky = Sky { days, sources, gap: 2m, noise: [0.0, 0.02, 0.1][rng.below(3)], seed }
   expect not verdicts_of(sky).has(:sky)
@@ -524,7 +510,7 @@ test "across a clock change, a star is never local and ends up as sky, with or w
 
 // Any season and site, through a beam that the Sun enters, leaves or grazes.
 fn random_sunny_sky(edit rng: random.Rng, beam_width: F64, days: Int) -> Sky {
-  (longitude, zone_name, _) = clock_changes[rng.below(clock_changes.size)]
+  (longitude, zone_name, _) = observatories[rng.below(observatories.size)]
   day_of_year = rng.below(366)
 
   // This is roughly the Sun's declination, halfway through.

@@ -3,7 +3,7 @@ import math { tau }
 import random
 import ./archive { Archive }
 import ./equipment { Change }
-import ./helpers { moment, new_york }
+import ./helpers { clock_time, moment, new_york }
 import ./pointing { straight_up }
 import ./sample { Sample, to_thousandths }
 import ./stack { Selection, Stack, stack_of }
@@ -21,6 +21,31 @@ pub data Source {
   schedule: Schedule = :daily,
   is_utc: Bool = false,  // Its `hour` ignores daylight saving, as the Sun's does.
 } where not is_utc or timescale is :clock
+
+// It adds `height` for that many minutes, from that minute of the clock's day.
+pub fn spell(first_minute: Int, minutes: Int, height: F64) -> Source {
+  // It's half a second early, so that it has the reading at its start and not the one at its end.
+  hour = (F64(120 * first_minute + 60 * minutes - 1) / 7200.0) % 24.0
+  Source { timescale: :clock, hour, minutes: F64(minutes), height, is_square: true }
+}
+
+// It adds `height` from one time of the clock, such as "07:30", up to but not including the other.
+pub fn between(from: Str, up_to: Str, height: F64) -> Source {
+  (first, end) = (clock_time(from).minute, clock_time(up_to).minute)
+  spell(first, (end - first).floor_mod(1440), height)
+}
+
+pub fn Source.earlier_by(self, minutes: F64) -> Source {
+  Source { ..self, hour: (@hour + 24.0 - minutes / 60.0) % 24.0 }
+}
+
+// The source as it is up to that day, and the other from then on.
+pub fn replaced(source: Source, day: Int, other: Source) -> List<Source> {
+  [
+    Source { ..source, schedule: :between_days(0, day - 1) },
+    Source { ..other, schedule: :between_days(day, 999) },
+  ]
+}
 
 fn Source.strength(self, site: Site, at: Moment, day: Int) -> F64 {
   is_on = match @schedule {

@@ -87,7 +87,9 @@ pub fn weekly_flag(days: [Weekday], from: Str, to: Str) -> Flag {
   Flag { start: moment("2000-01-01T00:00:00Z"), end: none, weekly, note: "school", by: "ann" }
 }
 
-fn clock_time(text: Str) -> ClockTime { ClockTime.read(text) else panic("that's a time of day") }
+pub fn clock_time(text: Str) -> ClockTime {
+  ClockTime.read(text) else panic("that's a time of day")
+}
 
 // It starts within four days of `near`. Its times are on the half hour, so that they often meet
 // those of other flags and of samples.

@@ -3,7 +3,7 @@
 import json
 import tasks
 import server/scenarios { Reply, TestClient, anonymous, as_user, power_loss, start }
-import ./fake_sky { Sky, Source }
+import ./fake_sky { Sky, Source, between }
 import ./helpers { moment }
 
 with scenarios
@@ -202,13 +202,13 @@ fn post_all(readings: [(Moment, F64)]) {
 }
 
 // It crosses half its height between two bins, so noise doesn't decide which is its edge.
-const cygnus = Source { timescale: :star, hour: 20.0, minutes: 63.0 }
+const crisp_star = Source { timescale: :star, hour: 20.0, minutes: 63.0 }
 
-// It fills exactly the ten bins from 11:40 to 12:20.
-const lunch = Source { timescale: :clock, hour: 11.99, minutes: 40.0, height: 3.0, is_square: true }
+// It fills exactly ten bins of the clock curve.
+const lunch = between("11:40", "12:20", 3.0)
 
 test "bumps are undecided after a week, and decided after a month" {
-  readings = Sky { days: 30, gap: 2m, sources: [cygnus, lunch] }.readings()
+  readings = Sky { days: 30, gap: 2m, sources: [crisp_star, lunch] }.readings()
   with_server(() => {
     post_all(readings[..7 * 720])
     early = anonymous().get("/stacks/0/90")
@@ -228,7 +228,7 @@ test "bumps are undecided after a week, and decided after a month" {
 }
 
 test "days at another pointing don't help to decide a bump" {
-  sky = Sky { days: 24, gap: 2m, sources: [cygnus] }
+  sky = Sky { days: 24, gap: 2m, sources: [crisp_star] }
   with_server(() => {
     post_all(sky.readings())
     expect anonymous().get("/stacks/0/90").text_at("bumps.0.verdict") == "sky"
@@ -631,7 +631,7 @@ test "a read that races a batch, a flag and a withdrawal sees all or none of eac
 }
 
 test "ignoring a flag or withdrawing it gives the very reply from before it" {
-  sky = Sky { days: 4, gap: 2m, sources: [cygnus, lunch] }
+  sky = Sky { days: 4, gap: 2m, sources: [crisp_star, lunch] }
   with_server(() => {
     post_all(sky.readings())
     paths = ["/stacks/0/90?", "/stacks/0/90?from=2026-11-10&to=2026-11-11&"]
@@ -733,7 +733,7 @@ test "flags with equal figures are in the order of `GET /flags`, even with one s
 }
 
 test "anyone reads the same stack as a member, but only a member sees its flags" {
-  sky = Sky { days: 4, gap: 2m, sources: [cygnus, lunch] }
+  sky = Sky { days: 4, gap: 2m, sources: [crisp_star, lunch] }
   with_server(() => {
     post_all(sky.readings())
     school = flag_weekly(sky.start, school_hours)

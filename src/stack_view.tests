@@ -1,6 +1,6 @@
 import random
 import ./archive { Archive }
-import ./fake_sky { Sky, Source }
+import ./fake_sky { Sky, Source, between }
 import ./helpers { moment, new_york }
 import ./pointing { straight_up }
 import ./sample { Sample }
@@ -110,8 +110,9 @@ test "without spikes, under one reading in 10,000 is replaced" {
 }
 
 test "twelve minutes of strong interference each night are kept, and are local" {
-  view =
-    StackView(early_summer(1m).stack_with(n => if 1320 <= n % 1440 < 1332 { 20.0 } else { 0.0 }))
+  var sky = early_summer(1m)
+  sky.sources.push(between("22:00", "22:12", 20.0))
+  view = StackView(sky.stack())
   for bin in view.clock[330..333] {
     expect bin.level is some(level) and (level - 20.0).abs() <= 0.1
   }

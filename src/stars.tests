@@ -2,7 +2,7 @@
 import random
 import ./bumps { Bump, find_bumps }
 import ./days { mean }
-import ./fake_sky { Sky, Source, Timer }
+import ./fake_sky { Sky, Source, Timer, between, replaced, spell }
 import ./helpers { moment }
 import ./timescale { Timescale }
 import ./verdict { drift_seconds }
@@ -53,17 +53,9 @@ test "a better amplifier doesn't cost a star its verdict, and nor does a worse o
   expect expect_just_its_stars(sky).size == 1
 }
 
-// The source as it is up to that day, and the other from then on.
-fn replaced(source: Source, day: Int, other: Source) -> List<Source> {
-  [
-    Source { ..source, schedule: :between_days(0, day - 1) },
-    Source { ..other, schedule: :between_days(day, 999) },
-  ]
-}
-
 test "interference that moves and grows at a logged change isn't a star" {
   lunch = Source { timescale: :clock, hour: 12.0, minutes: 45.0, height: 2.0 }
-  sources = replaced(lunch, 12, Source { ..lunch, hour: 11.25, height: 4.0 })
+  sources = replaced(lunch, 12, Source { ..lunch.earlier_by(45.0), height: 4.0 })
   start = moment("2024-01-08T00:00:00-05:00")
   _ = expect_just_its_stars(Sky { ..from_may(24, sources), start, changes_after: [24h * 12] })
 }
@@ -75,17 +67,15 @@ test "nor is the Sun, if it grows at a logged change as the clocks go back" {
   _ = expect_just_its_stars(Sky { ..sky, start, changes_after: [24h * 14] })
 }
 
-// The readings are lower for that many minutes, from that minute of the clock's day.
-fn dip(from: Int, minutes: Int, depth: F64) -> Source {
-  hour = (F64(from) + F64(minutes - 1) / 2.0) / 60.0 % 24.0
-  Source { timescale: :clock, hour, minutes: F64(minutes), height: -depth, is_square: true }
-}
-
-const calibration = dip(180, 15, 10.0)
+const calibration = between("03:00", "03:15", -10.0)
 
 test "a daily calibration doesn't cost a star its verdict, and isn't a bump" {
-  (days, source) =
-    each((120, calibration), (180, calibration), (365, calibration), (365, dip(180, 30, 3.0)))
+  (days, source) = each(
+    (120, calibration),
+    (180, calibration),
+    (365, calibration),
+    (365, between("03:00", "03:30", -3.0)),
+  )
   expect expect_just_its_stars(from_may(days, [the_star, source])).size == 1
 }
 
@@ -243,9 +233,8 @@ test "interference that's rescheduled at a logged change isn't sky, whatever tha
 
   days = (source.minutes / 4.0 * (1.4 + rng.float())).to_int() else panic("a width is finite")
   day = rng.between(days / 3, days * 2 / 3)
-  hour = source.hour - F64(days) * (1.5 + rng.float()) / 60.0
-  sources =
-    replaced(source, day, Source { ..source, hour, height: source.height * random_gain(edit rng) })
+  moved = source.earlier_by(F64(days) * (1.5 + rng.float()))
+  sources = replaced(source, day, Source { ..moved, height: source.height * random_gain(edit rng) })
   _ = expect_just_its_stars(Sky {
     ..in_any_season(edit rng, days, sources),
     changes_after: [24h * day],
@@ -256,7 +245,7 @@ test "interference that's rescheduled at a logged change isn't sky, whatever tha
 fn random_dip(edit rng: random.Rng) -> Source {
   minutes = [rng.between(5, 60), 60][rng.below(2)]
   Source {
-    ..dip(rng.below(1440), minutes, 0.5 * 60.0.pow(rng.float())),
+    ..spell(rng.below(1440), minutes, -0.5 * 60.0.pow(rng.float())),
     is_utc: rng.chance(0.3),
     schedule: if rng.chance(0.3) { :weekdays } else { :daily },
   }
