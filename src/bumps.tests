@@ -1,24 +1,12 @@
 import math { tau }
 import random
 import ./fake_sky { Schedule, Sky, Source, SunInBeam, between, replaced, spell }
+import ./findings { bumps_of, called_sky, daily_reports, is_within, too_soon, verdicts_of }
 import ./helpers { known_site, moment, new_york, sydney }
-import ./timescale { Timescale }
-
-fn bumps_of(sky: Sky) -> List<Bump> { find_bumps(sky.stack().days, sky.site) }
-fn verdicts_of(sky: Sky) -> List<Verdict> { bumps_of(sky).map(bump => bump.verdict) }
-
-const cygnus = Source { timescale: :star, hour: 20.0, minutes: 60.0 }
-
-const microwave = Source {
-  timescale: :clock,
-  hour: 12.0,
-  minutes: 30.0,
-  height: 3.0,
-  is_square: true,
-  schedule: :weekdays,
+import ./skies {
+  across_a_clock_change, autumn_term, cygnus, microwave, observatories, random_daily_source, sun,
 }
-
-const too_soon = Verdict.undecided(:too_little_drift)
+import ./timescale { Timescale }
 
 test "noise, spikes and a wandering gain make no bumps" {
   expect bumps_of(Sky { days: each(0, 1, 2, 30), noise: each(0.0, 0.1) }).is_empty()
@@ -100,27 +88,6 @@ test "a lunch hour that's moved 45 minutes earlier isn't a star" {
   lunch = Source { timescale: :clock, hour: 12.0, minutes: 60.0, height: 3.0 }
   sources = replaced(lunch, 12, lunch.earlier_by(45.0))
   expect not verdicts_of(Sky { days: 24, sources }).has(:sky)
-}
-
-const sun = Source { timescale: :clock, is_utc: true, hour: 17.0, minutes: 180.0, height: 4.0 }
-
-// Its days are 24 hours each, so it takes 91 to cover 90 local ones when the clocks go back.
-fn autumn_term(sources: [Source]) -> Sky {
-  Sky {
-    days: 91,
-    sources,
-    start: moment("2024-10-07T00:00:00-04:00"),
-    gap: 2m,
-    noise: 0.0,
-    spike: 0.0,
-    baseline_scatter: 0.0,
-  }
-}
-
-// What a reader would have been told at the end of each of the first `count` days.
-fn daily_reports(sky: Sky, count: Int = 90) -> List<List<Bump>> {
-  days = sky.stack().days
-  List.filled_by(count, last => find_bumps(days[..last + 1], sky.site))
 }
 
 // Returns the tallest bump of the last day.
@@ -215,8 +182,6 @@ test "the made-up Sun has the strengths that were worked out for it" {
   (_, strength) = Sky { ..spring_term(), days: 1, start: moment(at) }.readings()[0]
   expect (strength - expected).abs() <= 0.0005
 }
-
-fn called_sky(bumps: [Bump]) -> List<Bump> { bumps.filter(bump => bump.verdict is :sky) }
 
 fn expect_never_sky(sky: Sky, local_on_day: Int) {
   reports = daily_reports(sky, 120)
@@ -357,14 +322,6 @@ fn random_source(edit rng: random.Rng, days: Int) -> Source {
   }
 }
 
-// A source that keeps to UTC has a clock time for each setting of the clocks.
-fn is_within(minutes: F64, source: Source, bump: Bump) -> Bool {
-  bump.evidence.sightings.any(sighting => {
-    offset = if source.is_utc { sighting.utc_offset } else { 0 }
-    source.minutes_from((bump.center_seconds - offset).floor_mod(86_400)) <= minutes
-  })
-}
-
 // Returns how many bumps were decided.
 fn expect_true_verdicts(sky: Sky) -> Int {
   decided = bumps_of(sky).filter(bump => bump.verdict is not :undecided(_))
@@ -409,42 +366,6 @@ test "a lone source is undecided until the drift passes its true width" (seed: u
   bumps = bumps_of(Sky { days, sources: [source], noise: [0.0, 0.1][rng.below(2)], seed })
   expect bumps.size >= 1 and bumps.all(bump => bump.verdict == too_soon)
   expect F64(bumps[0].evidence.width_seconds) >= source.minutes * 60.0
-}
-
-// Each has its longitude, its zone and its changes of the clocks in 2024. Lord Howe's are half an
-// hour, and Troll's are two.
-const observatories: List<(F64, Text, List<Text>)> = [
-  (-74.0, "America/New_York", ["03-10T07:00", "11-03T06:00"]),
-  (0.0, "Europe/London", ["03-31T01:00", "10-27T01:00"]),
-  (151.2, "Australia/Sydney", ["04-06T16:00", "10-05T16:00"]),
-  (138.6, "Australia/Adelaide", ["04-06T16:30", "10-05T16:30"]),
-  (159.1, "Australia/Lord_Howe", ["04-06T15:00", "10-05T15:30"]),
-  (2.5, "Antarctica/Troll", ["03-31T01:00", "10-27T01:00"]),
-]
-
-fn across_a_clock_change(edit rng: random.Rng, days: Int, sources: [Source]) -> Sky {
-  (longitude, zone_name, changes) = observatories[rng.below(observatories.size)]
-  Sky {
-    days,
-    sources,
-    site: known_site(longitude, zone_name),
-    start: moment("2024-{changes[rng.below(2)]}:00Z") - 1h * rng.below(24 * days),
-    gap: [2m, 5m, 1s * rng.between(120, 700)][rng.below(3)],
-    noise: [0.0, 0.0, 0.02, 0.1, 0.5][rng.below(5)],
-    seed: u64(rng.below(1_000_000)),
-  }
-}
-
-// From 8 minutes to 16 hours wide.
-fn random_daily_source(edit rng: random.Rng) -> Source {
-  Source {
-    timescale: :clock,
-    is_utc: rng.chance(0.75),
-    hour: 24.0 * rng.float(),
-    minutes: 8.0 * 120.0.pow(rng.float()),
-    height: 0.3 * 100.0.pow(rng.float()),
-    is_square: rng.chance(0.5),
-  }
 }
 
 fn expect_no_daily_source_is_sky(seed: u64) {

@@ -1,9 +1,10 @@
 import random
 import ./archive { Archive }
-import ./fake_sky { Sky, Source, between }
+import ./fake_sky { Sky, between }
 import ./helpers { moment, new_york }
 import ./pointing { straight_up }
 import ./sample { Sample }
+import ./skies { from_may, the_star }
 import ./stack { Selection, stack_of }
 
 // The claims share the labels and the averaging with the code, so only tests check those.
@@ -51,18 +52,6 @@ test "whatever was received, its stack can be served" (seed: u64) {
   expect view.bumps.all(bump => 1 <= bump.days_seen <= bump.days_watched <= view.days)
 }
 
-// Sixty days of one star, at 05:00 star time.
-fn early_summer(gap: Duration) -> Sky {
-  Sky {
-    days: 60,
-    sources: [Source { timescale: :star, hour: 5.0, minutes: 60.0 }],
-    start: moment("2024-05-01T00:00:00-04:00"),
-    gap,
-    spike: 0.0,
-    baseline_scatter: 0.0,
-  }
-}
-
 fn expect_the_star_is_found(view: StackView) {
   in_sky = view.bumps.filter(bump => bump.verdict is :sky)
   expect in_sky.size == 1
@@ -86,7 +75,8 @@ fn spike_count(view: StackView) -> Int {
 
 test "regular spikes in up to a fifth of the readings don't hide a star" {
   (period, spike, fewest, most) = each((7, 20.0, 12_343, 12_500), (5, -20.0, 17_280, 17_500))
-  view = StackView(early_summer(1m).stack_with(n => if n % period == 0 { spike } else { 0.0 }))
+  view =
+    StackView(from_may(60, [the_star]).stack_with(n => if n % period == 0 { spike } else { 0.0 }))
   expect view.samples == 86_400 and fewest <= spike_count(view) <= most
   expect_only_the_star(view)
 }
@@ -97,22 +87,20 @@ test "nor do spikes that come by chance" {
   spikes =
     List.filled_by(60 * 8640, _ => if rng.chance(0.15) { 10.0 + 20.0 * rng.float() } else { 0.0 })
   raised = spikes.count(spike => spike > 0.0)
-  view = StackView(early_summer(10s).stack_with(n => spikes[n]))
+  view = StackView(Sky { ..from_may(60, [the_star]), gap: 10s }.stack_with(n => spikes[n]))
   expect (spike_count(view) - raised).abs() * 100 <= raised
   expect_only_the_star(view)
 }
 
 test "without spikes, under one reading in 10,000 is replaced" {
   set_time_limit(120s)
-  view = StackView(early_summer(10s).stack())
+  view = StackView(Sky { ..from_may(60, [the_star]), gap: 10s }.stack())
   expect spike_count(view) * 10_000 < view.samples
   expect_only_the_star(view)
 }
 
 test "twelve minutes of strong interference each night are kept, and are local" {
-  var sky = early_summer(1m)
-  sky.sources.push(between("22:00", "22:12", 20.0))
-  view = StackView(sky.stack())
+  view = StackView(from_may(60, [the_star, between("22:00", "22:12", 20.0)]).stack())
   for bin in view.clock[330..333] {
     expect bin.level is some(level) and (level - 20.0).abs() <= 0.1
   }

@@ -1,36 +1,14 @@
 // What the club relies on: each star is found, and nothing else is called sky.
 import random
-import ./bumps { Bump, find_bumps }
-import ./days { mean }
-import ./fake_sky { Sky, Source, Timer, between, replaced, spell }
+import ./fake_sky { Sky, Source, Timer, between, replaced }
+import ./findings { bumps_of, called_sky, expect_just_its_stars, verdicts_of }
 import ./helpers { moment }
+import ./skies {
+  calibration, from_may, in_any_season, random_dip, random_gain, random_timer, sun, the_star,
+  with_amplifier,
+}
 import ./timescale { Timescale }
 import ./verdict { drift_seconds }
-
-const the_star = Source { timescale: :star, hour: 5.0, minutes: 60.0 }
-
-fn from_may(days: Int, sources: [Source]) -> Sky {
-  start = moment("2024-05-01T00:00:00-04:00")
-  Sky { days, sources, start, spike: 0.0, baseline_scatter: 0.0 }
-}
-
-// Each star has a `sky` bump within 8 minutes of it, and within 15% of its average height. No other
-// bump is `sky`. Returns all of the bumps.
-fn expect_just_its_stars(sky: Sky) -> List<Bump> {
-  bumps = find_bumps(sky.stack().days, sky.site)
-  found = bumps.filter(bump => bump.verdict is :sky)
-  stars = sky.sources.filter(source => source.timescale is :star)
-  gain = mean(List.filled_by(sky.days, day => sky.star_gain(24h * day + 12h)))
-  expect found.size == stars.size
-  for star in stars {
-    height = star.height * gain
-    expect found.any(bump => {
-      star.minutes_from(bump.center_seconds) <= 8.0 and (bump.height / height - 1.0).abs() <= 0.15
-    })
-  }
-
-  bumps
-}
 
 test "two neighboring stars make no third" {
   (days, hour, noise) = each((60, 6.5, 0.1), (60, 6.5, 0.0), (365, 6.5, 0.1), (60, 7.0, 0.1))
@@ -41,11 +19,6 @@ test "two neighboring stars make no third" {
 test "a star beside a stronger one is found" {
   sources = [Source { ..the_star, height: each(10.0, 5.0) }, Source { ..the_star, hour: 7.0 }]
   expect expect_just_its_stars(from_may(120, sources)).size == 2
-}
-
-// A change is logged, and from then on the stars are `gain` times as high.
-fn with_amplifier(sky: Sky, delay: Duration, gain: F64) -> Sky {
-  Sky { ..sky, changes_after: [delay], star_gains: [(delay, gain)] }
 }
 
 test "a better amplifier doesn't cost a star its verdict, and nor does a worse one" {
@@ -61,13 +34,11 @@ test "interference that moves and grows at a logged change isn't a star" {
 }
 
 test "nor is the Sun, if it grows at a logged change as the clocks go back" {
-  sun = Source { timescale: :clock, is_utc: true, hour: 17.0, minutes: 60.0, height: 4.0 }
-  sky = from_may(each(30, 180), replaced(sun, 14, Source { ..sun, height: 8.0 }))
+  narrow = Source { ..sun, minutes: 60.0 }
+  sky = from_may(each(30, 180), replaced(narrow, 14, Source { ..narrow, height: 8.0 }))
   start = moment("2024-10-20T00:00:00-04:00")
   _ = expect_just_its_stars(Sky { ..sky, start, changes_after: [24h * 14] })
 }
-
-const calibration = between("03:00", "03:15", -10.0)
 
 test "a daily calibration doesn't cost a star its verdict, and isn't a bump" {
   (days, source) = each(
@@ -97,17 +68,6 @@ test "that timer and a calibration make no star" {
     ..from_may(each(60, 120, 365), [calibration]),
     timer: slow_timer,
   })
-}
-
-// The tests below draw from fixed seeds, because a verdict is statistical.
-fn in_any_season(edit rng: random.Rng, days: Int, sources: [Source]) -> Sky {
-  Sky {
-    days,
-    sources,
-    start: moment("2024-01-01T05:00:00Z") + 24h * rng.below(366),
-    noise: [0.0, 0.02, 0.1][rng.below(3)],
-    seed: u64(rng.below(1_000_000)),
-  }
 }
 
 fn bell(source: Source, minutes_away: F64) -> F64 {
@@ -160,14 +120,14 @@ test "closer stars make no more than two" {
   var rng = random.new(u64(each(0..20)))
   second = Source { ..the_star, hour: 5.5 + rng.float(), height: 4.0.pow(rng.float()) }
   sky = in_any_season(edit rng, 90, [the_star, second])
-  expect 1 <= find_bumps(sky.stack().days, sky.site).count(bump => bump.verdict is :sky) <= 2
+  expect 1 <= called_sky(bumps_of(sky)).size <= 2
 }
 
 test "daily sources that stand apart make no other either" {
   var rng = random.new(u64(each(0..20)))
   sources = random_row(edit rng, 2, :clock)
   sky = in_any_season(edit rng, 60, sources)
-  expect find_bumps(sky.stack().days, sky.site).map(bump => bump.verdict) == [:local, :local]
+  expect verdicts_of(sky) == [:local, :local]
 }
 
 test "a neighbor doesn't get a star decided before the drift passes its true width" {
@@ -176,15 +136,10 @@ test "a neighbor doesn't get a star decided before the drift passes its true wid
   narrowest = min(stars[0].minutes, stars[1].minutes)
   days = (narrowest * 60.0 / 236.556).floor().to_int() else panic("a width is finite")
   sky = in_any_season(edit rng, days + 1, stars)
-  for bump in find_bumps(sky.stack().days, sky.site) {
+  for bump in bumps_of(sky) {
     expect bump.verdict is :undecided(_)
       or F64(drift_seconds(bump.evidence.sightings)) > narrowest * 60.0
   }
-}
-
-// It's from a third to three, and often at either end.
-fn random_gain(edit rng: random.Rng) -> F64 {
-  3.0.pow([-1.0, 1.0, 2.0 * rng.float() - 1.0][rng.below(3)])
 }
 
 test "a star is found whatever one or two logged changes do to it, among others that do nothing" {
@@ -215,8 +170,7 @@ test "a source that triples with nothing in the log isn't sky, whatever is logge
     changes_after: days_logged.map(day => 24h * day),
   }
 
-  verdicts = find_bumps(sky.stack().days, sky.site).map(bump => bump.verdict)
-  expect verdicts == [:undecided(:not_repeated)]
+  expect verdicts_of(sky) == [:undecided(:not_repeated)]
 }
 
 // It's moved about as far as a star would have drifted, since that's when it looks most like one.
@@ -241,33 +195,12 @@ test "interference that's rescheduled at a logged change isn't sky, whatever tha
   })
 }
 
-// It may follow the clocks or not, and may take the weekends off.
-fn random_dip(edit rng: random.Rng) -> Source {
-  minutes = [rng.between(5, 60), 60][rng.below(2)]
-  Source {
-    ..spell(rng.below(1440), minutes, -0.5 * 60.0.pow(rng.float())),
-    is_utc: rng.chance(0.3),
-    schedule: if rng.chance(0.3) { :weekdays } else { :daily },
-  }
-}
-
 test "a star is found in spite of any daily dip of up to an hour, which gets no verdict itself" {
   set_time_limit(120s)
   var rng = random.new(u64(each(0..40)))
   sources = [Source { ..the_star, hour: 24.0 * rng.float() }, random_dip(edit rng)]
   bumps = expect_just_its_stars(in_any_season(edit rng, rng.between(50, 300), sources))
   expect bumps.all(bump => bump.verdict is not :local)
-}
-
-// It comes on every 12 minutes to an hour, and gains or loses up to ten seconds a day.
-fn random_timer(edit rng: random.Rng) -> Timer {
-  seconds = [720.0, 1200.0, 1800.0, 2400.0, 3600.0][rng.below(5)]
-  drift = [-10.0, 10.0, 20.0 * rng.float() - 10.0][rng.below(3)]
-  Timer {
-    period: seconds * (1.0 + drift / 86_400.0),
-    on: seconds * (0.2 + 0.2 * rng.float()),
-    height: 0.5 + 2.0 * rng.float(),
-  }
 }
 
 test "a star is found in spite of any timer that drifts" {
