@@ -27,7 +27,7 @@ test "a bump an hour wide is undecided for its first 16 days, however clear it i
     == [too_soon]
 }
 
-test "it's decided a few days later" {
+test "a bump an hour wide is decided after 20 days" {
   expect verdicts_of(Sky { days: 20, sources: [cygnus] }) == [:sky]
   expect verdicts_of(Sky { days: 20, sources: [Source { ..cygnus, timescale: :clock }] })
     == [:local]
@@ -103,27 +103,27 @@ test "the Sun isn't taken for a star after the clocks go back" {
   _ = expect_never_sky_and_finally_local(autumn_term([sun]))
 }
 
-test "nor is a narrower Sun in noise" {
+test "a narrow Sun in noise isn't taken for a star after the clocks go back" {
   set_time_limit(120s)
   term = autumn_term([Source { ..sun, minutes: 120.0 }])
   start = moment("2024-10-14T00:00:00-04:00")
   _ = expect_never_sky_and_finally_local(Sky { ..term, start, noise: 0.1, seed: 19 })
 }
 
-test "nor is a timer that nobody resets" {
+test "a timer that nobody resets isn't taken for a star after the clocks go back" {
   set_time_limit(120s)
   timer = Source { ..between("06:00", "09:00", 4.0), is_utc: true }
   _ = expect_never_sky_and_finally_local(autumn_term([timer]))
 }
 
-test "nor is the Sun in a southern autumn" {
+test "the Sun isn't taken for a star in a southern autumn" {
   set_time_limit(120s)
   term = autumn_term([Source { ..sun, hour: 2.0 }])
   start = moment("2024-03-11T00:00:00+11:00")
   _ = expect_never_sky_and_finally_local(Sky { ..term, site: sydney(), start })
 }
 
-test "nor is a strong source's slope, where sparse samples fall at different places in a bin" {
+test "a strong source's slope isn't sky, where sparse samples fall at different places in a bin" {
   strong = Source { ..sun, hour: 10.92, minutes: 83.0, height: 18.45 }
   start = moment("2024-03-08T10:00:00Z")
   sky = Sky { days: 4, sources: [strong], start, gap: 499s, noise: 0.002, seed: 0 }
@@ -194,18 +194,18 @@ test "the Sun's climb through the beam in spring makes no star" {
   expect_never_sky(spring_term(), 120)
 }
 
-test "nor does its fall before the clocks change" {
+test "the Sun's fall through the beam before the clocks change makes no star" {
   set_time_limit(120s)
   expect_never_sky(real_sun_term("2024-08-12T00:00:00-04:00", 50.0, 20.0), 120)
 }
 
-test "nor does its fall in noise" {
+test "the Sun's fall through the beam makes no star in noise" {
   set_time_limit(120s)
   term = real_sun_term("2024-09-03T00:00:00-04:00", 40.0, 30.0)
   expect_never_sky(Sky { ..term, noise: 0.05 }, 120)
 }
 
-test "nor does its quick passage through a narrow beam" {
+test "the Sun's quick passage through a narrow beam makes no star" {
   set_time_limit(120s)
   expect_never_sky(real_sun_term("2024-09-03T00:00:00-04:00", 50.0, 10.0), 32)
 }
@@ -223,13 +223,13 @@ test "a faint star that's clear of the real Sun is sky, and nothing else is" {
   expect_only_the_star_is_sky(Sky { ..spring_term(), sources: [star] }, star, [120])
 }
 
-test "so is one that starts under the Sun's edge and drifts clear" {
+test "a star that starts under the Sun's edge and drifts clear is sky, and nothing else is" {
   set_time_limit(120s)
   star = Source { timescale: :star, hour: 21.0, minutes: 120.0 }
   expect_only_the_star_is_sky(Sky { ..spring_term(), sources: [star] }, star, [120])
 }
 
-test "its width and its sightings are then from its clear days" {
+test "a star that drifts clear of the Sun has its width and its sightings from its clear days" {
   star = Source { timescale: :star, hour: 21.0, minutes: 120.0 }
   sky = Sky { ..spring_term(), sources: [star] }
   evidence = called_sky(bumps_of(sky))[0].evidence
@@ -390,11 +390,13 @@ test "nothing that comes back every 24 hours is sky, whatever the clocks do" (se
   expect_no_daily_source_is_sky(seed)
 }
 
-test "nor is a part of it that folds best in star time" { expect_no_daily_source_is_sky(3_639_446) }
+test "a part of a daily source that folds best in star time isn't sky" {
+  expect_no_daily_source_is_sky(3_639_446)
+}
 
 // It's moved about as far as a star would have drifted between the middles of the two parts, since
 // that's when it looks most like one. It may grow or fade at the same time.
-test "nor is one that's rescheduled partway through" (seed: u64) {
+test "a daily source that's rescheduled partway through isn't sky" (seed: u64) {
   set_time_limit(120s)
   var rng = random.new(seed)
   source = Source {
@@ -471,7 +473,7 @@ test "the real Sun makes no star, in any season, through any beam" (seed: u64) {
 }
 
 // A star's day is nearly 124 of these gaps, so for days on end the samples skip the same bins.
-test "nor does it when the samples are minutes apart" {
+test "the real Sun makes no star when the samples are minutes apart" {
   sky = Sky {
     ..autumn_term([]),
     sun: SunInBeam { meridian: 160.0, declination: -26.6, width: 27.3, power: 82.0 },

@@ -24,7 +24,7 @@ test "a spike is replaced, whichever way it goes and wherever it falls" {
 
 expect levels([0, 0, 40_000, 0, 0]) == [0, 0, 0, 0, 0]
 
-test "it's replaced in a run of any size that can outvote it" (seed: u64) {
+test "a spike is replaced in a run of any size that can outvote it" (seed: u64) {
   var rng = random.new(seed)
   var strengths = List.filled_by(rng.between(3, 12), _ => rng.below(100))
   strengths[rng.below(strengths.size)] += [40_000, -40_000][rng.below(2)]
@@ -138,7 +138,7 @@ fn uneven_times(edit rng: random.Rng) -> List<Moment> {
   times
 }
 
-test "however the samples are spaced, a star is kept and a spike is removed" (seed: u64) {
+test "with pauses of up to five minutes, a star is kept and a spike is removed" (seed: u64) {
   var rng = random.new(seed)
   times = uneven_times(edit rng)
   spiked = rng.below(times.size)
@@ -232,7 +232,9 @@ test "spikes in up to a fifth of a day's readings are replaced, and a star is ke
   expect_spikes_are_replaced(edit rng, spikes, 1s * seconds)
 }
 
-test "so are spikes in every other reading, for part of the day" (seed: u64) {
+test "spikes in every other reading for part of the day are replaced, and a star is kept" (
+  seed: u64,
+) {
   var rng = random.new(seed)
   seconds = [10, 20, 30, 40, 60, 120][rng.below(6)]
   count = 86_400 / seconds

@@ -403,7 +403,7 @@ test "the server agrees with a plain list of samples, moves and flags" (steps: S
 }
 
 // Generated steps seldom fill every slot, or meet both kinds of conflict.
-test "it agrees with the plain list when moves and samples share instants" {
+test "the server agrees with the plain list when moves and samples share instants" {
   slots = List.filled_by(8, number => Slot { number })
   expect_agreement([
     :move(slots[6], true),
@@ -421,7 +421,7 @@ test "it agrees with the plain list when moves and samples share instants" {
   ])
 }
 
-test "it agrees with the plain list when flags overlap, and come before their samples" {
+test "the server agrees with the plain list when flags overlap, and come before their samples" {
   slots = List.filled_by(8, number => Slot { number })
   expect_agreement([
     :flag(slots[0], slots[4]),

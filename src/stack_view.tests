@@ -81,7 +81,7 @@ test "regular spikes in up to a fifth of the readings don't hide a star" {
   expect_only_the_star(view)
 }
 
-test "nor do spikes that come by chance" {
+test "spikes that come by chance don't hide a star" {
   set_time_limit(120s)
   var rng = random.new(3)
   spikes =

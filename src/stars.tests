@@ -33,7 +33,7 @@ test "interference that moves and grows at a logged change isn't a star" {
   _ = expect_just_its_stars(Sky { ..from_may(24, sources), start, changes_after: [24h * 12] })
 }
 
-test "nor is the Sun, if it grows at a logged change as the clocks go back" {
+test "the Sun isn't a star if it grows at a logged change as the clocks go back" {
   narrow = Source { ..sun, minutes: 60.0 }
   sky = from_may(each(30, 180), replaced(narrow, 14, Source { ..narrow, height: 8.0 }))
   start = moment("2024-10-20T00:00:00-04:00")
@@ -62,7 +62,7 @@ test "a timer that loses or gains four seconds a day doesn't cost a star its ver
   })
 }
 
-test "that timer and a calibration make no star" {
+test "a slow timer and a calibration make no star" {
   set_time_limit(120s)
   _ = expect_just_its_stars(Sky {
     ..from_may(each(60, 120, 365), [calibration]),
@@ -109,21 +109,21 @@ test "stars that stand apart are each found once, and make no other" {
   _ = expect_just_its_stars(in_any_season(edit rng, 70, stars))
 }
 
-test "nor does a lone star, however strong" {
+test "a lone star makes no other, however strong it is" {
   var rng = random.new(u64(each(0..20)))
   (minutes, height) = (30.0 + 120.0 * rng.float(), 10.0 * 30.0.pow(rng.float()))
   star = Source { ..the_star, hour: 24.0 * rng.float(), minutes, height }
   _ = expect_just_its_stars(in_any_season(edit rng, 90, [star]))
 }
 
-test "closer stars make no more than two" {
+test "two stars that may not stand apart make no more than two" {
   var rng = random.new(u64(each(0..20)))
   second = Source { ..the_star, hour: 5.5 + rng.float(), height: 4.0.pow(rng.float()) }
   sky = in_any_season(edit rng, 90, [the_star, second])
   expect 1 <= called_sky(bumps_of(sky)).size <= 2
 }
 
-test "daily sources that stand apart make no other either" {
+test "daily sources that stand apart make no other" {
   var rng = random.new(u64(each(0..20)))
   sources = random_row(edit rng, 2, :clock)
   sky = in_any_season(edit rng, 60, sources)
@@ -211,7 +211,7 @@ test "a star is found in spite of any timer that drifts" {
   _ = expect_just_its_stars(Sky { ..sky, timer: random_timer(edit rng) })
 }
 
-test "without a star, such a timer makes none, even with a dip and a logged change" {
+test "a timer that drifts makes no star, even with a dip and a logged change" {
   set_time_limit(120s)
   var rng = random.new(u64(each(0..12)))
   (days, sources) = (rng.between(30, 150), [random_dip(edit rng)])

@@ -29,7 +29,7 @@ test "hours that begin on Sunday run on into Monday, and equal times are a whole
   expect flagged == List.filled_by(count, minute => monday - 2h + 1m * minute)
 }
 
-test "it agrees with asking each flag about each sample, around changes of the clocks" (seed: u64) {
+test "a sweep agrees with asking each flag about each sample, around clock changes" (seed: u64) {
   var rng = random.new(seed)
   (site, change) = clock_changes()[rng.below(clock_changes().size)]
   flags = List.filled_by(rng.below(6), _ => random_flag(edit rng, change))

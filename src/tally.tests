@@ -31,7 +31,7 @@ test "hours that meet the next day's, or a day that's named twice, count a sampl
   expect counts_of(flags, samples_from(monday - 72h, 14 * 1440)) == [4 * 1440, 2 * 480]
 }
 
-test "it agrees with asking each flag about each sample, over weeks with a clock change" (
+test "a tally agrees with asking each flag about each sample, over weeks with a clock change" (
   seed: u64,
 ) {
   var rng = random.new(seed)
