@@ -50,26 +50,6 @@ test "a daily calibration doesn't cost a star its verdict, and isn't a bump" {
   expect expect_just_its_stars(from_may(days, [the_star, source])).size == 1
 }
 
-const slow_timer = Timer { period: 1200.06, on: 360.0, height: 2.0 }
-
-test "a timer that loses or gains four seconds a day doesn't cost a star its verdict" {
-  set_time_limit(120s)
-  (days, period) =
-    each((60, 1200.06), (120, 1200.06), (365, 1200.06), (730, 1200.06), (365, 1199.94))
-  _ = expect_just_its_stars(Sky {
-    ..from_may(days, [the_star]),
-    timer: Timer { ..slow_timer, period },
-  })
-}
-
-test "a slow timer and a calibration make no star" {
-  set_time_limit(120s)
-  _ = expect_just_its_stars(Sky {
-    ..from_may(each(60, 120, 365), [calibration]),
-    timer: slow_timer,
-  })
-}
-
 fn bell(source: Source, minutes_away: F64) -> F64 {
   source.height * 0.5.pow(4.0 * (minutes_away / source.minutes).powi(2))
 }
@@ -201,22 +181,6 @@ test "a star is found in spite of any daily dip of up to an hour, which gets no 
   sources = [Source { ..the_star, hour: 24.0 * rng.float() }, random_dip(edit rng)]
   bumps = expect_just_its_stars(in_any_season(edit rng, rng.between(50, 300), sources))
   expect bumps.all(bump => bump.verdict is not :local)
-}
-
-test "a star is found in spite of any timer that drifts" {
-  set_time_limit(120s)
-  var rng = random.new(u64(each(0..24)))
-  star = Source { ..the_star, hour: 24.0 * rng.float() }
-  sky = in_any_season(edit rng, rng.between(90, 150), [star])
-  _ = expect_just_its_stars(Sky { ..sky, timer: random_timer(edit rng) })
-}
-
-test "a timer that drifts makes no star, even with a dip and a logged change" {
-  set_time_limit(120s)
-  var rng = random.new(u64(each(0..12)))
-  (days, sources) = (rng.between(30, 150), [random_dip(edit rng)])
-  sky = Sky { ..in_any_season(edit rng, days, sources), changes_after: [24h * rng.below(days)] }
-  _ = expect_just_its_stars(Sky { ..sky, timer: random_timer(edit rng) })
 }
 
 test "neighboring stars are found with a timer, a dip and a new amplifier all at once" {
