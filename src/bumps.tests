@@ -1,8 +1,15 @@
+// Finding bumps, waiting for their drift, and skies with a mix of sources. The other tests of
+// verdicts are by subject, in interference, timers, clear_days, neighbors, gains, dips and spikes.
 import random
-import ./fake_sky { Schedule, Sky, Source }
-import ./findings { bumps_of, called_sky, daily_reports, is_within, too_soon, verdicts_of }
+import ./fake_sky { Schedule, Sky, Source, Timer }
+import ./findings {
+  bumps_of, called_sky, daily_reports, expect_just_its_stars, is_within, too_soon, verdicts_of,
+}
 import ./helpers { moment }
-import ./skies { across_a_clock_change, autumn_term, cygnus, microwave, random_daily_source, sun }
+import ./skies {
+  across_a_clock_change, autumn_term, cygnus, in_any_season, microwave, random_daily_source,
+  random_dip, random_gain, random_timer, sun, the_star, with_amplifier,
+}
 import ./timescale { Timescale }
 
 test "noise, spikes and a wandering gain make no bumps" {
@@ -164,7 +171,6 @@ test "a lone source is undecided until the drift passes its true width" (seed: u
   expect F64(bumps[0].evidence.width_seconds) >= source.minutes * 60.0
 }
 
-// The seeds are fixed for the same reason as those of the 200 skies.
 test "across a clock change, a star is never local and ends up as sky, with or without the Sun" {
   set_time_limit(120s)
   var rng = random.new(u64(each(0..12)))
@@ -195,4 +201,15 @@ test "at each step of a search, its kept curves are just those of its days" (see
       expect search.curves.get(search.days, rhythm) == curve_of(search.days, rhythm)
     }
   }
+}
+
+test "neighboring stars are found with a timer, a dip and a new amplifier all at once" {
+  set_time_limit(120s)
+  var rng = random.new(u64(each(0..8)))
+  first = Source { ..the_star, hour: 22.0 * rng.float() }
+  second = Source { ..first, hour: first.hour + 1.5 + 0.5 * rng.float() }
+  sources = [first, second, random_dip(edit rng)]
+  timer = Timer { ..random_timer(edit rng), height: 1.0 }
+  sky = Sky { ..in_any_season(edit rng, 150, sources), timer }
+  _ = expect_just_its_stars(with_amplifier(sky, 1h * rng.below(24 * 150), random_gain(edit rng)))
 }

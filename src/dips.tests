@@ -1,6 +1,9 @@
+import random
 import ./bumps { find_bumps }
 import ./fake_sky { Sky, Source, between }
+import ./findings { expect_just_its_stars }
 import ./helpers { moment }
+import ./skies { calibration, from_may, in_any_season, random_dip, the_star }
 
 // It fills exactly five bins of the clock curve.
 const five_bin_dip = between("03:00", "03:20", -10.0)
@@ -27,4 +30,22 @@ test "a day that's all in a dip still counts, and the search can do without it" 
   days[0].drop_bins(:clock, List.filled(bin_count, true))
   drop_dips(edit days)
   expect days.size == 30 and find_bumps(days, sky.site).is_empty()
+}
+
+test "a daily calibration doesn't cost a star its verdict, and isn't a bump" {
+  (days, source) = each(
+    (120, calibration),
+    (180, calibration),
+    (365, calibration),
+    (365, between("03:00", "03:30", -3.0)),
+  )
+  expect expect_just_its_stars(from_may(days, [the_star, source])).size == 1
+}
+
+test "a star is found in spite of any daily dip of up to an hour, which gets no verdict itself" {
+  set_time_limit(120s)
+  var rng = random.new(u64(each(0..40)))
+  sources = [Source { ..the_star, hour: 24.0 * rng.float() }, random_dip(edit rng)]
+  bumps = expect_just_its_stars(in_any_season(edit rng, rng.between(50, 300), sources))
+  expect bumps.all(bump => bump.verdict is not :local)
 }
