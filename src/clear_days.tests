@@ -7,7 +7,7 @@ import ./fake_sky { Sky, Source, SunInBeam, between }
 import ./findings { bumps_of, called_sky, daily_reports, is_within, too_soon }
 import ./helpers { known_site, moment, new_york, sydney }
 import ./skies { autumn_term, cygnus, microwave, observatories }
-import ./verdict
+import ./verdict { Verdict }
 
 // It covers 120 local days, with the antenna tilted south.
 fn real_sun_term(start: Str, elevation: F64, beam_width: F64) -> Sky {
@@ -157,8 +157,7 @@ test "a star stays sky when it drifts into school hours" {
 
 test "a star that's always under a daily source is sky only if it's a quarter as tall" {
   // The star measures 0.88, since the source takes some of it, so these are 3.8 and 4.3 times that.
-  (height, verdict) =
-    each((3.2, verdict.Verdict.sky), (3.6, verdict.Verdict.undecided(:no_clear_timescale)))
+  (height, verdict) = each((3.2, Verdict.sky), (3.6, Verdict.undecided(:no_clear_timescale)))
 
   // The star starts at 16:45 by the clocks, and ends at 14:10.
   heater = Source { ..microwave, hour: 15.5, minutes: 420.0, height, schedule: :daily }

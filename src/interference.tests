@@ -5,11 +5,11 @@ import ./fake_sky { Sky, Source, between, replaced }
 import ./findings { bumps_of, called_sky, daily_reports, too_soon, verdicts_of }
 import ./helpers { moment, sydney }
 import ./skies { across_a_clock_change, autumn_term, microwave, random_daily_source, sun }
-import ./verdict
+import ./verdict { Verdict }
 
 test "hourly bells aren't taken for the sky, though they overlap in star time every 15 days" {
   bells = List.filled_by(8, i => Source { ..microwave, hour: F64(8 + i), minutes: 20.0 })
-  expect verdicts_of(Sky { days: 60, sources: bells }) == List.filled(8, verdict.Verdict.local)
+  expect verdicts_of(Sky { days: 60, sources: bells }) == List.filled(8, Verdict.local)
 }
 
 test "interference that lasted a few days stays undecided, however long the data runs" {

@@ -93,9 +93,9 @@ pub fn StackView.new(stack: Stack) -> StackView {
   }
 }
 
-type VerdictName = sky | local | undecided
+pub type VerdictName = sky | local | undecided
 
-data BumpView {
+pub data BumpView {
   verdict: VerdictName,
   reason: Doubt?,
   timescale: Timescale,
@@ -132,7 +132,7 @@ fn bump_view(bump: Bump) -> BumpView {
   }
 }
 
-data BinView { time: Text, level: F64?, samples: Int, flagged: Int, spikes: Int }
+pub data BinView { time: Text, level: F64?, samples: Int, flagged: Int, spikes: Int }
 BinView is Json { writes_null = true }
 
 fn curve_view(bins: [Bin]) -> List<BinView> {

@@ -3,12 +3,12 @@ import random
 import ./fake_sky { Sky, Source, Timer, spell }
 import ./findings { expect_just_its_stars, verdicts_of }
 import ./skies { calibration, cygnus, from_may, in_any_season, random_dip, random_timer, the_star }
-import ./verdict
+import ./verdict { Verdict }
 
 test "a timer that fires every 20 minutes isn't taken for noise" {
   timer = List.filled_by(72, turn => spell(20 * turn, 6, 3.0))
   verdicts = verdicts_of(Sky { days: 40, sources: timer + [cygnus] })
-  expect verdicts == List.filled(72, verdict.Verdict.local) + [verdict.Verdict.sky]
+  expect verdicts == List.filled(72, Verdict.local) + [Verdict.sky]
 }
 
 const slow_timer = Timer { period: 1200.06, on: 360.0, height: 2.0 }
