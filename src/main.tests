@@ -4,7 +4,8 @@ import json
 import tasks
 import server/scenarios { Reply, TestClient, anonymous, as_user, power_loss, start }
 import ./fake_sky { Sky, Source, between }
-import ./helpers { moment }
+import ./helpers { clock_time, moment }
+import ./skies { calibration, from_may, the_star }
 
 with scenarios
 
@@ -26,6 +27,7 @@ fn signed_in(name: Str) -> TestClient {
 }
 
 const new_year = moment("2027-01-01T00:00:00-05:00")
+const may_day = moment("2024-05-01T00:00:00-04:00")
 
 fn post_samples(readings: [(Moment, F64)], name: Str = "roof") -> Reply {
   items = readings.map(((at, strength)) => "\{\"at\":\"{at}\",\"strength\":{strength}}")
@@ -110,6 +112,35 @@ test "changes are listed by when they happened, and can be withdrawn" {
     expect bo.delete("/changes/{id}").status() == 204
     expect bo.delete("/changes/{id}").status() == 404
     expect bo.get("/changes").int_at("changes.size") == 1
+  })
+}
+
+fn log_change(at: Moment, note: Str) -> Reply {
+  signed_in("ann").post("/changes", json.object().put("at", "{at}").put("note", note).finish())
+}
+
+test "the log comes in pages of 200, in order of time" {
+  with_server(() => {
+    for number in reverse 0..201 {
+      expect log_change(may_day + 1m * number, "{number}").status() == 201
+    }
+
+    first = signed_in("ann").get("/changes")
+    expect first.int_at("changes.size") == 200
+    for number in 0..200 { expect first.text_at("changes.{number}.note") == "{number}" }
+
+    last = signed_in("ann").get("/changes?cursor={first.text_at("next")}")
+    expect last.int_at("changes.size") == 1 and last.text_at("changes.0.note") == "200"
+    expect not last.contains(`"next"`)
+  })
+}
+
+test "a change's note has from 1 to 2,000 bytes" {
+  with_server(() => {
+    longest = "é".repeat(1000)
+    expect log_change(may_day, longest).status() == 201
+    expect log_change(may_day, "{longest}x").status() == 400
+    expect log_change(may_day, "").status() == 400
   })
 }
 
@@ -238,6 +269,94 @@ test "days at another pointing don't help to decide a bump" {
       half = anonymous().get(path)
       expect half.int_at("days") == 12 and half.text_at("bumps.0.verdict") == "undecided"
     }
+  })
+}
+
+fn number_at(reply: Reply, path: Str) -> F64 {
+  reply.json_at(path).to_float() else panic("that's a number")
+}
+
+// Its only bump is `sky`, within 8 minutes of that hour and 10% of that height.
+fn expect_just_a_star(stack: Reply, hour: Int, height: F64) {
+  expect stack.int_at("bumps.size") == 1 and stack.text_at("bumps.0.verdict") == "sky"
+  expect (clock_time(stack.text_at("bumps.0.time")).minute - 60 * hour).abs() <= 8
+  expect (number_at(stack, "bumps.0.height") / height - 1.0).abs() <= 0.1
+}
+
+test "two daily dips, one across midnight, stay in the clock curve and leave just the star" {
+  set_time_limit(120s)
+  sky = from_may(120, [the_star, calibration, between("23:40", "00:20", -4.0)])
+  with_server(() => {
+    post_all(sky.readings())
+    stack = anonymous().get("/stacks/0/90")
+    expect stack.int_at("samples") == 172_800
+    expect_just_a_star(stack, 5, 1.0)
+    for (bin, time, level) in [(46, "03:04", -10.0), (2, "00:08", -4.0)] {
+      expect stack.text_at("clock.{bin}.time") == time
+      expect (number_at(stack, "clock.{bin}.level") - level).abs() <= 0.2
+    }
+  })
+}
+
+test "a star that triples is sky just while the change is in the log" {
+  set_time_limit(120s)
+  june_10 = moment("2024-06-10T00:00:00-04:00")
+  sky = Sky { ..from_may(120, [the_star]), star_gains: [(june_10 - may_day, 3.0)] }
+  with_server(() => {
+    post_all(sky.readings())
+    id = log_change(june_10, "new amplifier").text_at("id")
+    logged = anonymous().get("/stacks/0/90")
+    expect_just_a_star(logged, 5, 2.33)
+
+    expect signed_in("ann").delete("/changes/{id}").status() == 204
+    withdrawn = anonymous().get("/stacks/0/90")
+    expect withdrawn.int_at("bumps.size") == 1
+    expect withdrawn.text_at("bumps.0.verdict") == "undecided"
+    expect withdrawn.text_at("bumps.0.reason") == "not_repeated"
+
+    _ = log_change(june_10, "new amplifier")
+    expect anonymous().get("/stacks/0/90").body == logged.body
+  })
+}
+
+test "going back to a pointing continues its stack, and each pointing has just its own star" {
+  set_time_limit(120s)
+  sky = from_may(90, [
+    Source { ..the_star, schedule: :between_days(0, 29) },
+    Source { ..the_star, hour: 14.0, schedule: :between_days(30, 59) },
+    Source { ..the_star, height: 2.0, schedule: :between_days(60, 89) },
+  ])
+
+  with_server(() => {
+    post_all(sky.readings())
+    _ = log_move(moment("2024-05-31T00:00:00-04:00"), 180, 60)
+    _ = log_move(moment("2024-06-30T00:00:00-04:00"), 0, 90)
+    (up, tilted) = (anonymous().get("/stacks/0/90"), anonymous().get("/stacks/180/60"))
+    expect up.int_at("days") == 60 and tilted.int_at("days") == 30
+    expect_just_a_star(up, 5, 1.5)
+    expect_just_a_star(tilted, 14, 1.0)
+  })
+}
+
+test "a new longitude refolds the stored samples in star time, and not in clock time" {
+  with_server(() => {
+    post_all(from_may(30, [the_star]).readings())
+    before = anonymous().get("/stacks/0/90")
+    expect_just_a_star(before, 5, 1.0)
+
+    start(["LONGITUDE=-59"])
+    after = anonymous().get("/stacks/0/90")
+    expect_just_a_star(after, 6, 1.0)
+    expect after.json_at("clock") == before.json_at("clock")
+  })
+}
+
+test "dates in the wrong order select no samples, and a date that doesn't exist is refused" {
+  with_server(() => {
+    post_all(from_may(30, [the_star]).readings())
+    backward = anonymous().get("/stacks/0/90?from=2024-05-10&to=2024-05-09")
+    expect backward.status() == 404 and backward.text_at("error") == "no_samples"
+    expect anonymous().get("/stacks/0/90?from=2024-02-30").status() == 400
   })
 }
 
@@ -556,8 +675,6 @@ test "of two members who race for the thousandth flag, one gets it, and the page
     expect listed == ids
   })
 }
-
-const may_day = moment("2024-05-01T00:00:00-04:00")
 
 fn steady_readings(start: Moment, minutes: Int) -> List<(Moment, F64)> {
   List.filled_by(minutes, minute => (start + 1m * minute, -70.0))
