@@ -3,8 +3,9 @@
 // the tallest bump from every day, and looks for the next in what's left.
 import ./candidate { Candidate }
 import ./curves { Curves }
-import ./days { Cell, Day, Mean, are_among, curve_of, have_same_cells }
+import ./days { Cell, Day, are_among, curve_of, have_same_cells }
 import ./peaks { Peak, Point, measure, significance }
+import ./statistics { Mean }
 import ./timescale { Rhythm, Site, bin_count, bin_seconds, seconds_per_day }
 import ./verdict { Evidence, Verdict, judge }
 

@@ -1,10 +1,10 @@
 // Each day's samples in brief. The search for bumps keeps the days apart, since how they differ
 // shows both the noise and which rhythm a bump keeps to. Levels here are in the receiver's unit.
-import sorted
 import time
 import zone
 import ./cleaning { Cleaned }
 import ./peaks { Point }
+import ./statistics { Mean, mean, median, standard_deviation }
 import ./timescale { BinIndex, Rhythm, bin_count, seconds_per_day, steady_bin }
 
 // Consecutive samples that share a bin in every rhythm.
@@ -29,21 +29,6 @@ pub fn Cell.bin(self, rhythm: Rhythm) -> BinIndex {
 pub fn Cell.daily_slot(self) -> (Int, Int) { (@clock, @at.seconds() % seconds_per_day / 30) }
 
 pub fn Cell.lower(edit self, amount: F64) { @level.total -= amount * @level.weight }
-
-pub data Mean { total: F64 = 0.0, weight: F64 = 0.0 }
-
-pub fn Mean.add(edit self, value: F64, weight: F64 = 1.0) {
-  @total += value * weight
-  @weight += weight
-}
-
-pub fn Mean.is_empty(self) -> Bool { @weight == 0.0 }
-
-pub fn Mean.value(self) -> F64 {
-  require not @is_empty()
-
-  @total / @weight
-}
 
 // All of a stack's days have one `steady_offset`, which is the clocks' as its first day began.
 pub data Day {
@@ -228,27 +213,3 @@ fn noise_of_one_day(columns: [Column]) -> F64 {
 
   if median(steps) is some(step) { max(noise, step) } else { noise }
 }
-
-pub fn mean(values: [F64]) -> F64 {
-  require values.size >= 1
-
-  values.sum() / F64(values.size)
-}
-
-pub fn standard_deviation(values: [F64]) -> F64 {
-  require values.size >= 2
-
-  middle = mean(values)
-  (values.sum(value => (value - middle).powi(2)) / F64(values.size - 1)).sqrt()
-}
-
-// How many standard errors it takes to rule out chance.
-pub const confidence = 3.0
-
-// A few wild days can make a bump in the average, but they make its standard error as large.
-pub fn repeats(scales: [F64]) -> Bool {
-  scales.size >= 2
-    and mean(scales) > confidence * standard_deviation(scales) / F64(scales.size).sqrt()
-}
-
-fn median(values: [F64]) -> F64? { (try sorted.quantiles(values, [0.5]))[0] }

@@ -1,9 +1,9 @@
 // Takes short daily dips, such as a calibration, out of the days. A dip isn't a bump, so the search
 // would leave it in. Its smear would then be a trough in the star curve, which hides the stars in
 // it and makes a bump of the rest.
-import sorted
 import ./days { Column, Day, columns_of, curve_from, fold }
 import ./peaks { Point, measure, significance }
+import ./statistics { quantile }
 import ./timescale { Rhythm, bin_count }
 
 pub fn drop_dips(edit days: List<Day>) {
@@ -55,5 +55,3 @@ fn depths_of(days: [Day], rhythm: Rhythm, columns: [Column?]) -> List<Point?> {
     some(Column { ..(try columns[index]), level: -(try quantile(levels, 0.125)) })
   }))
 }
-
-fn quantile(values: [F64], part: F64) -> F64? { (try sorted.quantiles(values, [part]))[0] }

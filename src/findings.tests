@@ -1,7 +1,7 @@
 // What the search finds in a made-up sky, and the checks on it that the tests of verdicts share.
 import ./bumps { Bump, find_bumps }
-import ./days { mean }
 import ./fake_sky { Sky, Source }
+import ./statistics { mean }
 import ./verdict { Verdict }
 
 pub const too_soon = Verdict.undecided(:too_little_drift)

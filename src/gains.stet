@@ -1,6 +1,7 @@
 // A change of equipment can make the stars taller or shorter. This finds the logged changes at
 // which one did, so that each day can be judged against the height that's due on it.
-import ./days { Day, confidence, mean, repeats, standard_deviation }
+import ./days { Day }
+import ./statistics { confidence, mean, repeats, standard_deviation }
 
 // How strong a peak was on one day. A `scale` of 1 is the stack's average.
 pub data Showing { setup: Int, scale: F64 }
