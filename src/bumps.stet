@@ -2,9 +2,10 @@
 // mustn't be reported as a bump of its own. So, as in radio astronomy's CLEAN, the search subtracts
 // the tallest bump from every day, and looks for the next in what's left.
 import ./candidate { Candidate }
-import ./curves { Curves }
-import ./days { Cell, Day, are_among, curve_of, have_same_cells }
-import ./peaks { Peak, Point, measure, significance }
+import ./curve_cache { CurveCache }
+import ./curves { Point, curve_of }
+import ./days { Cell, Day, are_among, have_same_cells }
+import ./peaks { Peak, measure, significance }
 import ./statistics { Mean }
 import ./timescale { Rhythm, Site, bin_count, bin_seconds, seconds_per_day }
 import ./verdict { Evidence, Verdict, judge }
@@ -89,8 +90,8 @@ fn Removal.taken_from(self, day_number: Int, cell: Cell) -> F64 {
 
 type Search {
   received: [Day],
-  days: List<Day>,            // with the removals subtracted
-  curves: Curves = Curves(),  // of `days`
+  days: List<Day>,                    // with the removals subtracted
+  curves: CurveCache = CurveCache(),  // of `days`
   rhythms: List<Rhythm>,
   removals: List<Removal> = [],
   // A bin that's inside a bump can't be the top of a new one, so the search ends.
@@ -234,7 +235,7 @@ fn Search.measure_afresh(self, earlier: Candidate) -> Candidate? {
   @tallest_on(earlier.rhythm, curve, index => earlier.peak.contains(index))
 }
 
-fn subtract(edit days: List<Day>, edit curves: Curves, candidate: Candidate, scales: [F64]) {
+fn subtract(edit days: List<Day>, edit curves: CurveCache, candidate: Candidate, scales: [F64]) {
   claim have_same_cells(days, old days)
 
   for number, scale in scales {
@@ -332,7 +333,7 @@ fn Search.on_clear_days(self, candidate: Candidate, clear: [Int], site: Site) ->
     ..self,
     received,
     days: pick(@days, clear),
-    curves: Curves(),
+    curves: CurveCache(),
     removals: @removals.map(removal => Removal { ..removal, scales: pick(removal.scales, clear) }),
   }
 

@@ -1,7 +1,8 @@
 // Compares a peak of a stacked curve with the days that went into it, to gather its evidence.
-import ./days { Cell, Day, Span, curve_of, fold }
+import ./curves { Point, curve_of, fold }
+import ./days { Cell, Day, Span }
 import ./gains { Gains, Showing }
-import ./peaks { Peak, Point }
+import ./peaks { Peak }
 import ./statistics { Mean, confidence, mean, repeats }
 import ./timescale { Rhythm, Site, bin_seconds }
 import ./verdict { Evidence, Sighting }

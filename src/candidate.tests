@@ -1,4 +1,4 @@
-import ./days { curve_of }
+import ./curves { curve_of }
 import ./fake_sky { Sky, Source }
 import ./helpers { new_york }
 import ./peaks { measure }

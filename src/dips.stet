@@ -1,8 +1,9 @@
 // Takes short daily dips, such as a calibration, out of the days. A dip isn't a bump, so the search
 // would leave it in. Its smear would then be a trough in the star curve, which hides the stars in
 // it and makes a bump of the rest.
-import ./days { Column, Day, columns_of, curve_from, fold }
-import ./peaks { Point, measure, significance }
+import ./curves { Column, Point, columns_of, curve_from, fold }
+import ./days { Day }
+import ./peaks { measure, significance }
 import ./statistics { quantile }
 import ./timescale { Rhythm, bin_count }
 

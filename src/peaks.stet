@@ -1,12 +1,9 @@
-// Measures a peak of a folded curve. A curve wraps around at midnight, and has none for an empty
-// bin.
+// Measures a peak of a folded curve.
+import ./curves { Point }
 import ./timescale { BinIndex, bin_count }
 
 // How many times its noise a rise has to be to count.
 pub const significance = 6.0
-
-// `height` is above the curve's median, so some point has a height of 0.
-pub data Point { height: F64, noise: F64 } where noise > 0.0
 
 pub data Peak {
   // The nearest bins on either side that are below half of its height. They aren't wrapped, so
