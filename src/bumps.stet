@@ -239,8 +239,8 @@ fn subtract(edit days: List<Day>, edit curves: CurveCache, candidate: Candidate,
   claim have_same_cells(days, old days)
 
   for number, scale in scales {
-    span = candidate.span_on(days[number])
-    for edit cell in days[number].cells[span.start..span.end] {
+    range = candidate.range_on(days[number])
+    for edit cell in days[number].cells[range.start..range.end] {
       shape = candidate.shape_at(cell) else continue
       cell.lower(scale * shape)
       curves.note_change(cell)
@@ -412,8 +412,8 @@ fn Search.residue(self, rhythm: Rhythm, index: Int, removed: [List<F64>]) -> Res
   var residue = Residue {}
   for day in @days {
     var most_removed = 0.0, left = Mean {}
-    span = day.span_of(rhythm, index, index)
-    for cell in day.cells[span.start..span.end] {
+    range = day.range_of(rhythm, index, index)
+    for cell in day.cells[range.start..range.end] {
       if cell.bin(rhythm) != index { continue }
       most_removed = max(most_removed, Rhythm.all.sum(own => removed[Int(own)][cell.bin(own)]))
       left.add(cell.level.value(), cell.level.weight)

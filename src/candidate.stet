@@ -1,6 +1,6 @@
 // Compares a peak of a stacked curve with the days that went into it, to gather its evidence.
 import ./curves { Point, curve_of, fold }
-import ./days { Cell, Day, Span }
+import ./days { Cell, CellRange, Day }
 import ./gains { Gains, Showing }
 import ./peaks { Peak }
 import ./statistics { Mean, confidence, mean, repeats }
@@ -38,14 +38,14 @@ pub spec fn Candidate.is_passed_at_each(self, sightings: [Sighting], days: [Day]
 pub fn Candidate.shape_at(self, cell: Cell) -> F64? { @peak.shape[cell.bin(@rhythm)] }
 
 // The part of the day that has all of the cells between the peak's feet.
-pub fn Candidate.span_on(self, day: Day) -> Span {
-  day.span_of(@rhythm, @peak.feet.0, @peak.feet.1)
+pub fn Candidate.range_on(self, day: Day) -> CellRange {
+  day.range_of(@rhythm, @peak.feet.0, @peak.feet.1)
 }
 
 // The cells between the peak's feet, each with the peak's rise there.
 pub fn Candidate.cells_under(self, day: Day) -> List<(Cell, F64)> {
-  span = @span_on(day)
-  day.cells[span.start..span.end].filter_map(cell => (cell, try @shape_at(cell)))
+  range = @range_on(day)
+  day.cells[range.start..range.end].filter_map(cell => (cell, try @shape_at(cell)))
 }
 
 // When one day passed the peak, and how strong it was then. A `scale` of 1 is the stack's average.

@@ -32,8 +32,8 @@ pub fn columns_of(days: [Day], rhythm: Rhythm, first: BinIndex, last: BinIndex) 
   var sampled = List.filled(count, List<F64>()), means = List.filled(count, Mean {})
   for edit levels in sampled { levels.reserve(days.size) }
   for day in days {
-    span = day.span_of(rhythm, first - sample_reach, last + sample_reach)
-    bins = fold(day.cells[span.start..span.end], rhythm)
+    range = day.range_of(rhythm, first - sample_reach, last + sample_reach)
+    bins = fold(day.cells[range.start..range.end], rhythm)
     for index in first..=last {
       if not bins[index].is_empty() { sampled[index - first].push(bins[index].value()) }
       if level_at(bins, index) is some(level) { means[index - first].add(level) }

@@ -37,28 +37,28 @@ pub data Day {
   cells: List<Cell> = [],
   // Where each bin's cells are, in each rhythm, so that a narrow bump needs only its part of the
   // day.
-  spans: [[Span; bin_count]; 3] = [[Span {}; bin_count]; 3],
+  ranges: [[CellRange; bin_count]; 3] = [[CellRange {}; bin_count]; 3],
 }
 
 // Positions among a day's cells, of which there are up to three for each bin. `end` isn't part of
 // it.
-pub data Span { start: u16 = 0, end: u16 = 0 }
+pub data CellRange { start: u16 = 0, end: u16 = 0 }
 
-fn Span.widen(edit self, other: Span) {
+fn CellRange.widen(edit self, other: CellRange) {
   if other.end == 0 { return }
   @start = if @end == 0 { other.start } else { min(@start, other.start) }
   @end = max(@end, other.end)
 }
 
-// Returns a span that has all of the cells in those bins, and may have others. The bins' numbers
+// Returns a range that has all of the cells in those bins, and may have others. The bins' numbers
 // wrap around at midnight.
-pub fn Day.span_of(self, rhythm: Rhythm, first_bin: Int, last_bin: Int) -> Span {
+pub fn Day.range_of(self, rhythm: Rhythm, first_bin: Int, last_bin: Int) -> CellRange {
   // Looking up this many would save nothing.
-  if last_bin - first_bin >= bin_count / 2 { return Span { start: 0, end: u16(@cells.size) } }
+  if last_bin - first_bin >= bin_count / 2 { return CellRange { start: 0, end: u16(@cells.size) } }
 
-  var span = Span {}
-  for bin in first_bin..=last_bin { span.widen(@spans[Int(rhythm)][bin.floor_mod(bin_count)]) }
-  span
+  var range = CellRange {}
+  for bin in first_bin..=last_bin { range.widen(@ranges[Int(rhythm)][bin.floor_mod(bin_count)]) }
+  range
 }
 
 // The two days have the same samples, though something may have been subtracted from their levels.
@@ -95,8 +95,8 @@ pub fn Day.add(edit self, sample: Cleaned, star: BinIndex, clock: BinIndex) {
 }
 
 fn Day.push(edit self, cell: Cell) {
-  span = Span { start: u16(@cells.size), end: u16(@cells.size + 1) }
-  for rhythm in Rhythm.all { @spans[Int(rhythm)][cell.bin(rhythm)].widen(span) }
+  range = CellRange { start: u16(@cells.size), end: u16(@cells.size + 1) }
+  for rhythm in Rhythm.all { @ranges[Int(rhythm)][cell.bin(rhythm)].widen(range) }
   @cells.push(cell)
 }
 
