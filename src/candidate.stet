@@ -75,9 +75,18 @@ pub fn Candidate.pass_on(self, day: Day) -> Pass? {
   Pass { at: top_cell.at, scale: 1.0 + covariance / variance }
 }
 
-// Its rhythm has to beat each of the other timescale's. Beating clock time doesn't make it a star,
-// since the Sun comes an hour earlier when the clocks go back, which is the way that a star moves.
-fn Candidate.lines_up(self, days: [Day]) -> Bool {
+// Whether the days line up clearly better on its own timescale than on the other.
+fn Candidate.lines_up(self, received: [Day], isolated: [Day], gains: Gains) -> Bool {
+  if @rhythm is not :star { return @beats_other_timescale(isolated) }
+
+  // A subtraction can leave a hole that keeps star time, so a star has to move in `received` too.
+  @moves_with_the_stars(received, gains)
+    and (@beats_other_timescale(isolated) or @keeps_moving(isolated, gains))
+}
+
+// It has to beat each of that timescale's rhythms. Beating clock time doesn't make it a star, since
+// the Sun comes an hour earlier when the clocks go back, which is the way that a star moves.
+fn Candidate.beats_other_timescale(self, days: [Day]) -> Bool {
   Rhythm.all.all(rival => rival.timescale == @rhythm.timescale or @beats(rival, days))
 }
 
@@ -130,9 +139,7 @@ fn Candidate.moves_with_the_stars(self, days: [Day], gains: Gains) -> Bool {
 // around the star can still agree better by the clock. That's no reason to doubt a peak that moves
 // with the stars in each third of the days by itself, which a timer that's so slow can't.
 fn Candidate.keeps_moving(self, days: [Day], gains: Gains) -> Bool {
-  [0, 1, 2].all(third => {
-    @moves_with_the_stars(days[days.size * third / 3..days.size * (third + 1) / 3], gains)
-  })
+  in_each_third(days, third => @moves_with_the_stars(third, gains))
 }
 
 // Returns the fit within the first `n` days, for each `n` from none of them to all.
@@ -186,24 +193,17 @@ pub fn Candidate.evidence(self, received: [Day], isolated: [Day], site: Site) ->
   claim @is_passed_at_each(result.sightings, isolated)
   claim result.sightings.size <= result.days_watched <= isolated.size
 
-  gains = @gains_on(isolated)
+  passes = isolated.map(day => @pass_on(day))
+  gains = @gains_over(isolated, passes)
   var scales = List<F64>(), evened = List<F64>(), sightings = List<Sighting>()
   for number, day in isolated {
-    pass = @pass_on(day) else continue
+    pass = passes[number] else continue
     gain = gains.on(day)
     scales.push(pass.scale)
     evened.push(pass.scale / gain)
     if @pass_on(received[number]) is some(raw) and min(pass.scale, raw.scale) >= 0.5 * gain {
       sightings.push(Sighting { at: pass.at, utc_offset: site.utc_offset(pass.at) })
     }
-  }
-
-  // A subtraction can leave a hole that keeps star time, so a star has to move in `received` too.
-  lines_up = if @rhythm is :star {
-    @moves_with_the_stars(received, gains)
-      and (@lines_up(isolated) or @keeps_moving(isolated, gains))
-  } else {
-    @lines_up(isolated)
   }
 
   Evidence {
@@ -213,20 +213,27 @@ pub fn Candidate.evidence(self, received: [Day], isolated: [Day], site: Site) ->
     days_watched: scales.size,
     repeats: repeats(scales),
     is_steady: is_steady(evened),
-    lines_up,
+    lines_up: @lines_up(received, isolated, gains),
   }
 }
 
 // Only a star has to hold its strength, so only a star is allowed for the changes in the log.
-fn Candidate.gains_on(self, days: [Day]) -> Gains {
+fn Candidate.gains_over(self, days: [Day], passes: [Pass?]) -> Gains {
   if @rhythm is not :star { return Gains.even() }
-  Gains.of(days.filter_map(day => Showing { setup: day.setup, scale: (try @pass_on(day)).scale }))
+  var showings = List<Showing>()
+  for number, day in days {
+    pass = passes[number] else continue
+    showings.push(Showing { setup: day.setup, scale: pass.scale })
+  }
+
+  Gains.of(showings)
 }
 
 // A smear is built up only while its source drifts past, so it's faint in some part of the data.
 fn is_steady(scales: [F64]) -> Bool {
-  scales.size >= 3
-    and [0, 1, 2].all(
-      third => mean(scales[scales.size * third / 3..scales.size * (third + 1) / 3]) >= 0.75
-    )
+  scales.size >= 3 and in_each_third(scales, third => mean(third) >= 0.75)
+}
+
+fn in_each_third<T>(items: [T], holds: fn([T]) -> Bool) -> Bool {
+  [0, 1, 2].all(third => holds(items[items.size * third / 3..items.size * (third + 1) / 3]))
 }

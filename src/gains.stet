@@ -30,7 +30,7 @@ fn cut_up(showings: [Showing]) -> List<Stretch> {
   decreases showings.size
 
   if find_step(showings) is some(cut) { return cut_up(showings[..cut]) + cut_up(showings[cut..]) }
-  [Stretch { first_setup: showings[0].setup, gain: mean(showings.map(showing => showing.scale)) }]
+  [Stretch { first_setup: showings[0].setup, gain: mean_scale(showings) }]
 }
 
 // Returns the position of the first day after the clearest step.
@@ -42,7 +42,7 @@ fn find_step(showings: [Showing]) -> Int? {
   for cut in 1..showings.size {
     if showings[cut].setup == showings[cut - 1].setup { continue }
     (before, after) = (scales[..cut], scales[cut..])
-    if not (repeats(before) and repeats(after) and jumps_at(showings, scales, cut)) { continue }
+    if not (repeats(before) and repeats(after) and jumps_at(showings, cut)) { continue }
 
     chance = standard_deviation(scales) * (1.0 / F64(before.size) + 1.0 / F64(after.size)).sqrt()
     clarity = (mean(after) - mean(before)).abs() / chance
@@ -57,13 +57,20 @@ const most_per_change = 4.0
 
 // A change only explains a difference that comes with it, so much of that has to show between the
 // days next to it. If the peak grows steadily, at most a quarter does.
-fn jumps_at(showings: [Showing], scales: [F64], cut: Int) -> Bool {
-  step = mean(scales[cut..]) - mean(scales[..cut])
-  near = min(cut, scales.size - cut).ceil_div(4)
-  (before, after) = (mean(scales[cut - near..cut]), mean(scales[cut..cut + near]))
+fn jumps_at(showings: [Showing], cut: Int) -> Bool {
+  step = mean_scale(showings[cut..]) - mean_scale(showings[..cut])
+  near = min(cut, showings.size - cut).ceil_div(4)
+  before = mean_scale(showings[cut - near..cut])
+  after = mean_scale(showings[cut..cut + near])
   changes = showings[cut + near - 1].setup - showings[cut - near].setup
 
-  step.abs() > 0.1 * mean(scales)
+  step.abs() > 0.1 * mean_scale(showings)
     and (after - before) / step > 0.4
     and max(before, after) < min(before, after) * most_per_change.pow(F64(changes))
+}
+
+fn mean_scale(showings: [Showing]) -> F64 {
+  require showings.size >= 1
+
+  showings.sum(showing => showing.scale) / F64(showings.size)
 }
