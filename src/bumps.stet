@@ -5,7 +5,7 @@ import ./candidate { Candidate }
 import ./curve_cache { CurveCache }
 import ./curves { Point, curve_of }
 import ./days { Cell, Day, are_among, have_same_cells }
-import ./peaks { Peak, measure, significance }
+import ./peaks { Peak, faintest_tail, measure, significance }
 import ./statistics { Mean }
 import ./timescale { Rhythm, Site, bin_count, bin_seconds, seconds_per_day }
 import ./verdict { Evidence, Verdict, judge }
@@ -377,7 +377,7 @@ fn Search.removed_from(self, rhythm: Rhythm) -> List<F64> {
     if removal.candidate.rhythm != rhythm { continue }
     peak = removal.candidate.peak
     for index, bin in peak.shape {
-      if bin is some(height) and height > 0.02 * peak.height { heights[index] += height }
+      if bin is some(height) and height > faintest_tail * peak.height { heights[index] += height }
     }
   }
 

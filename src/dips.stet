@@ -3,7 +3,7 @@
 // it and makes a bump of the rest.
 import ./curves { Column, Point, columns_of, curve_from, fold }
 import ./days { Day }
-import ./peaks { measure, significance }
+import ./peaks { faintest_tail, measure, significance }
 import ./statistics { quantile }
 import ./timescale { Rhythm, bin_count }
 
@@ -25,14 +25,20 @@ data Dip { rhythm: Rhythm, has_bin: List<Bool>, mean_level: F64 }
 // In bins. It's enough for an hour that's seen at two settings of the clocks.
 const widest_dip = 32
 
+// A timer's pauses are low too, but they take up much of the day. So a dip has to be twice as deep
+// as this quantile of the bins. The 54 bins past it have room for the widest dip.
+const common_depth_quantile = 0.85
+
+// A bin's depth is this quantile of its days, so a dip counts if it comes on over an eighth of
+// them, as a weekly one does.
+const low_day_quantile = 0.125
+
 fn deepest_dip(days: [Day], rhythm: Rhythm) -> Dip? {
   columns = columns_of(days, rhythm, 0, bin_count - 1)
   curve = depths_of(days, rhythm, columns)
   top = try curve.find_max_by(bin => bin?.height else 0.0)
   bottom = try curve[top]
-
-  // A timer's pauses are low too, but they take up much of the day.
-  common = try quantile(curve.filter_map(bin => bin?.height), 0.85)
+  common = try quantile(curve.filter_map(bin => bin?.height), common_depth_quantile)
   if bottom.height <= 2.0 * common + significance * bottom.noise { return none }
 
   peak = measure(curve, top)
@@ -40,7 +46,7 @@ fn deepest_dip(days: [Day], rhythm: Rhythm) -> Dip? {
   has_bin = List.filled_by(bin_count, index => {
     point = curve[index] else return false
     peak.shape[index] is not none
-      and point.height > max(significance * point.noise, 0.02 * peak.height)
+      and point.height > max(significance * point.noise, faintest_tail * peak.height)
   })
 
   Dip { rhythm, has_bin, mean_level: (try columns[top]).mean }
@@ -53,6 +59,6 @@ fn depths_of(days: [Day], rhythm: Rhythm, columns: [Column?]) -> List<Point?> {
   curve_from(List.filled_by(bin_count, index => {
     levels =
       folds.map(bins => bins[index]).filter(bin => not bin.is_empty()).map(bin => bin.value())
-    some(Column { ..(try columns[index]), level: -(try quantile(levels, 0.125)) })
+    some(Column { ..(try columns[index]), level: -(try quantile(levels, low_day_quantile)) })
   }))
 }

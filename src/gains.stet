@@ -55,8 +55,15 @@ fn find_step(showings: [Showing]) -> Int? {
 // One change may make a star three times as tall, or a third as tall. This leaves room for noise.
 const most_per_change = 4.0
 
-// A change only explains a difference that comes with it, so much of that has to show between the
-// days next to it. If the peak grows steadily, at most a quarter does.
+// As a part of the peak's average. A smaller step can't cost a star its verdict, so it's no reason
+// to stop comparing the days on either side.
+const smallest_step = 0.1
+
+// How much of a step has to show between the days next to the change. All of a sudden one does, and
+// at most a quarter does if the peak grows steadily.
+const least_sudden_part = 0.4
+
+// A change only explains a difference that comes with it.
 fn jumps_at(showings: [Showing], cut: Int) -> Bool {
   step = mean_scale(showings[cut..]) - mean_scale(showings[..cut])
   near = min(cut, showings.size - cut).ceil_div(4)
@@ -64,8 +71,8 @@ fn jumps_at(showings: [Showing], cut: Int) -> Bool {
   after = mean_scale(showings[cut..cut + near])
   changes = showings[cut + near - 1].setup - showings[cut - near].setup
 
-  step.abs() > 0.1 * mean_scale(showings)
-    and (after - before) / step > 0.4
+  step.abs() > smallest_step * mean_scale(showings)
+    and (after - before) / step > least_sudden_part
     and max(before, after) < min(before, after) * most_per_change.pow(F64(changes))
 }
 

@@ -5,6 +5,9 @@ import ./timescale { BinIndex, bin_count }
 // How many times its noise a rise has to be to count.
 pub const significance = 6.0
 
+// A bell never quite ends, so a peak's tail stops counting at this part of its height.
+pub const faintest_tail = 0.02
+
 pub data Peak {
   // The nearest bins on either side that are below half of its height. They aren't wrapped, so
   // `left` may be negative. Empty bins next to a peak may hide more of it, so they count as inside.
