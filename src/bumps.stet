@@ -5,7 +5,8 @@ import ./candidate { Candidate }
 import ./curve_cache { CurveCache }
 import ./curves { Point, curve_of }
 import ./days { Cell, Day, are_among, have_same_cells }
-import ./peaks { Peak, faintest_tail, measure, significance }
+import ./neighbors { Neighbors, clear_of, is_buried, yielding_to }
+import ./peaks { Peak, measure, significance }
 import ./statistics { Mean }
 import ./timescale { Rhythm, Site, bin_count, bin_seconds, seconds_per_day }
 import ./verdict { Evidence, Verdict, judge }
@@ -155,7 +156,7 @@ fn Search.tallest_on(
   }
 
   // A bin's residue takes a pass over the days, so the tallest are tried first.
-  removed = Rhythm.all.map(own => @removed_from(own))
+  removed = Rhythm.all.map(own => @neighbors_in(own).heights_without_tails())
   (top, _) = try tops.sorted_by(((_, height)) => -height).first_where(((index, height)) => {
     height > @residue(rhythm, index, removed).possible_height()
   })
@@ -210,10 +211,7 @@ fn Search.remeasure(edit self, position: Int) {
   earlier = @put_back(position)
   curve = @curves.get(@days, earlier.rhythm)
   found = @tallest_on(earlier.rhythm, curve, index => earlier.peak.contains(index)) else return
-
-  // If neighbors both measured a bin again, each would take up the other's error, and they'd run
-  // away.
-  peak = found.peak.yielding_to(@removed_from(earlier.rhythm), earlier.peak)
+  peak = yielding_to(found.peak, @neighbors_in(earlier.rhythm), earlier.peak)
   @remove(Candidate { ..found, peak })
 }
 
@@ -222,7 +220,7 @@ fn Search.remeasure(edit self, position: Int) {
 fn Search.drop_buried(edit self) {
   for position in reverse 0..@removals.size {
     candidate = @removals[position].candidate
-    if candidate.peak.is_buried(@peaks_in(candidate.rhythm)) { _ = @put_back(position) }
+    if is_buried(candidate.peak, @neighbors_in(candidate.rhythm)) { _ = @put_back(position) }
   }
 }
 
@@ -267,8 +265,7 @@ fn Search.bump_of(self, candidate: Candidate, site: Site) -> Bump? {
   claim terminates
   decreases (@days.size, 1)
 
-  // It has to show in the days as received too, where its neighbors would outweigh it at its feet.
-  apart = Candidate { ..candidate, peak: candidate.peak.clear_of(@peaks_in(candidate.rhythm)) }
+  apart = Candidate { ..candidate, peak: clear_of(candidate.peak, @neighbors_in(candidate.rhythm)) }
   var evidence = apart.evidence(@received, @days, site)
   if candidate.rhythm is :star
       and clear_days_if_outshone(@daily_glare(candidate), candidate.peak.height) is some(clear) {
@@ -364,24 +361,14 @@ fn pick<T: Copy>(items: [T], positions: [Int]) -> List<T> {
   positions.map(position => copy items[position])
 }
 
-fn Search.peaks_in(self, rhythm: Rhythm) -> List<Peak> {
-  @removals.filter_map(removal => {
-    if removal.candidate.rhythm == rhythm { copy removal.candidate.peak } else { none }
-  })
-}
-
-// How much has been subtracted from each bin by the bumps of its own rhythm.
-fn Search.removed_from(self, rhythm: Rhythm) -> List<F64> {
-  var heights = List.filled(bin_count, 0.0)
+// The bumps of that rhythm that are subtracted now.
+fn Search.neighbors_in(self, rhythm: Rhythm) -> Neighbors {
+  var peaks = List<read Peak>()
   for removal in @removals {
-    if removal.candidate.rhythm != rhythm { continue }
-    peak = removal.candidate.peak
-    for index, bin in peak.shape {
-      if bin is some(height) and height > faintest_tail * peak.height { heights[index] += height }
-    }
+    if removal.candidate.rhythm == rhythm { peaks.push(removal.candidate.peak) }
   }
 
-  heights
+  Neighbors { peaks }
 }
 
 // What the subtractions did to one bin, over the days that have samples in it.

@@ -2,9 +2,25 @@
 import random
 import ./fake_sky { Sky, Source, between }
 import ./findings { bumps_of, called_sky, expect_just_its_stars, verdicts_of }
+import ./peaks { curve_with, measure }
 import ./skies { from_may, in_any_season, the_star }
 import ./timescale { Timescale }
 import ./verdict { drift_seconds }
+
+test "a peak that's clear of a neighbor keeps just the bins where that's low" {
+  peak = measure(curve_with(100, [1.0, 3.0, 4.0, 3.0, 1.0]), 102)
+  neighbor = measure(curve_with(105, [1.0, 9.0, 1.0]), 106)
+  shape = clear_of(peak, Neighbors { peaks: [neighbor] }).shape
+  expect shape[102] == 4.0 and shape[105] == 0.0 and shape[106] is none
+}
+
+test "a wide peak is buried by narrow ones that cover most of it, and they aren't by it" {
+  wide = measure(curve_with(100, List.filled(20, 1.0)), 110)
+  narrow = [100, 111].map(start => measure(curve_with(start, List.filled(9, 3.0)), start))
+  all = Neighbors { peaks: [narrow[0], narrow[1], wide] }
+  expect is_buried(wide, all) and not is_buried(wide, Neighbors { peaks: [narrow[0], wide] })
+  expect not is_buried(narrow[0], all)
+}
 
 test "two neighboring stars make no third" {
   (days, hour, noise) = each((60, 6.5, 0.1), (60, 6.5, 0.0), (365, 6.5, 0.1), (60, 7.0, 0.1))

@@ -21,48 +21,9 @@ pub data Peak {
   shape: List<F64?>,
 } where height > 0.0
 
-fn wrap(position: Int) -> BinIndex { position.floor_mod(bin_count) }
+pub fn wrap(position: Int) -> BinIndex { position.floor_mod(bin_count) }
 
 pub fn Peak.contains(self, index: Int) -> Bool { 0 < wrap(index - @left) < @right - @left }
-
-// Keeps the earlier shape in the bins where `others` was higher than that.
-pub fn Peak.yielding_to(self, others: [F64], earlier: Peak) -> Peak {
-  shape = List.filled_by(bin_count, index => {
-    (now, before) = (try @shape[index], earlier.shape[index] else 0.0)
-    some(if others[index] > max(before, 0.0) { before } else { now })
-  })
-
-  Peak { ..self, shape }
-}
-
-// Takes out of its shape the bins where those other peaks rise by over half of its height.
-pub fn Peak.clear_of(self, peaks: [Peak]) -> Peak {
-  claim identical(result, Peak { ..self, shape: result.shape })
-
-  others = List.filled_by(bin_count, index => peaks.sum(other => other.shape[index] else 0.0))
-  ground = List.filled_by(@right - @left + 1, offset => others[wrap(@left + offset)]).min()
-    else panic("a peak has bins")
-  shape = List.filled_by(bin_count, index => {
-    if others[index] - ground > @height / 2.0 { none } else { @shape[index] }
-  })
-
-  Peak { ..self, shape }
-}
-
-// Whether it lies mostly under taller peaks. A wide one may just be the ground that it stands on,
-// so that only counts if it's far taller.
-pub fn Peak.is_buried(self, peaks: [Peak]) -> Bool {
-  above = peaks.filter(other => {
-    other.right - other.left < @right - @left or other.height > 20.0 * @height
-  })
-
-  cover = List.filled_by(@right - @left - 1, offset => {
-    above.sum(other => other.shape[wrap(@left + 1 + offset)] else 0.0)
-  })
-
-  cover.any(height => height > 2.0 * @height)
-    and 3 * cover.count(height => height > @height / 2.0) > 2 * cover.size
-}
 
 // Its edges are on either side of its top, where the curve is under half of its height, so it's
 // never narrower than the curve shows. Nor do they pass a bin that's two noises under half.

@@ -1,5 +1,5 @@
 // A flat curve, with these heights from `start` on.
-fn curve_with(start: Int, heights: [F64]) -> List<Point?> {
+pub fn curve_with(start: Int, heights: [F64]) -> List<Point?> {
   var curve: List<Point?> = List.filled(360, some(Point { height: 0.0, noise: 0.01 }))
   for offset, height in heights { curve[wrap(start + offset)] = Point { height, noise: 0.01 } }
   curve
@@ -45,18 +45,4 @@ test "where two bells overlap, the shape of one has just its own tail" {
 test "a valley that's only just under half is an edge, if the curve clearly rises again" {
   expect measure(curve_with(100, [1.0, 0.495, 1.0]), 100).right == 101
   expect measure(curve_with(100, [1.0, 0.495, 0.51]), 100).right == 103
-}
-
-test "a peak that's clear of a neighbor keeps just the bins where that's low" {
-  peak = measure(curve_with(100, [1.0, 3.0, 4.0, 3.0, 1.0]), 102)
-  neighbor = measure(curve_with(105, [1.0, 9.0, 1.0]), 106)
-  shape = peak.clear_of([neighbor]).shape
-  expect shape[102] == 4.0 and shape[105] == 0.0 and shape[106] is none
-}
-
-test "a wide peak is buried by narrow ones that cover most of it, and they aren't by it" {
-  wide = measure(curve_with(100, List.filled(20, 1.0)), 110)
-  narrow = [100, 111].map(start => measure(curve_with(start, List.filled(9, 3.0)), start))
-  expect wide.is_buried(narrow + [wide]) and not wide.is_buried([narrow[0], wide])
-  expect not narrow[0].is_buried(narrow + [wide])
 }
