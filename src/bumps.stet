@@ -270,7 +270,7 @@ fn Search.bump_of(self, candidate: Candidate, site: Site) -> Bump? {
   if candidate.rhythm is :star
       and clear_days_if_outshone(@daily_glare(candidate), candidate.peak.height) is some(clear) {
     if @on_clear_days(candidate, clear, site) is some(bump) and bump.verdict is :sky { return bump }
-    evidence.lines_up = false
+    evidence.is_outshone = true
   }
 
   if evidence.sightings.is_empty() { return none }

@@ -12,6 +12,8 @@ pub data Evidence {
   repeats: Bool,       // more steadily than chance would explain
   is_steady: Bool,     // in each third of the days, apart from what logged changes did to it
   lines_up: Bool,      // clearly better on its own timescale than on the other
+  // A daily source was strong enough to have made it, and its clear days don't show that it's sky.
+  is_outshone: Bool = false,
 }
 
 pub type Doubt = too_little_drift | not_repeated | no_clear_timescale
@@ -23,13 +25,14 @@ pub fn judge(evidence: Evidence) -> Verdict {
   claim result is :undecided(_) or evidence.spans_its_width()
   claim if result is :sky { evidence.timescale is :star and evidence.lines_up }
   claim if result is :local { evidence.timescale is :clock and evidence.lines_up }
+  claim if evidence.is_outshone { result is :undecided(_) }
 
   if drift_seconds(evidence.sightings) <= evidence.width_seconds {
     return :undecided(:too_little_drift)
   }
 
   if not evidence.repeats { return :undecided(:not_repeated) }
-  if not evidence.lines_up { return :undecided(:no_clear_timescale) }
+  if not evidence.lines_up or evidence.is_outshone { return :undecided(:no_clear_timescale) }
 
   // The school has days off, but the sky doesn't.
   match evidence.timescale {

@@ -40,6 +40,7 @@ test "drift alone decides nothing" {
   evidence = hour_wide([on_day(0), on_day(90)])
   expect judge(Evidence { ..evidence, repeats: false }) == :undecided(:not_repeated)
   expect judge(Evidence { ..evidence, lines_up: false }) == :undecided(:no_clear_timescale)
+  expect judge(Evidence { ..evidence, is_outshone: true }) == :undecided(:no_clear_timescale)
 }
 
 test "interference may miss most days or fade away, but the sky may not" {
