@@ -44,8 +44,8 @@ pub fn find_bumps(days: [Day], site: Site) -> List<Bump> {
 
   // Each is judged with all of the others out of the way.
   var bumps = List<Bump>()
-  for _ in 0..search.removals.size {
-    candidate = search.measure_afresh(search.put_back(0)) else continue
+  for id in search.ids_where(_ => true) {
+    candidate = search.measure_afresh(search.put_back(id)) else continue
     if search.bump_of(candidate, site) is some(bump) { bumps.push(bump) }
     search.remove(candidate)
   }
@@ -82,8 +82,9 @@ fn judged(candidate: Candidate, take evidence: Evidence, days: [Day]) -> Bump {
   }
 }
 
-// A bump that has been subtracted, and how much of it each day gave up.
-data Removal { candidate: Candidate, scales: List<F64> }
+// A bump that has been subtracted, and how much of it each day gave up. Its `id` lasts until it's
+// put back, whatever happens to the others.
+data Removal { id: Int, candidate: Candidate, scales: List<F64> }
 
 fn Removal.taken_from(self, day_number: Int, cell: Cell) -> F64 {
   if @candidate.shape_at(cell) is some(shape) { @scales[day_number] * shape } else { 0.0 }
@@ -94,7 +95,8 @@ type Search {
   days: List<Day>,                    // with the removals subtracted
   curves: CurveCache = CurveCache(),  // of `days`
   rhythms: List<Rhythm>,
-  removals: List<Removal> = [],
+  removals: List<Removal> = [],  // in the order that they were made
+  last_id: Int = 0,
   // A bin that's inside a bump can't be the top of a new one, so the search ends.
   taken: Set<(Rhythm, Int)> = Set(),
 }
@@ -180,35 +182,37 @@ fn Search.accept(edit self, candidate: Candidate) {
 
   @remove(candidate)
   for _ in 0..2 {
-    var position = 0
-    for remaining in reverse 0..@removals.size {
-      // A bump that's measured again moves to the end, so the new one is last in each round.
-      if remaining > 0 and @removals[position].candidate.rhythm == candidate.rhythm {
-        position += 1
-      } else {
-        @remeasure(position)
-      }
-    }
+    // The latest removal is this bump's, unless the first round dropped it.
+    latest = @removals.last()?.id
+    due = @ids_where(other => other.candidate.rhythm != candidate.rhythm or other.id == latest)
+    for id in due { @remeasure(id) }
   }
+}
+
+fn Search.ids_where(self, is_wanted: fn(Removal) -> Bool) -> List<Int> {
+  @removals.filter_map(removal => if is_wanted(removal) { removal.id } else { none })
 }
 
 // Each day gives up as much of the bump as it had, so a day off isn't left with a hole.
 fn Search.remove(edit self, candidate: Candidate) {
   scales = @days.map(day => candidate.pass_on(day)?.scale else 1.0)
   subtract(edit @days, edit @curves, candidate, scales)
-  @removals.push(Removal { candidate, scales })
+  @last_id += 1
+  @removals.push(Removal { id: @last_id, candidate, scales })
 }
 
 // Undoes a removal, and returns the bump as it was measured before.
-fn Search.put_back(edit self, position: Int) -> Candidate {
-  Removal { candidate, scales } = @removals.remove(position)
+fn Search.put_back(edit self, id: Int) -> Candidate {
+  position = @removals.find_where(removal => removal.id == id) else panic("it's put back only once")
+  Removal { candidate, scales, .. } = @removals.remove(position)
   subtract(edit @days, edit @curves, candidate, scales.map(scale => -scale))
   candidate
 }
 
-// Measures a removal again, which makes it the last. It's dropped if it no longer stands out.
-fn Search.remeasure(edit self, position: Int) {
-  earlier = @put_back(position)
+// Measures a removal again, and replaces it with a new one. It's dropped if it no longer stands
+// out.
+fn Search.remeasure(edit self, id: Int) {
+  earlier = @put_back(id)
   curve = @curves.get(@days, earlier.rhythm)
   found = @tallest_on(earlier.rhythm, curve, index => earlier.peak.contains(index)) else return
   peak = yielding_to(found.peak, @neighbors_in(earlier.rhythm), earlier.peak)
@@ -219,8 +223,8 @@ fn Search.remeasure(edit self, position: Int) {
 // bump under them. Putting that back returns it to them.
 fn Search.drop_buried(edit self) {
   for position in reverse 0..@removals.size {
-    candidate = @removals[position].candidate
-    if is_buried(candidate.peak, @neighbors_in(candidate.rhythm)) { _ = @put_back(position) }
+    Removal { id, candidate, .. } = @removals[position]
+    if is_buried(candidate.peak, @neighbors_in(candidate.rhythm)) { _ = @put_back(id) }
   }
 }
 
@@ -335,15 +339,11 @@ fn Search.on_clear_days(self, candidate: Candidate, clear: [Int], site: Site) ->
   }
 
   // A taller star was measured under the glare too, so what it left here could pass for another.
-  var position = 0
-  for removal in @removals {
-    other = removal.candidate
-    if other.rhythm is not :star or other.peak.height < candidate.peak.height {
-      position += 1
-    } else {
-      search.remeasure(position)
-    }
-  }
+  taller_stars = @ids_where(other => {
+    other.candidate.rhythm is :star and other.candidate.peak.height >= candidate.peak.height
+  })
+
+  for id in taller_stars { search.remeasure(id) }
 
   remeasured = try search.measure_afresh(candidate)
   search.bump_of(remeasured, site)
