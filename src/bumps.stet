@@ -1,14 +1,9 @@
-// Finds the bumps in a stack. Whatever keeps to one rhythm leaves a smear on the others, which
-// mustn't be reported as a bump of its own. So, as in radio astronomy's CLEAN, the search subtracts
-// the tallest bump from every day, and looks for the next in what's left.
+// Finds the bumps in a stack, and judges each with the others out of the way.
 import ./candidate { Candidate }
-import ./curve_cache { CurveCache }
-import ./curves { Point, curve_of }
-import ./days { Cell, Day, are_among, have_same_cells }
-import ./neighbors { Neighbors, clear_of, is_buried, yielding_to }
-import ./peaks { Peak, measure, significance }
-import ./residue { residue_in }
-import ./timescale { Rhythm, Site, bin_count, bin_seconds, seconds_per_day }
+import ./days { Day, are_among, have_same_cells }
+import ./neighbors { clear_of }
+import ./search { Search, pick, search_of }
+import ./timescale { Site, bin_seconds, seconds_per_day }
 import ./verdict { Evidence, Verdict, judge }
 
 pub type Bump {
@@ -32,31 +27,14 @@ pub fn find_bumps(days: [Day], site: Site) -> List<Bump> {
   claim every bump in result { are_among(bump.days, days) }
   claim terminates
 
-  var search = Search { received: days, days, rhythms: distinct_rhythms(days) }
-  while search.next_candidate() is some(candidate) {
-    decreases 3 * bin_count - search.taken.size
-
-    search.accept(candidate)
-    proof has_room_for_each_bin(search.taken)
-  }
-
-  search.drop_buried()
-
-  // Each is judged with all of the others out of the way.
-  var bumps = List<Bump>()
+  var search = search_of(days), bumps = List<Bump>()
   for id in search.ids_where(_ => true) {
     candidate = search.measure_afresh(search.put_back(id)) else continue
-    if search.bump_of(candidate, site) is some(bump) { bumps.push(bump) }
+    if bump_of(candidate, search, days, site) is some(bump) { bumps.push(bump) }
     search.remove(candidate)
   }
 
   bumps.sorted_by(bump => -bump.height)
-}
-
-// Until the clocks change, steady time is clock time.
-fn distinct_rhythms(days: [Day]) -> List<Rhythm> {
-  clocks_changed = days.any(day => day.cells.any(cell => cell.steady != cell.clock))
-  Rhythm.all.filter(rhythm => clocks_changed or rhythm is not :steady)
 }
 
 fn judged(candidate: Candidate, take evidence: Evidence, days: [Day]) -> Bump {
@@ -82,203 +60,46 @@ fn judged(candidate: Candidate, take evidence: Evidence, days: [Day]) -> Bump {
   }
 }
 
-// A bump that has been subtracted, and how much of it each day gave up. Its `id` lasts until it's
-// put back, whatever happens to the others.
-data Removal { id: Int, candidate: Candidate, scales: List<F64> }
-
-fn Removal.taken_from(self, day_number: Int, cell: Cell) -> F64 {
-  if @candidate.shape_at(cell) is some(shape) { @scales[day_number] * shape } else { 0.0 }
-}
-
-type Search {
-  received: [Day],
-  days: List<Day>,                    // with the removals subtracted
-  curves: CurveCache = CurveCache(),  // of `days`
-  rhythms: List<Rhythm>,
-  removals: List<Removal> = [],  // in the order that they were made
-  last_id: Int = 0,
-  // A bin that's inside a bump can't be the top of a new one, so the search ends.
-  taken: Set<(Rhythm, Int)> = Set(),
-}
-  claim have_same_cells(@days, @received)
-  claim every bin in @taken { 0 <= bin.1 < bin_count }
-  claim every method { identical(@received, old @received) }
-
-spec fn can_take(taken: Set<(Rhythm, Int)>, candidate: Candidate) -> Bool {
-  top = Int(candidate.peak.top)
-  candidate.peak.contains(top) and not taken.has((candidate.rhythm, top))
-}
-
-proof fn has_room_for_each_bin(taken: Set<(Rhythm, Int)>) {
-  require every bin in taken { 0 <= bin.1 < bin_count }
-
-  claim taken.size <= 3 * bin_count
-
-  pigeonhole_in_range(taken.keys(), ((rhythm, index)) => Int(rhythm) * 360 + index, 0, 1080)
-}
-
-// Several bumps can pile up into a smear that's taller than any of them, and a wide one is as tall
-// in the wrong rhythm as in its own. So the one whose rhythm beats the most others goes first.
-fn Search.next_candidate(edit self) -> Candidate? {
-  claim if result is some(found) { can_take(@taken, found) }
-
-  var candidates = List<Candidate>()
-  for rhythm in copy @rhythms {
-    curve = @curves.get(@days, rhythm)
-    tallest = @tallest_on(rhythm, curve, index => not @taken.has((rhythm, index))) else continue
-    candidates.push(tallest)
-  }
-
-  copy candidates.max_by(candidate => {
-    beaten = @rhythms.count(rival => rival != candidate.rhythm and candidate.beats(rival, @days))
-    (beaten, candidate.peak.height)
-  })
-}
-
-fn Search.tallest_on(
-  self,
-  rhythm: Rhythm,
-  take curve: List<Point?>,
-  may_be_top: fn(Int) -> Bool,
-) -> Candidate? {
-  claim if result is some(found) {
-    identical(found.curve, old curve) and found.peak.is_measured_on(found.curve)
-  }
-
-  claim if result is some(found) {
-    found.rhythm == rhythm and found.peak.contains(found.peak.top) and may_be_top(found.peak.top)
-  }
-
-  var tops = List<(Int, F64)>()
-  for index, bin in curve {
-    point = bin else continue
-    if point.height > significance * point.noise and may_be_top(index) {
-      tops.push((index, point.height))
-    }
-  }
-
-  // A bin's residue takes a pass over the days, so the tallest are tried first.
-  removed = Rhythm.all.map(own => @neighbors_in(own).heights_without_tails())
-  (top, _) = try tops.sorted_by(((_, height)) => -height).first_where(((index, height)) => {
-    height > residue_in(@days, rhythm, index, removed).possible_height()
-  })
-
-  Candidate { rhythm, peak: measure(curve, top), curve }
-}
-
-// The bumps of the other rhythms were measured with this one's smear in them, and took part of it
-// with them. Left like that, the holes would make false bumps, so they and it are measured again.
-fn Search.accept(edit self, candidate: Candidate) {
-  claim if can_take(old @taken, candidate) { @taken.size > old @taken.size }
-
-  for index in 0..bin_count {
-    invariant @taken.size >= old @taken.size
-    invariant if can_take(old @taken, candidate) and @taken.size == old @taken.size {
-      index <= candidate.peak.top and can_take(@taken, candidate)
-    }
-
-    if candidate.peak.contains(index) { @taken.add((candidate.rhythm, index)) }
-  }
-
-  @remove(candidate)
-  for _ in 0..2 {
-    // The latest removal is this bump's, unless the first round dropped it.
-    latest = @removals.last()?.id
-    due = @ids_where(other => other.candidate.rhythm != candidate.rhythm or other.id == latest)
-    for id in due { @remeasure(id) }
-  }
-}
-
-fn Search.ids_where(self, is_wanted: fn(Removal) -> Bool) -> List<Int> {
-  @removals.filter_map(removal => if is_wanted(removal) { removal.id } else { none })
-}
-
-// Each day gives up as much of the bump as it had, so a day off isn't left with a hole.
-fn Search.remove(edit self, candidate: Candidate) {
-  scales = @days.map(day => candidate.pass_on(day)?.scale else 1.0)
-  subtract(edit @days, edit @curves, candidate, scales)
-  @last_id += 1
-  @removals.push(Removal { id: @last_id, candidate, scales })
-}
-
-// Undoes a removal, and returns the bump as it was measured before.
-fn Search.put_back(edit self, id: Int) -> Candidate {
-  position = @removals.find_where(removal => removal.id == id) else panic("it's put back only once")
-  Removal { candidate, scales, .. } = @removals.remove(position)
-  subtract(edit @days, edit @curves, candidate, scales.map(scale => -scale))
-  candidate
-}
-
-// Measures a removal again, and replaces it with a new one. It's dropped if it no longer stands
-// out.
-fn Search.remeasure(edit self, id: Int) {
-  earlier = @put_back(id)
-  curve = @curves.get(@days, earlier.rhythm)
-  found = @tallest_on(earlier.rhythm, curve, index => earlier.peak.contains(index)) else return
-  peak = yielding_to(found.peak, @neighbors_in(earlier.rhythm), earlier.peak)
-  @remove(Candidate { ..found, peak })
-}
-
-// Bumps that overlap can leave some of their height behind as ground, which then passes for a wider
-// bump under them. Putting that back returns it to them.
-fn Search.drop_buried(edit self) {
-  for position in reverse 0..@removals.size {
-    Removal { id, candidate, .. } = @removals[position]
-    if is_buried(candidate.peak, @neighbors_in(candidate.rhythm)) { _ = @put_back(id) }
-  }
-}
-
-// What's served is measured on the days themselves, so that its proof doesn't rest on `curves`.
-// Returns none if the bump no longer stands out.
-fn Search.measure_afresh(self, earlier: Candidate) -> Candidate? {
-  claim if result is some(found) { found.is_measured_on(@days) }
-
-  curve = curve_of(@days, earlier.rhythm)
-  @tallest_on(earlier.rhythm, curve, index => earlier.peak.contains(index))
-}
-
-fn subtract(edit days: List<Day>, edit curves: CurveCache, candidate: Candidate, scales: [F64]) {
-  claim have_same_cells(days, old days)
-
-  for number, scale in scales {
-    range = candidate.range_on(days[number])
-    for edit cell in days[number].cells[range.start..range.end] {
-      shape = candidate.shape_at(cell) else continue
-      cell.lower(scale * shape)
-      curves.note_change(cell)
-    }
-  }
-}
-
-// Judges a candidate that's been put back. Returns none if no day shows it, since it isn't real.
+// Judges a candidate that's been put back. `received` is the search's days with nothing subtracted.
+// Returns none if no day shows it, since it isn't real.
 // allow(deep-input): each call has fewer days, and a stack's days are between 2000 and today
-fn Search.bump_of(self, candidate: Candidate, site: Site) -> Bump? {
-  proved require candidate.is_measured_on(@days)
+fn bump_of(candidate: Candidate, search: Search, received: [Day], site: Site) -> Bump? {
+  proved require candidate.is_measured_on(search.days) and have_same_cells(search.days, received)
 
-  claim if result is some(bump) { are_among(bump.days, @received) }
+  claim if result is some(bump) { are_among(bump.days, received) }
 
   // If it's ever outshone, only its clear days can make it sky.
   claim if result is some(bump)
       and bump.verdict is :sky
-      and clear_days_if_outshone(@daily_glare(candidate), candidate.peak.height) returns some(
-        clear
-      ) {
-    are_picked_from(bump.days, @received, clear)
+      and clear_days_if_outshone(
+        daily_glare(candidate, search),
+        candidate.peak.height,
+      ) returns some(clear) {
+    are_picked_from(bump.days, received, clear)
   }
 
   claim terminates
-  decreases (@days.size, 1)
+  decreases (search.days.size, 1)
 
-  apart = Candidate { ..candidate, peak: clear_of(candidate.peak, @neighbors_in(candidate.rhythm)) }
-  var evidence = apart.evidence(@received, @days, site)
+  apart = Candidate {
+    ..candidate,
+    peak: clear_of(candidate.peak, search.neighbors_in(candidate.rhythm)),
+  }
+
+  var evidence = apart.evidence(received, search.days, site)
   if candidate.rhythm is :star
-      and clear_days_if_outshone(@daily_glare(candidate), candidate.peak.height) is some(clear) {
-    if @on_clear_days(candidate, clear, site) is some(bump) and bump.verdict is :sky { return bump }
+      and clear_days_if_outshone(daily_glare(candidate, search), candidate.peak.height)
+        is some(clear) {
+    if bump_on_clear_days(candidate, search, received, clear, site) is some(bump)
+        and bump.verdict is :sky {
+      return bump
+    }
+
     evidence.is_outshone = true
   }
 
   if evidence.sightings.is_empty() { return none }
-  judged(apart, evidence, @days)
+  judged(apart, evidence, search.days)
 }
 
 // The Sun grows, fades and wanders with the seasons, so subtracting one shape from every day leaves
@@ -306,13 +127,13 @@ fn clear_days_if_outshone(glare: [F64], height: F64) -> List<Int>? {
 }
 
 // For each day, the most that the daily sources add anywhere between the candidate's feet.
-fn Search.daily_glare(self, candidate: Candidate) -> List<F64> {
-  claim result.size == @days.size
+fn daily_glare(candidate: Candidate, search: Search) -> List<F64> {
+  claim result.size == search.days.size
 
-  daily = @removals.filter(removal => removal.candidate.rhythm is not :star)
-  List.filled_by(@days.size, number => {
+  daily = search.removals.filter(removal => removal.candidate.rhythm is not :star)
+  List.filled_by(search.days.size, number => {
     var glare = 0.0
-    for (cell, _) in candidate.cells_under(@days[number]) {
+    for (cell, _) in candidate.cells_under(search.days[number]) {
       glare = max(glare, daily.sum(removal => removal.taken_from(number, cell)))
     }
 
@@ -321,32 +142,37 @@ fn Search.daily_glare(self, candidate: Candidate) -> List<F64> {
 }
 
 // Measures and judges the candidate again, on just the days with those numbers.
-fn Search.on_clear_days(self, candidate: Candidate, clear: [Int], site: Site) -> Bump? {
-  proved require clear.size < @days.size
+fn bump_on_clear_days(
+  candidate: Candidate,
+  search: Search,
+  received: [Day],
+  clear: [Int],
+  site: Site,
+) -> Bump? {
+  proved require clear.size < search.days.size and have_same_cells(search.days, received)
 
-  claim if result is some(bump) { are_among(bump.days, @received) }
-  claim if result is some(bump) { are_picked_from(bump.days, @received, clear) }
+  claim if result is some(bump) { are_among(bump.days, received) }
+  claim if result is some(bump) { are_picked_from(bump.days, received, clear) }
   claim terminates
-  decreases (@days.size, 0)
+  decreases (search.days.size, 0)
 
-  received = pick(@received, clear)
-  var search = Search {
-    ..self,
-    received,
-    days: pick(@days, clear),
-    curves: CurveCache(),
-    removals: @removals.map(removal => Removal { ..removal, scales: pick(removal.scales, clear) }),
-  }
+  narrowed = narrowed_to(clear, candidate, search)
+  bump_of(try narrowed.measure_afresh(candidate), narrowed, pick(received, clear), site)
+}
+
+// Returns the search on just the candidate's clear days.
+fn narrowed_to(clear: [Int], candidate: Candidate, search: Search) -> Search {
+  claim have_same_cells(result.days, pick(search.days, clear))
+
+  var narrowed = search.on_days(clear)
 
   // A taller star was measured under the glare too, so what it left here could pass for another.
-  taller_stars = @ids_where(other => {
+  taller_stars = search.ids_where(other => {
     other.candidate.rhythm is :star and other.candidate.peak.height >= candidate.peak.height
   })
 
-  for id in taller_stars { search.remeasure(id) }
-
-  remeasured = try search.measure_afresh(candidate)
-  search.bump_of(remeasured, site)
+  for id in taller_stars { narrowed.remeasure(id) }
+  narrowed
 }
 
 spec fn are_picked_from(days: [Day], received: [Day], numbers: [Int]) -> Bool {
@@ -355,18 +181,4 @@ spec fn are_picked_from(days: [Day], received: [Day], numbers: [Int]) -> Bool {
       received.get(number) is some(picked) and day.has_cells_of(picked)
     }
   }
-}
-
-fn pick<T: Copy>(items: [T], positions: [Int]) -> List<T> {
-  positions.map(position => copy items[position])
-}
-
-// The bumps of that rhythm that are subtracted now.
-fn Search.neighbors_in(self, rhythm: Rhythm) -> Neighbors {
-  var peaks = List<read Peak>()
-  for removal in @removals {
-    if removal.candidate.rhythm == rhythm { peaks.push(removal.candidate.peak) }
-  }
-
-  Neighbors { peaks }
 }

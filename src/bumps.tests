@@ -7,8 +7,8 @@ import ./findings {
 }
 import ./helpers { moment }
 import ./skies {
-  across_a_clock_change, autumn_term, cygnus, in_any_season, microwave, random_daily_source,
-  random_dip, random_gain, random_timer, sun, the_star, with_amplifier,
+  across_a_clock_change, autumn_term, cygnus, in_any_season, microwave, random_dip, random_gain,
+  random_timer, sun, the_star, with_amplifier,
 }
 import ./timescale { Timescale }
 
@@ -186,21 +186,6 @@ test "across a clock change, a star is never local and ends up as sky, with or w
   sky = across_a_clock_change(edit rng, 150, sources)
   for days in [30, 60, 150] { _ = expect_true_verdicts(Sky { ..sky, days }) }
   expect called_sky(bumps_of(sky)).any(bump => is_within(star.minutes / 4.0, star, bump))
-}
-
-test "at each step of a search, its kept curves are just those of its days" (seed: u64) {
-  set_time_limit(120s)
-  var rng = random.new(seed)
-  sources = List.filled_by(3, _ => random_daily_source(edit rng)) + [cygnus]
-  sky = Sky { ..across_a_clock_change(edit rng, 12, sources), hours_a_day: [24, 12][rng.below(2)] }
-  days = sky.stack().days
-  var search = Search { received: days, days, rhythms: distinct_rhythms(days) }
-  while search.next_candidate() is some(candidate) {
-    search.accept(candidate)
-    for rhythm in Rhythm.all {
-      expect search.curves.get(search.days, rhythm) == curve_of(search.days, rhythm)
-    }
-  }
 }
 
 test "neighboring stars are found with a timer, a dip and a new amplifier all at once" {
