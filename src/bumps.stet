@@ -1,5 +1,6 @@
 // Finds the bumps in a stack, and judges each with the others out of the way.
 import ./candidate { Candidate }
+import ./clear_days { are_picked_from, clear_days_if_outshone, daily_glare, narrowed_to }
 import ./days { Day, are_among, have_same_cells }
 import ./neighbors { clear_of }
 import ./search { Search, pick, search_of }
@@ -81,64 +82,20 @@ fn bump_of(candidate: Candidate, search: Search, received: [Day], site: Site) ->
   claim terminates
   decreases (search.days.size, 1)
 
-  apart = Candidate {
-    ..candidate,
-    peak: clear_of(candidate.peak, search.neighbors_in(candidate.rhythm)),
-  }
-
-  var evidence = apart.evidence(received, search.days, site)
+  var is_outshone = false
   if candidate.rhythm is :star
       and clear_days_if_outshone(daily_glare(candidate, search), candidate.peak.height)
         is some(clear) {
-    if bump_on_clear_days(candidate, search, received, clear, site) is some(bump)
-        and bump.verdict is :sky {
-      return bump
-    }
-
-    evidence.is_outshone = true
+    is_outshone = true
+    when_clear = bump_on_clear_days(candidate, search, received, clear, site)
+    if when_clear is some(bump) and bump.verdict is :sky { return bump }
   }
 
+  peak = clear_of(candidate.peak, search.neighbors_in(candidate.rhythm))
+  apart = Candidate { ..candidate, peak }
+  evidence = Evidence { ..apart.evidence(received, search.days, site), is_outshone }
   if evidence.sightings.is_empty() { return none }
   judged(apart, evidence, search.days)
-}
-
-// The Sun grows, fades and wanders with the seasons, so subtracting one shape from every day leaves
-// some of it behind, and that can keep star time for months. It's seldom over an eighth of the Sun.
-const outshining_ratio = 4.0
-
-// If a peak of the star curve is ever under a daily source whose changes could have made it,
-// returns the numbers of the days when the glare is no taller than it.
-fn clear_days_if_outshone(glare: [F64], height: F64) -> List<Int>? {
-  proved require height > 0.0
-
-  claim (result is not none) == any day in glare { day > 4.0 * height }
-  claim if result is some(clear) {
-    every number in 0..glare.size { clear.has(number) == (glare[number] <= height) }
-  }
-
-  // The day on which it's outshone isn't clear, which is why the search ends.
-  claim if result is some(clear) { clear.size < glare.size }
-
-  outshone = try glare.find_where(day => day > outshining_ratio * height)
-  numbers = List.filled_by(glare.size, number => number)
-  prove outshining_ratio * height >= height
-  prove numbers[outshone] == outshone and not (glare[outshone] <= height)
-  numbers.filter(number => glare[number] <= height)
-}
-
-// For each day, the most that the daily sources add anywhere between the candidate's feet.
-fn daily_glare(candidate: Candidate, search: Search) -> List<F64> {
-  claim result.size == search.days.size
-
-  daily = search.removals.filter(removal => removal.candidate.rhythm is not :star)
-  List.filled_by(search.days.size, number => {
-    var glare = 0.0
-    for (cell, _) in candidate.cells_under(search.days[number]) {
-      glare = max(glare, daily.sum(removal => removal.taken_from(number, cell)))
-    }
-
-    glare
-  })
 }
 
 // Measures and judges the candidate again, on just the days with those numbers.
@@ -158,27 +115,4 @@ fn bump_on_clear_days(
 
   narrowed = narrowed_to(clear, candidate, search)
   bump_of(try narrowed.measure_afresh(candidate), narrowed, pick(received, clear), site)
-}
-
-// Returns the search on just the candidate's clear days.
-fn narrowed_to(clear: [Int], candidate: Candidate, search: Search) -> Search {
-  claim have_same_cells(result.days, pick(search.days, clear))
-
-  var narrowed = search.on_days(clear)
-
-  // A taller star was measured under the glare too, so what it left here could pass for another.
-  taller_stars = search.ids_where(other => {
-    other.candidate.rhythm is :star and other.candidate.peak.height >= candidate.peak.height
-  })
-
-  for id in taller_stars { narrowed.remeasure(id) }
-  narrowed
-}
-
-spec fn are_picked_from(days: [Day], received: [Day], numbers: [Int]) -> Bool {
-  every day in days {
-    any number in numbers {
-      received.get(number) is some(picked) and day.has_cells_of(picked)
-    }
-  }
 }

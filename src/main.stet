@@ -3,10 +3,18 @@
 // Only the raw samples (archive), the members' log (equipment) and their flags (flags) are stored.
 // A read cuts the samples into runs of one day and one pointing (runs), sets aside those that are
 // flagged (sweep), cleans the rest of each run (cleaning), and folds it on both timescales
-// (timescale, stack). With any daily dips left out (dips), the search (bumps) then measures the
-// peaks of the stack's curves (curves, peaks), compares each with the separate days (days,
-// candidate, gains), and judges it (verdict).
-// Members also see how many of the stack's samples each flag covers (tally, flag_view).
+// (timescale, stack). It also keeps the days apart (days), without any daily dips (dips).
+//
+// The search (search) folds those days into curves (curves, curve_cache), and measures and
+// subtracts their peaks one by one (peaks). It allows for what a subtraction leaves behind
+// (residue), and for peaks that overlap (neighbors). Each peak then becomes a bump (bumps): it's
+// compared with the separate days (candidate, gains, statistics), or with just those that are clear
+// of a strong daily source (clear_days), and is judged (verdict). The reply has the curves and the
+// bumps (stack_view). Members also see how many of the stack's samples each flag covers (tally,
+// flag_view).
+//
+// The routes are in the modules named *_routes. They share who is calling (callers), the store
+// (state) and a check on times (plausible).
 
 import cores
 import settings
